@@ -1,0 +1,90 @@
+// Splits a note, or a species name, into words.
+import unicode
+
+// What lies between a word and the one before it, from the weakest break to the strongest.
+pub type Gap =
+  | attached  // "B12", "twenty-five"
+  | space
+  | pause  // a comma, a colon, a bracket, a spaced dash and so on
+  | line_break
+  | full_stop
+
+// A run of letters, a number in digits, or one of the signs # % °. `text` is in lower case, and
+// `start` and `end` are byte offsets in the text that was split.
+pub data Word { text: Text, gap: Gap, start: Int, end: Int }
+
+type Kind = letter | digit | sign
+
+pub fn Gap.ends_sentence(self) -> Bool { self is :line_break | :full_stop }
+pub fn Gap.ends_clause(self) -> Bool { self is :pause or @ends_sentence() }
+
+// Gives one spelling to what Unicode can spell in several ways, and drops invisible characters such
+// as soft hyphens. Text goes through this before it's split.
+pub fn normalize(text: Str) -> Text {
+  if text.is_ascii() { return text }
+  var visible = ""
+  for c in text.chars {
+    if c == '\u{200b}' {
+      visible.push(' ')  // A zero-width space is invisible, but it does separate words.
+    } else if not unicode.is_default_ignorable(c) {
+      visible.push_char(c)
+    }
+  }
+
+  unicode.nfkc(visible)
+}
+
+pub fn split(text: Str) -> List<Word> {
+  chars = unicode.char_indices(text).list()
+  var words = List<Word>(), at = 0, gap_start = 0
+  while at < chars.size {
+    (start, first) = chars[at]
+    at += 1
+    kind = kind_of(first) else continue
+    while at < chars.size and continues(kind, chars[at..]) { at += 1 }
+    end = if at < chars.size { chars[at].0 } else { text.size }
+    gap = if words.is_empty() { Gap.space } else { gap_of(text[gap_start..start]) }
+    words.push(Word { text: unicode.fold_full(text[start..end]), gap, start, end })
+    gap_start = end
+  }
+
+  words
+}
+
+fn kind_of(c: Char) -> Kind? {
+  if c is '#' | '%' | '°' { return :sign }
+  if unicode.is_digit(c) { return :digit }
+  is_mark = unicode.category(c) is :nonspacing_mark | :spacing_mark
+  if unicode.is_letter(c) or is_mark { :letter } else { none }
+}
+
+// Punctuation between two digits stays in the number, so that "2.5" doesn't end a sentence and
+// "2-3" isn't taken for 3.
+fn continues(kind: Kind, rest: [(Size, Char)]) -> Bool {
+  match (kind, rest) {
+    (:sign, _) => false
+    (:digit, [(_, '.' | ',' | ':' | '/' | '\u{2044}' | '-' | '‐' | '–'), (_, next), ..]) =>
+      unicode.is_digit(next)
+    else => kind_of(rest[0].1) == kind
+  }
+}
+
+fn gap_of(between: Str) -> Gap {
+  if between is "" | "-" | "‐" | "–" { return :attached }
+  var strongest = Gap.space
+  for c in between.chars {
+    gap = gap_made_by(c)
+    if Int(gap) > Int(strongest) { strongest = gap }
+  }
+
+  strongest
+}
+
+fn gap_made_by(c: Char) -> Gap {
+  match c {
+    '.' | '!' | '?' | '。' => :full_stop
+    '\n' | '\r' | '\u{2028}' | '\u{2029}' => :line_break
+    '\'' | '"' | '‘' | '’' | '“' | '”' | '*' | '_' => :space
+    else => if c.is_space() { :space } else { :pause }
+  }
+}
