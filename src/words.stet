@@ -5,9 +5,9 @@ import unicode
 pub type Gap =
   | attached  // "B12", "twenty-five"
   | space
-  | pause  // a comma, a colon, a bracket, a spaced dash and so on
-  | line_break
-  | full_stop
+  | pause       // a comma, a colon, a bracket, a spaced dash and so on
+  | line_break  // with no punctuation, so it may be just a wrapped line
+  | full_stop   // . ! ? or a line break with punctuation
 
 // A run of letters, a number in digits, or one of the signs # % °. `text` is in lower case, and
 // `start` and `end` are byte offsets in the text that was split.
@@ -71,13 +71,9 @@ fn continues(kind: Kind, rest: [(Size, Char)]) -> Bool {
 
 fn gap_of(between: Str) -> Gap {
   if between is "" | "-" | "‐" | "–" { return :attached }
-  var strongest = Gap.space
-  for c in between.chars {
-    gap = gap_made_by(c)
-    if Int(gap) > Int(strongest) { strongest = gap }
-  }
-
-  strongest
+  gaps = between.chars.map(gap_made_by)
+  if gaps.has(:full_stop) or (gaps.has(:line_break) and gaps.has(:pause)) { return :full_stop }
+  if gaps.has(:line_break) { :line_break } else if gaps.has(:pause) { :pause } else { :space }
 }
 
 fn gap_made_by(c: Char) -> Gap {

@@ -20,8 +20,8 @@ test "a gap is the strongest break in it" {
   expect second_gap(each("a-b", "a1")) == :attached
   expect second_gap(each("a b", "a\tb", "a's", "a \"b\"")) == :space
   expect second_gap(each("a, b", "a; b", "a - b", "a (b)", "a/b")) == :pause
-  expect second_gap(each("a\nb", "a,\r\nb")) == :line_break
-  expect second_gap(each("a. b", "a.b", "a!) b", "a?\nb", "4. 5")) == :full_stop
+  expect second_gap(each("a\nb", "a \r\nb")) == :line_break
+  expect second_gap(each("a. b", "a.b", "a!) b", "a?\nb", "a,\r\nb", "4. 5")) == :full_stop
 }
 
 test "any text splits into words that are in order" (text: Text) {
