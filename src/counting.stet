@@ -1,0 +1,75 @@
+// Gives each species in a note its count.
+
+// What matters in a note, in the order that it was written.
+pub type Clue = species(Int) | quantity(Quantity) | sentence_end
+
+// `count` is none if the words, which are in `text`, couldn't be read as a number.
+pub data Quantity { text: Text, count: Count? }
+
+pub type Count = Int where it >= 0
+
+// One mention of a species. `at` and `quantity_at` are positions in the clues.
+pub data Sighting { species: Int, count: Count, at: Size, quantity_at: Size? }
+
+pub fn sightings(clues: [Clue]) -> List<Sighting> {
+  // Each mention of a species is counted exactly once, and nothing else is.
+  claim every sighting in result {
+    sighting.at < clues.size and clues[sighting.at] == :species(sighting.species)
+  }
+
+  claim every at, clue in clues {
+    if clue is :species(_) {
+      any sighting in result { sighting.at == at }
+    }
+  }
+
+  claim every i in 0..result.size {
+    every j in 0..i { result[j].at < result[i].at }
+  }
+
+  // A quantity only applies to the nearest species after it in its sentence.
+  claim every sighting in result {
+    if sighting.quantity_at is some(from) { reaches(clues, from, sighting.at) }
+  }
+
+  // A species that any quantity reaches takes the nearest one.
+  claim every sighting in result {
+    every from in 0..sighting.at {
+      if reaches(clues, from, sighting.at) { sighting.quantity_at is some(taken) and taken >= from }
+    }
+  }
+
+  // It counts as that quantity, or as one if there's none or it can't be read.
+  claim every sighting in result { has_right_count(clues, sighting) }
+
+  // No quantity is counted twice.
+  claim every a in result {
+    every b in result {
+      if a.quantity_at is not none and a.quantity_at == b.quantity_at { a.at == b.at }
+    }
+  }
+
+  var found = List<Sighting>()
+  for at, clue in clues {
+    :species(species) = clue else continue
+    if at > 0 and clues[at - 1] is :quantity(quantity) {
+      found.push(Sighting { species, count: quantity.count else 1, at, quantity_at: at - 1 })
+    } else {
+      found.push(Sighting { species, count: 1, at, quantity_at: none })
+    }
+  }
+
+  found
+}
+
+// Whether there's a quantity at `from`, and no species or end of a sentence between it and `to`.
+spec fn reaches(clues: [Clue], from: Int, to: Int) -> Bool {
+  0 <= from < to <= clues.size
+    and clues[from] is :quantity(_)
+    and every between in from + 1..to { clues[between] is not :species(_) | :sentence_end }
+}
+
+spec fn has_right_count(clues: [Clue], sighting: Sighting) -> Bool {
+  from = sighting.quantity_at else return sighting.count == 1
+  clues.get(from) is some(:quantity(quantity)) and sighting.count == (quantity.count else 1)
+}
