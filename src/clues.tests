@@ -1,0 +1,78 @@
+import ./counting
+import ./species
+
+const pests = """
+  cockroach, cockroaches
+  german cockroach, german cockroaches, B. germanica
+  mouse, mice
+  rat, rats
+  two-spotted mite, two-spotted mites
+  """
+
+// Gives each count, and then each quantity that couldn't be read, as in "2 mouse, ?several".
+fn counted(note: Str) -> Text {
+  list = species.parse(pests)
+  clues = find(note, list)
+  counts = counting.sightings(clues).map(seen => "{seen.count} {list.names[seen.species]}")
+  unread = clues.filter_map(clue => {
+    if clue is :quantity(quantity) and quantity.count is none { "?{quantity.text}" } else { none }
+  })
+
+  (counts + unread).join(", ")
+}
+
+test "the spec's example" {
+  expect counted(
+    "two german cockroaches in trap 4, several mice droppings, one cockroach near sink"
+  ) == "2 german cockroach, 1 mouse, 1 cockroach, ?several"
+}
+
+test "a quantity goes to the nearest species after it, however far that is" {
+  expect counted("3 mice and rats") == "3 mouse, 1 rat"
+  expect counted("Three very large, dead rats; mouse") == "3 rat, 1 mouse"
+  expect counted("mice: 3") == "1 mouse"
+  expect counted("checked 12, found 3 mice") == "3 mouse"
+}
+
+test "a quantity stays in its sentence" {
+  expect counted("Caught 3{each(". ", ".", "! ", "?", "\n")}Mouse by door") == "1 mouse"
+  expect counted("3 B. germanica") == "3 german cockroach"
+  expect counted("3 german\ncockroaches") == "3 german cockroach"
+}
+
+test "a quantity may take several words" {
+  expect counted("twenty-five mice, half a dozen rats") == "25 mouse, 6 rat"
+  expect counted("a hundred and two mice and a pair of rats") == "102 mouse, 2 rat"
+  expect counted("twenty, five mice") == "5 mouse"
+  expect counted("some 20 mice") == "20 mouse, ?some"
+}
+
+test "a quantity that can't be read counts as one, and is quoted whole" {
+  phrase = each(
+    "Several",
+    "a few",
+    "A lot",
+    "a number",
+    "two or three",
+    "2 to 3",
+    "2-3",
+    "two-three",
+    "2.5",
+    "several hundred",
+    "99999999999999999999",
+  )
+  expect counted("12 checked, {phrase} of mice") == "1 mouse, ?{phrase}"
+  expect counted("mice in parking lot") == "1 mouse"
+}
+
+test "a number in a name is part of the name" {
+  expect counted("twenty two-spotted mites") == "20 two-spotted mite"
+  expect counted("two spotted mites") == "1 two-spotted mite"
+}
+
+test "an article is a quantity only within its clause" {
+  expect counted("checked 12 and found a dead mouse") == "1 mouse"
+  expect counted("3 under a sink, all mice") == "3 mouse"
+}
+
+test "any note can be read" (note: Text) { _ = counted(note) }
