@@ -24,24 +24,41 @@ type Finder { text: Str, clues: List<Clue>, hint: Quantity? = none }
 
 // Reads from the start of `rest`, and returns how many tokens that took.
 fn Finder.read(edit self, rest: [Token]) -> Int {
+  if starts_with_name(rest) { return @read_name(rest) }
   match rest[0].role {
     :species(species) => {
       if @hint.take() is some(hint) { @clues.push(:quantity(hint)) }
       @clues.push(:species(species))
     }
     :term(:article) if not has_quantity_after_article(rest) => @hint = @quantity(rest[..1], 1)
-    :term(:and_word) | :plain => {}
+    :term(:and_word) | :label | :measure | :plain => {}
     :term(_) => return @read_phrase(rest)
   }
 
   1
 }
 
+// A number that names a thing isn't a quantity. But "trap 4 mice" could mean either, so where it
+// might be the species' only quantity, it's one that couldn't be read.
+fn Finder.read_name(edit self, rest: [Token]) -> Int {
+  var size = 2
+  while is_suffix(rest, size) { size += 1 }
+  if @clues.last() is not some(:quantity(_)) and @hint is none {
+    @hint = @quantity(rest[..size], none)
+  }
+
+  size
+}
+
 fn Finder.read_phrase(edit self, rest: [Token]) -> Int {
-  phrase = rest[..phrase_size(rest)]
+  var size = phrase_size(rest)
+  if in_clause(rest, size)?.role == :measure { return size + 1 }
+
+  // A suffix, as in "100s" or "one-way", leaves the phrase without a value. "3x" is just 3.
+  while is_suffix(rest, size) and rest[size].word.text != "x" { size += 1 }
   @hint = none
-  @clues.push(:quantity(@quantity(phrase, value_of(phrase))))
-  phrase.size
+  @clues.push(:quantity(@quantity(rest[..size], value_of(rest[..size]))))
+  size
 }
 
 fn Finder.quantity(self, phrase: [Token], count: Count?) -> Quantity {
@@ -52,6 +69,24 @@ fn Finder.quantity(self, phrase: [Token], count: Count?) -> Quantity {
 fn in_clause(rest: [Token], at: Int) -> read Token? {
   token = try rest.get(at)
   if token.word.gap.ends_clause() { none } else { token }
+}
+
+fn is_suffix(rest: [Token], at: Int) -> Bool {
+  rest.get(at) is some(token) and token.word.gap is :attached and token.role is not :species(_)
+}
+
+// As in "trap 4", "trap four", "no. 4" and "B12", but not "x3".
+fn starts_with_name(rest: [Token]) -> Bool {
+  [first, next, ..] = rest else return false
+  match first.role {
+    :label => not next.word.gap.ends_clause()
+      and (next.is_in_digits() or next.role is :term(:small(_) | :tens(_)))
+    :plain if first.word.text == "no" =>
+      next.is_in_digits() and next.word.gap is :attached | :space | :full_stop
+    :plain | :term(:article) =>
+      next.is_in_digits() and next.word.gap is :attached and first.word.text != "x"
+    :species(_) | :term(_) | :measure => false
+  }
 }
 
 // As in "a dozen" and "a few".

@@ -75,4 +75,32 @@ test "an article is a quantity only within its clause" {
   expect counted("3 under a sink, all mice") == "3 mouse"
 }
 
+test "a number that names a trap isn't a quantity" {
+  name = each("trap 4", "Trap #4", "trap no. 4", "station twenty-five", "room 2.14", "B12", "A-3")
+  expect counted("{name}, mice droppings") == "1 mouse"
+  expect counted("{name} 3 mice") == "3 mouse"
+  expect counted("{name} had a mouse") == "1 mouse"
+  expect counted("3 in {name} were mice") == "3 mouse"
+}
+
+test "a trap's number that could be a quantity is listed" {
+  expect counted("trap 4 mice") == "1 mouse, ?trap 4"
+  expect counted("unit 4b had mice") == "1 mouse, ?unit 4b"
+}
+
+test "a number after a trap can still be a quantity" {
+  expect counted("{each("trap:", "in the trap", "trap 4 and", "traps")} 3 mice") == "3 mouse"
+}
+
+test "a measure isn't a quantity" {
+  expect counted("{each("2nd floor", "at 10:30 am", "after two weeks", "80%")} mice") == "1 mouse"
+  expect counted("two 5 cm cockroaches") == "2 cockroach"
+}
+
+test "a number that's joined to a word is read only if that's x or a species" {
+  expect counted(each("3mice", "3x mice", "x3 mice", "3 x mice")) == "3 mouse"
+  expect counted("100s of mice") == "1 mouse, ?100s"
+  expect counted("1O mice") == "1 mouse, ?1O"
+}
+
 test "any note can be read" (note: Text) { _ = counted(note) }

@@ -3,7 +3,12 @@ import ./numbers { Term }
 import ./species { SpeciesList }
 import ./words { Gap, Word }
 
-pub type Role = species(Int) | term(Term) | plain
+pub type Role =
+  | species(Int)
+  | term(Term)
+  | label    // A number after it is a name, as in "trap 4".
+  | measure  // A number before it isn't a count, as in "5 mm" and "2nd".
+  | plain
 
 // A word, or all the words of a species' name. `word` has the first one's text and gap.
 pub data Token { role: Role, word: Word }
@@ -25,17 +30,35 @@ pub fn of(note: Str, list: SpeciesList) -> List<Token> {
 }
 
 fn add_word(edit tokens: List<Token>, word: Word) {
-  follows_article = tokens.last()?.role == :term(:article) and word.gap is :space
-  tokens.push(Token { role: role_of(word.text, follows_article), word })
+  previous = if word.gap is :space and tokens.last() is some(last) {
+    last.word.text[..]
+  } else {
+    ""
+  }
+
+  role = role_of(word.text, previous)
+  tokens.push(Token { role, word })
 }
 
-fn role_of(word: Str, follows_article: Bool) -> Role {
+// `previous` is the word before, if there's only a space between them.
+fn role_of(word: Str, previous: Str) -> Role {
   if numbers.term_of(word) is some(term) { return :term(term) }
+  if measures.has(word) { return :measure }
   match word {
-    "lot" | "load" | "ton" | "number" if follows_article => :term(:vague)
+    "lot" | "load" | "ton" | "number" if previous is "a" => :term(:vague)
+    "trap" | "station" | "room" | "unit" if not determiners.has(previous) => :label
+    "number" | "#" => :label
     else => :plain
   }
 }
+
+// After one of these, "trap" needs no number to name it, so "in the trap 3 mice" has three mice.
+const determiners: List<Text> = ["a", "the", "this", "that", "each", "one", "another"]
+
+const measures: List<Text> = [
+  "st", "nd", "rd", "th", "am", "pm", "%", "°", "mm", "cm", "inch", "inches", "ft", "feet", "kg",
+  "oz", "ml", "hour", "hours", "day", "days", "week", "weeks", "month", "months",
+]
 
 pub fn Token.term(self) -> Term? {
   if @role is :term(term) { term } else { none }
