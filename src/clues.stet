@@ -12,7 +12,7 @@ pub fn find(note: Str, list: SpeciesList) -> List<Clue> {
   while at < all_tokens.size {
     gap = all_tokens[at].word.gap
     if gap.ends_clause() { finder.hint = none }
-    if gap.ends_sentence() { finder.clues.push(:sentence_end) }
+    if gap.ends_sentence() { finder.end_sentence() }
     at += finder.read(all_tokens[at..])
   }
 
@@ -20,7 +20,17 @@ pub fn find(note: Str, list: SpeciesList) -> List<Clue> {
 }
 
 // A hint, such as "a", only becomes a quantity if a species comes next in the same clause.
-type Finder { text: Str, clues: List<Clue>, hint: Quantity? = none }
+type Finder {
+  text: Str,
+  clues: List<Clue>,
+  hint: Quantity? = none,
+  sentence_has_denial: Bool = false,
+}
+
+fn Finder.end_sentence(edit self) {
+  @clues.push(:sentence_end)
+  @sentence_has_denial = false
+}
 
 // Reads from the start of `rest`, and returns how many tokens that took.
 fn Finder.read(edit self, rest: [Token]) -> Int {
@@ -30,7 +40,16 @@ fn Finder.read(edit self, rest: [Token]) -> Int {
       if @hint.take() is some(hint) { @clues.push(:quantity(hint)) }
       @clues.push(:species(species))
     }
-    :term(:article) if not has_quantity_after_article(rest) => @hint = @quantity(rest[..1], 1)
+    :term(:article) if not has_quantity_after_article(rest) => {
+      may_be_denied = @sentence_has_denial and @hint is not none
+      if not may_be_denied { @hint = @quantity(rest[..1], 1) }
+    }
+    :denial => return @read_denial(rest)
+
+    // A quantity applies to one species only, so the rats of "no mice or rats" count as one. This
+    // gets them listed.
+    :plain if rest[0].word.text == "or" and @sentence_has_denial and @hint is none =>
+      @hint = @quantity(rest[..1], none)
     :term(:and_word) | :label | :measure | :plain => {}
     :term(_) => return @read_phrase(rest)
   }
@@ -49,6 +68,30 @@ fn Finder.read_name(edit self, rest: [Token]) -> Int {
 
   size
 }
+
+// "No" is zero only if it's plainly about the species, so that "no bait left as mice ate it" can't
+// hide a pest. Otherwise it's a quantity that couldn't be read.
+fn Finder.read_denial(edit self, rest: [Token]) -> Int {
+  @sentence_has_denial = true
+  var size = 1
+  while in_clause(rest, size) is some(next) {
+    if next.role is :species(_) {
+      @hint = @quantity(rest[..1], 0)
+      return size
+    }
+
+    if not words_after_denial.has(next.word.text) { break }
+    size += 1
+  }
+
+  @hint = @quantity(rest[..1], none)
+  1
+}
+
+const words_after_denial: List<Text> = [
+  "sign", "signs", "evidence", "trace", "traces", "activity", "sighting", "sightings", "of", "from",
+  "a", "an", "any", "live", "dead", "or", "new", "fresh", "more", "further", "other", "visible",
+]
 
 fn Finder.read_phrase(edit self, rest: [Token]) -> Int {
   var size = phrase_size(rest)
@@ -81,8 +124,9 @@ fn starts_with_name(rest: [Token]) -> Bool {
   match first.role {
     :label => not next.word.gap.ends_clause()
       and (next.is_in_digits() or next.role is :term(:small(_) | :tens(_)))
-    :plain if first.word.text == "no" =>
-      next.is_in_digits() and next.word.gap is :attached | :space | :full_stop
+    :denial => first.word.text == "no"
+      and next.is_in_digits()
+      and next.word.gap is :attached | :space | :full_stop
     :plain | :term(:article) =>
       next.is_in_digits() and next.word.gap is :attached and first.word.text != "x"
     :species(_) | :term(_) | :measure => false

@@ -103,4 +103,23 @@ test "a number that's joined to a word is read only if that's x or a species" {
   expect counted("1O mice") == "1 mouse, ?1O"
 }
 
+test "no means zero" {
+  expect counted("{each("No", "no sign of", "no live or dead", "12 checked, no")} mice")
+    == "0 mouse"
+  expect counted("no evidence of a rat") == "0 rat"
+  expect counted("neither mice nor rats") == "0 mouse, 0 rat"
+}
+
+test "a no that may be about something else never hides a pest" {
+  expect counted("no activity{each(",", ".")} mouse in trap 2") == "1 mouse"
+  expect counted("no bait left as mice ate it") == "1 mouse, ?no"
+  expect counted("No holes or marks from a mouse") == "1 mouse, ?No"
+  expect counted("no more than 5 mice") == "5 mouse"
+}
+
+test "no applies to one species, and the next is listed" {
+  expect counted("no mice or rats") == "0 mouse, 1 rat, ?or"
+  expect counted("no mice. cockroach or rat") == "0 mouse, 1 cockroach, 1 rat"
+}
+
 test "any note can be read" (note: Text) { _ = counted(note) }

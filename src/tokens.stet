@@ -8,6 +8,7 @@ pub type Role =
   | term(Term)
   | label    // A number after it is a name, as in "trap 4".
   | measure  // A number before it isn't a count, as in "5 mm" and "2nd".
+  | denial   // As in "no mice".
   | plain
 
 // A word, or all the words of a species' name. `word` has the first one's text and gap.
@@ -48,6 +49,7 @@ fn role_of(word: Str, previous: Str) -> Role {
     "lot" | "load" | "ton" | "number" if previous is "a" => :term(:vague)
     "trap" | "station" | "room" | "unit" if not determiners.has(previous) => :label
     "number" | "#" => :label
+    "no" | "none" | "neither" | "nor" => :denial
     else => :plain
   }
 }
