@@ -1,0 +1,79 @@
+// Adds up the notes' counts.
+import time { YearMonth }
+import ./counting { Sighting }
+
+// What one note adds. `site` is the key that all of a site's spellings share.
+pub data Visit { site: Text, month: YearMonth, sightings: List<Sighting> }
+
+// One number in the table. A field that's none stands for all sites, all months or all species.
+pub data Cell { site: Text?, month: YearMonth?, species: Int? }
+
+// An i128 has room for as many of the largest count as can fit in memory.
+pub type Tally { totals: Map<Cell, i128> }
+
+pub fn Tally.total(self, cell: Cell) -> i128 { @totals.get(cell) else 0 }
+
+pub fn of(visits: [Visit]) -> Tally {
+  // Every number in the table is the sum of the counts that belong in it.
+  claim every cell: Cell {
+    result.total(cell) == visits.sum(visit => share(visit, cell))
+  }
+
+  var tally = Tally { totals: Map() }
+  for done, visit in visits {
+    invariant every cell: Cell {
+      tally.total(cell) == visits[..done].sum(each => share(each, cell))
+    }
+
+    spec before = tally
+    for at, sighting in visit.sightings {
+      invariant every cell: Cell {
+        tally.total(cell)
+          == before.total(cell) + visit.sightings[..at].sum(seen => count_in(visit, seen, cell))
+      }
+
+      tally.add_to_months(visit.site, visit.month, sighting)
+      tally.add_to_months(none, visit.month, sighting)
+    }
+  }
+
+  tally
+}
+
+fn Tally.add_to_months(edit self, site: Text?, month: YearMonth, sighting: Sighting) {
+  @add(Cell { site, month, species: sighting.species }, sighting.count)
+  @add(Cell { site, month, species: none }, sighting.count)
+  @add(Cell { site, month: none, species: sighting.species }, sighting.count)
+  @add(Cell { site, month: none, species: none }, sighting.count)
+}
+
+fn Tally.add(edit self, cell: Cell, count: Int) { @totals[cell] = @total(cell) + count }
+
+spec fn share(visit: Visit, cell: Cell) -> Int {
+  visit.sightings.sum(seen => count_in(visit, seen, cell))
+}
+
+spec fn count_in(visit: Visit, sighting: Sighting, cell: Cell) -> Int {
+  if belongs(visit, sighting, cell) { sighting.count } else { 0 }
+}
+
+spec fn belongs(visit: Visit, sighting: Sighting, cell: Cell) -> Bool {
+  (cell.site is none or cell.site == visit.site)
+    and (cell.month is none or cell.month == visit.month)
+    and (cell.species is none or cell.species == sighting.species)
+}
+
+pub proof fn site_total_is_the_sum_of_its_notes(visits: [Visit], site: Text) {
+  claim of(visits).total(Cell { site, month: none, species: none })
+    == visits.sum(visit => if visit.site == site {
+      visit.sightings.sum(seen => seen.count)
+    } else {
+      0
+    })
+}
+
+pub proof fn order_changes_no_total(visits: [Visit], reordered: [Visit], cell: Cell) {
+  require is_permutation(visits, reordered)
+
+  claim of(visits).total(cell) == of(reordered).total(cell)
+}

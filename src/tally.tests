@@ -1,0 +1,26 @@
+const april = YearMonth { year: 2026, month: 4 }
+const may = YearMonth { year: 2026, month: 5 }
+
+fn visit(site: Str, month: YearMonth, counts: [(Int, Int)]) -> Visit {
+  sightings =
+    counts.map(((species, count)) => Sighting { species, count, at: 0, quantity_at: none })
+  Visit { site, month, sightings }
+}
+
+test "counts add up by site, month and species" {
+  tally = of([
+    visit("cafe", april, [(0, 1), (1, 2), (0, 4)]),
+    visit("mill", april, [(0, 8)]),
+    visit("cafe", may, [(0, 16)]),
+  ])
+  expect tally.total(Cell { site: "cafe", month: april, species: 0 }) == 5
+  expect tally.total(Cell { site: "cafe", month: none, species: none }) == 23
+  expect tally.total(Cell { site: none, month: april, species: 0 }) == 13
+  expect tally.total(Cell { site: none, month: none, species: none }) == 31
+  expect tally.total(Cell { site: "mill", month: may, species: none }) == 0
+}
+
+test "the largest counts add up exactly" {
+  tally = of([visit("cafe", april, [(0, Int.max_value()), (0, Int.max_value())])])
+  expect "{tally.total(Cell { site: none, month: none, species: 0 })}" == "18446744073709551614"
+}
