@@ -1,0 +1,64 @@
+// Reads the exported notes.
+import csv
+import time { Date }
+import unicode
+
+// `line` is where the note's row starts in the file.
+pub data Note { line: Int, site: Text, date: Date, text: Text }
+
+pub type ExportError =
+  | bad_csv(csv.ParseError)
+  | no_column(Text)
+  | no_site(line: Int)
+  | bad_date(line: Int, cell: Text)
+
+pub fn ExportError.message(self) -> Text {
+  match self {
+    :bad_csv(e) => e.text()
+    :no_column(name) => "the first row has no \"{name}\" column. It needs site, date and note"
+    :no_site(line) => "line {line}: the site is blank"
+    :bad_date(line, cell) => "line {line}: \"{cell}\" isn't a date such as 2026-04-30"
+  }
+}
+
+// Fails at the first row that can't be read, since a table without that row would be wrong.
+pub fn parse(export: Str) -> List<Note> {
+  read_rows(export) catch csv.ParseError(e) { fail ExportError.bad_csv(e) }
+}
+
+fn read_rows(export: Str) -> List<Note> {
+  var reader = csv.named_reader(export, ',')
+  reader.rename_columns(unicode.name_key)
+  site_at = column(reader, "site")
+  date_at = column(reader, "date")
+  text_at = reader.names.find("note")
+    else reader.names.find("notes")
+    else fail ExportError.no_column("note")
+
+  var notes = List<Note>()
+  while reader.next() {
+    if reader.row.all(cell => cell.is_blank()) { continue }  // Spreadsheets export such rows.
+    line = reader.line
+    site = unicode.words(reader.row[site_at]).list().join(" ")
+    if site.is_empty() { fail ExportError.no_site(line) }
+    date = read_date(reader.row[date_at]) else fail ExportError.bad_date(line, reader.row[date_at])
+    notes.push(Note { line, site, date, text: reader.row[text_at] })
+  }
+
+  notes
+}
+
+fn column(reader: csv.Reader, name: Str) -> Size {
+  reader.names.find(name) else fail ExportError.no_column(name)
+}
+
+const before_time = ascii_set("T ")
+
+// A time may follow the date. It's ignored along with its zone, so a note stays in the month that
+// the technician saw.
+fn read_date(cell: Str) -> Date? {
+  Date.parse(try unicode.trim(cell).split_in(before_time).first())
+}
+
+// Spellings of a site that differ only in case or spacing share a key.
+pub fn Note.site_key(self) -> Text { unicode.name_key(@site) }
