@@ -1,0 +1,72 @@
+// Lays out the table of counts, with a row for each site and species, and a column for each month.
+import time { YearMonth }
+import unicode { Align }
+import ./season { CountedNote }
+import ./tally { Cell, Tally, Visit }
+
+// The rows for one site, or for all sites if `site` is none.
+type Block { site: Text?, title: Text, months: Set<YearMonth> = Set(), species: Set<Int> = Set() }
+
+pub fn format(notes: [CountedNote], species_names: [Text]) -> Text {
+  visits = notes.map(counted => Visit {
+    site: counted.note.site_key(),
+    month: counted.note.date.year_month(),
+    sightings: counted.sightings,
+  })
+
+  totals = tally.of(visits)
+  months = Set.of(visits.map(visit => visit.month)).keys().sorted()
+
+  var header: List<Text> = ["Site", "Species"]
+  for month in months { header.push("{month}") }
+  header.push("Total")
+
+  var rows: List<List<Text>> = [header]
+  for at, block in blocks(notes, visits) {
+    if at > 0 { rows.push([]) }
+    for species in block.species.keys().sorted() {
+      rows.push([block.title, species_names[species]] + block.counts(species, months, totals))
+    }
+
+    rows.push([block.title, "All species"] + block.counts(none, months, totals))
+  }
+
+  unicode.format_table(rows, List.filled_by(months.size + 3, at => if at < 2 {
+    Align.left
+  } else {
+    Align.right
+  }))
+}
+
+// A site's title is the first of its spellings in sorted order, so that it doesn't depend on the
+// order of the notes.
+fn blocks(notes: [CountedNote], visits: [Visit]) -> List<Block> {
+  var sites = Map<Text, Block>(), all_sites = Block { site: none, title: "All sites" }
+  for at, visit in visits {
+    spelling = notes[at].note.site
+    edit block =
+      sites.get_or_insert_by(visit.site, () => Block { site: visit.site, title: spelling })
+    if spelling < block.title { block.title = spelling }
+    block.include(visit)
+    all_sites.include(visit)
+  }
+
+  sites.keys().sorted().map(key => sites[key]) + [all_sites]
+}
+
+fn Block.include(edit self, visit: Visit) {
+  @months.add(visit.month)
+  for sighting in visit.sightings { @species.add(sighting.species) }
+}
+
+// A month without notes gets a dash, since a 0 would say that someone looked.
+fn Block.counts(self, species: Int?, months: [YearMonth], totals: Tally) -> List<Text> {
+  var cells = List<Text>()
+  for month in months {
+    count = totals.total(Cell { site: @site, month, species })
+    cells.push(if @months.has(month) { "{count}" } else { "-" })
+  }
+
+  cells.push("{totals.total(Cell { site: @site, month: none, species })}")
+  cells
+}
