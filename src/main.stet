@@ -4,6 +4,7 @@ import io
 import system
 import ./count_table
 import ./notes
+import ./review
 import ./season
 import ./species
 
@@ -44,7 +45,7 @@ fn run(options: Options) {
   all_notes = notes.parse(export) catch e { fail invalid(notes_name, e.message()) }
 
   counted = season.count(all_notes, list)
-  output = count_table.format(counted, list.names)
+  output = count_table.format(counted, list.names) + review.format(counted, list.names)
   io.with_stdout(add => add(output)) catch e {
     fail Failure { exit_code: lost_output, message: "the output is incomplete: {e.text()}" }
   }

@@ -41,6 +41,33 @@ test "the table has each site's counts by month" with scenarios {
   })
 }
 
+test "the spec's example" with scenarios {
+  note = "two german cockroaches in trap 4, several mice droppings, one cockroach near sink"
+  expected = """
+    Site       Species           2026-04  Total
+    Mill       cockroach               1      1
+    Mill       german cockroach        2      2
+    Mill       mouse                   1      1
+    Mill       All species             4      4
+
+    All sites  cockroach               1      1
+    All sites  german cockroach        2      2
+    All sites  mouse                   1      1
+    All sites  All species             4      4
+
+    Notes that mention no known species (1)
+    line 3  Mill  2026-04-09  "all clear"
+
+    Quantities that couldn't be read (1)
+    line 2  Mill  2026-04-02  "several": mouse counted as 1
+
+    """
+  with_tool(() => {
+    expect tally_rows(["Mill,2026-04-02,\"{note}\"", "Mill,2026-04-09,all clear"])
+      == CommandResult { stdout: expected }
+  })
+}
+
 test "an export with no notes has a total of zero" with scenarios {
   with_tool(() => {
     expect tally_rows([]).stdout == "Site       Species      Total\nAll sites  All species      0\n"
