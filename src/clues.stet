@@ -100,7 +100,8 @@ fn Finder.read_phrase(edit self, rest: [Token]) -> Int {
   // A suffix, as in "100s" or "one-way", leaves the phrase without a value. "3x" is just 3.
   while is_suffix(rest, size) and rest[size].word.text != "x" { size += 1 }
   @hint = none
-  @clues.push(:quantity(@quantity(rest[..size], value_of(rest[..size]))))
+  quantity = @quantity(rest[..size], value_of(rest[..size]))
+  @clues.push(:quantity(Quantity { ..quantity, is_far: not is_species_near(rest[size..]) }))
   size
 }
 
@@ -112,6 +113,16 @@ fn Finder.quantity(self, phrase: [Token], count: Count?) -> Quantity {
 fn in_clause(rest: [Token], at: Int) -> read Token? {
   token = try rest.get(at)
   if token.word.gap.ends_clause() { none } else { token }
+}
+
+// Whether a species comes after at most two words, as in "3 large dead rats".
+fn is_species_near(rest: [Token]) -> Bool {
+  for at in 0..=2 {
+    token = in_clause(rest, at) else return false
+    if token.role is :species(_) { return true }
+  }
+
+  false
 }
 
 fn is_suffix(rest: [Token], at: Int) -> Bool {

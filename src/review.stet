@@ -6,17 +6,23 @@ import ./season { CountedNote }
 // Each list has a heading, and is left out if it's empty.
 pub fn format(notes: [CountedNote], species_names: [Text]) -> Text {
   var no_species = List<List<Text>>(), unread = List<List<Text>>()
+  var doubtful = List<List<Text>>()
   for counted in notes {
     if counted.sightings.is_empty() { no_species.push(row(counted, quote(counted.note.text))) }
     for (quantity, sighting) in quantities(counted) {
+      detail = "{quote(quantity.text)}: {effect(sighting, species_names)}"
       if quantity.count is none {
-        unread.push(row(counted, "{quote(quantity.text)}: {effect(sighting, species_names)}"))
+        unread.push(row(counted, detail))
+      } else if not counted.sightings.is_empty() and (quantity.is_far or sighting is none) {
+        // By the rules, "12 traps, mouse in one" is twelve mice, and "mice: 3" is one.
+        doubtful.push(row(counted, detail))
       }
     }
   }
 
   section("Notes that mention no known species", no_species)
     + section("Quantities that couldn't be read", unread)
+    + section("Numbers to check, which weren't next to a species", doubtful)
 }
 
 // Each of a note's quantities, with the sighting that it applied to.

@@ -30,6 +30,24 @@ test "notes without species and unread quantities are listed in the file's order
   ]) == expected
 }
 
+test "a number that may have been misapplied is listed" {
+  expected = """
+
+    Numbers to check, which weren't next to a species (4)
+    line 2  Mill  2026-04-01  "12": mouse counted as 12
+    line 3  Mill  2026-04-02  "3": applied to no species
+    line 4  Mill  2026-04-03  "6": applied to no species
+    line 5  Mill  2026-04-04  "two": rat counted as 2
+
+    """
+  expect review([
+    "Mill,2026-04-01,\"12 traps, mouse seen\"",
+    "Mill,2026-04-02,mice: 3",
+    "Mill,2026-04-03,6 traps 3 large dead rats in trap 4",
+    "Mill,2026-04-04,two holes chewed by rats",
+  ]) == expected
+}
+
 test "a note can't send escapes to the terminal" {
   expect not review(["M\u{1b}[2J,2026-04-01,\u{1b}[2J"]).contains("\u{1b}")
 }
