@@ -13,6 +13,7 @@ data Options {
   species: cli.File,  // the species list: on each line, a name and its variants, between commas
   // a CSV file with the columns site, date and note, or - for standard input
   notes: cli.FileOrDash,
+  each_note: Bool,  // also print what each note counted
 }
 
 Options is cli.Cli { species as "-s --species FILE", notes as "NOTES" }
@@ -45,7 +46,8 @@ fn run(options: Options) {
   all_notes = notes.parse(export) catch e { fail invalid(notes_name, e.message()) }
 
   counted = season.count(all_notes, list)
-  output = count_table.format(counted, list.names) + review.format(counted, list.names)
+  var output = count_table.format(counted, list.names) + review.format(counted, list.names)
+  if options.each_note { output += review.format_each_note(counted, list.names) }
   io.with_stdout(add => add(output)) catch e {
     fail Failure { exit_code: lost_output, message: "the output is incomplete: {e.text()}" }
   }

@@ -68,6 +68,22 @@ test "the spec's example" with scenarios {
   })
 }
 
+test "--each-note adds every note's counts" with scenarios {
+  input = "site,date,note\nMill,2026-04-02,2 mice and cockroaches\nCafe,2026-04-09,clear\n"
+  added = """
+
+    Counts in each note (2)
+    line 2  Mill  2026-04-02  2 mouse, 1 cockroach
+    line 3  Cafe  2026-04-09  no known species
+
+    """
+  with_tool(() => {
+    plain = run_command("-s pests -", input: input).stdout
+    expect run_command("-s pests - --each-note", input: input)
+      == CommandResult { stdout: plain + added }
+  })
+}
+
 test "an export with no notes has a total of zero" with scenarios {
   with_tool(() => {
     expect tally_rows([]).stdout == "Site       Species      Total\nAll sites  All species      0\n"

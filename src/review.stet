@@ -25,6 +25,14 @@ pub fn format(notes: [CountedNote], species_names: [Text]) -> Text {
     + section("Numbers to check, which weren't next to a species", doubtful)
 }
 
+// Shows where the table's totals come from.
+pub fn format_each_note(notes: [CountedNote], species_names: [Text]) -> Text {
+  section("Counts in each note", notes.map(counted => {
+    counts = counted.sightings.map(seen => "{seen.count} {species_names[seen.species]}")
+    row(counted, if counts.is_empty() { "no known species" } else { counts.join(", ") })
+  }))
+}
+
 // Each of a note's quantities, with the sighting that it applied to.
 fn quantities(counted: CountedNote) -> List<(Quantity, Sighting?)> {
   by_quantity = Map.of(counted.sightings, sighting => (sighting.quantity_at, sighting))
