@@ -123,3 +123,21 @@ test "no applies to one species, and the next is listed" {
 }
 
 test "any note can be read" (note: Text) { _ = counted(note) }
+
+// Random text seldom has these, and it's their combinations that could trip the finder.
+const fragments: List<Text> = [
+  "mice", "german", "cockroaches", "two", "spotted", "mite", "twenty", "hundred", "dozen", "half",
+  "a", "and", "or", "no", "of", "few", "trap", "#", "x", "cm", "é", "4", "9223372036854775807",
+]
+
+const separators: List<Text> = [" ", " ", " ", "", "-", ", ", ". ", "\n"]
+
+test "any mix of the finder's words can be read" (picks: List<(u8, u8)>) {
+  var note = ""
+  for (fragment, separator) in picks {
+    note.add(fragments[Int(fragment) % fragments.size])
+    note.add(separators[Int(separator) % separators.size])
+  }
+
+  expect counted("{note}. Seven rats").contains("7 rat")
+}
