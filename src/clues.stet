@@ -62,9 +62,7 @@ fn Finder.read(edit self, rest: [Token]) -> Int {
 fn Finder.read_name(edit self, rest: [Token]) -> Int {
   var size = 2
   while is_suffix(rest, size) { size += 1 }
-  if @clues.last() is not some(:quantity(_)) and @hint is none {
-    @hint = @quantity(rest[..size], none)
-  }
+  if @clues.last() is not some(:quantity(_)) { @hint = @quantity(rest[..size], none) }
 
   size
 }
@@ -95,7 +93,10 @@ const words_after_denial: List<Text> = [
 
 fn Finder.read_phrase(edit self, rest: [Token]) -> Int {
   var size = phrase_size(rest)
-  if in_clause(rest, size)?.role == :measure { return size + 1 }
+
+  // A phrase such as "2 three" before "inch" may hold a count too, so it's kept to be listed.
+  is_one_number = size == 1 or value_of(rest[..size]) is not none
+  if is_one_number and in_clause(rest, size)?.role == :measure { return size + 1 }
 
   // A suffix, as in "100s" or "one-way", leaves the phrase without a value. "3x" is just 3.
   while is_suffix(rest, size) and rest[size].word.text != "x" { size += 1 }

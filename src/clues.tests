@@ -85,6 +85,7 @@ test "a number that names a trap isn't a quantity" {
 
 test "a trap's number that could be a quantity is listed" {
   expect counted("trap 4 mice") == "1 mouse, ?trap 4"
+  expect counted("set a new trap 3 mice caught") == "1 mouse, ?trap 3"
   expect counted("unit 4b had mice") == "1 mouse, ?unit 4b"
 }
 
@@ -94,6 +95,7 @@ test "a number after a trap can still be a quantity" {
 
 test "a measure isn't a quantity" {
   expect counted("{each("2nd floor", "at 10:30 am", "after two weeks", "80%")} mice") == "1 mouse"
+  expect counted("2 three-inch cockroaches") == "1 cockroach, ?2 three-inch"
   expect counted("two 5 cm cockroaches") == "2 cockroach"
 }
 

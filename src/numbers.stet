@@ -70,7 +70,7 @@ fn read_digits(word: Str) -> Count? {
 // or 23.
 pub fn value_of(phrase: [Term]) -> Count? {
   match phrase {
-    [:half, :scale(12)] | [:half, :article, :scale(12)] => 6
+    [:half, :scale(12)] | [:article, :half, :scale(12)] | [:half, :article, :scale(12)] => 6
     [:article] => 1
     else => value_with_scales(phrase, [1_000_000, 1000, 100, 12])
   }

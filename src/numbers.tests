@@ -12,7 +12,7 @@ test "digits" {
 test "groups" {
   expect read(each("a", "an", "single")) == 1
   expect read(each("pair", "couple")) == 2
-  expect read(each("half a dozen", "half dozen")) == 6
+  expect read(each("half a dozen", "half dozen", "a half dozen")) == 6
   expect read(each("dozen", "a dozen")) == 12
   expect read(each("two dozen", "2 dozen")) == 24
   expect read("a hundred and five") == 105
