@@ -6,6 +6,10 @@
 - **Which of two quantities before one species counts?** Here it's the nearer one.
 - **What is "several" worth?** Here it's a quantity that can't be read: it's listed, and its species
   counts as one.
+- **Should a number reach a species that it plainly isn't about?** The spec's rule makes "12 traps,
+  mouse seen" twelve mice, and "mice: 3" one. It's followed, and such numbers are listed to check.
+- **Should "no mice or rats" count a rat?** By the spec it does, since a quantity applies to one
+  species. It's followed, and the "or" is listed as a quantity that couldn't be read.
 
 ## Rules that must always hold
 1. A mention of a longer name, such as german cockroach, is never also counted as a shorter name
@@ -16,3 +20,40 @@
 5. Reordering the notes never changes any total.
 6. Nothing is passed over in silence: a note with no known species is marked, a quantity that can't
    be read is listed, and a row that can't be read stops the run.
+
+## Other rules
+Names
+- Names match whole words, whatever the case or spacing. A hyphen or a line break is like a space.
+  A name only runs over other punctuation if it has some there itself, as "B. germanica" does.
+- A name that overlaps a longer one in a note isn't counted. Of two as long, the first is.
+- A quantity word inside a name, as in "two-spotted mite", is part of the name.
+- The list is refused if it's empty, if two species share a name, or if a name has no letter or has
+  a tab or one of `: ; | =`.
+
+Sentences
+- A sentence ends at `.`, `!`, `?` or a line break, except inside a name or a number such as 2.5.
+  An abbreviation's period ends one too. A clause ends at any other punctuation, such as `,` or `;`.
+
+Quantities
+- These are read: digits (1200 or 1,200), English number words, "single", "pair" and "couple" (2),
+  "dozen", "half a dozen", "3x" and "x3". "About", "at least" and the like are ignored.
+- These can't be read: vague words such as "several" or "a lot", ranges, fractions, decimals, dates,
+  times, a number joined to another word ("100s") and one above 2^63 - 1. Each is listed, even if no
+  species follows. A misspelled number word is just an ordinary word.
+- "A" and "an" mean one if a species is next in their clause.
+- "No", "none", "neither" and "nor" mean zero if only words such as "sign of" or "live" come before
+  the species. With other words between, they can't be read. They don't reach past their clause. No
+  other negation is understood, so "didn't see mice" is one mouse.
+- A number straight after "trap", "station", "room", "unit", "number", "no." or "#", or joined to
+  the end of a word ("B12"), is a name. If a species follows in its clause with no other quantity,
+  as in "trap 4 mice", it's listed as unread. After "the trap" or "a trap", a number is a quantity.
+- A number before a unit or an ordinal's ending ("5 cm", "two weeks", "10 am", "2nd") is ignored.
+- In a note with a species, a number is listed to check if it applied to none, or if punctuation or
+  more than two words came between it and its species.
+
+Rows and the table
+- A row with a blank site, a bad date or the wrong number of cells stops the run. A wholly blank row
+  is skipped, and repeated rows all count. A time after the date is ignored, with its zone.
+- Sites that differ only in case or spacing are one site. Sites and months are sorted, and species
+  are in the list's order. A site has a row for each species that its notes mention.
+- The lists give a note by the line of the file that it starts on, in the file's order.
