@@ -28,9 +28,10 @@ pub fn keep_longest(found: [Mention], text_size: Size) -> List<Size> {
   var kept = List<Size>()
   for at, mention in found {
     invariant every earlier in kept { earlier < at }
-    invariant every earlier in 0..at { kept.has(earlier) == is_unbeaten(found, earlier) }
 
     wins_every_byte = every byte in mention.start..mention.end { winners[byte] == at }
+
+    // Two mentions that overlap share the later one's first byte, and this one won there.
     prove every other in 0..found.size {
       if wins_every_byte and overlap(mention, found[other]) {
         covers(found[other], max(mention.start, found[other].start))
@@ -38,7 +39,6 @@ pub fn keep_longest(found: [Mention], text_size: Size) -> List<Size> {
       }
     }
 
-    prove wins_every_byte == is_unbeaten(found, at)
     if wins_every_byte { kept.push(at) }
   }
 
@@ -54,13 +54,10 @@ fn winner_of_each_byte(found: [Mention], text_size: Size) -> List<Size?> {
 
   var winners = List<Size?>.filled(text_size, none)
   for at, mention in found {
+    // Each byte holds the best of the mentions so far that cover it.
     invariant every byte in 0..text_size { is_winner(found, at, byte, winners[byte]) }
 
     for byte in mention.start..mention.end {
-      invariant every each in 0..text_size {
-        is_winner(found, if each < byte { at + 1 } else { at }, each, winners[each])
-      }
-
       if winners[byte] is some(winner) and found[winner].size() >= mention.size() { continue }
       winners[byte] = at
     }

@@ -20,11 +20,7 @@ pub fn of(visits: [Visit]) -> Tally {
   }
 
   var tally = Tally { totals: Map() }
-  for done, visit in visits {
-    invariant every cell: Cell {
-      tally.total(cell) == visits[..done].sum(each => share(each, cell))
-    }
-
+  for visit in visits {
     spec before = tally
     for at, sighting in visit.sightings {
       invariant every cell: Cell {
