@@ -116,3 +116,61 @@ test "a reader that goes away ends the tool with 141" with scenarios {
     expect process.wait_for_exit(1m) == 141
   })
 }
+
+const pests_with_unit_in_name = """
+  cockroach, cockroaches, roach, roaches
+  german cockroach, german roaches, G roaches
+  mouse, mice
+  rat, rats
+  ant, ants
+  fly, flies
+  """
+
+fn expect_each_note(rows: Str, expected: Str) {
+  with_tool(() => {
+    write_file("species", pests_with_unit_in_name)
+    write_file("notes", "site,date,note\n{rows}\n")
+    expect run_command("--species species notes --each-note") == CommandResult { stdout: expected }
+  })
+}
+
+test "trap codes that begin with a unit aren't counted as animals" with scenarios {
+  rows = """
+    Mill,2026-04-01,ST4 mouse droppings
+    Mill,2026-04-02,FT12 flies
+    Mill,2026-04-03,G12 mice
+    Mill,2026-04-04,M3 2 rats
+    Mill,2026-04-05,"ST4, x3 mice"
+    Mill,2026-04-06,3 in FT12 were flies
+    """
+  expected = """
+    Site       Species      2026-04  Total
+    Mill       mouse              5      5
+    Mill       rat                2      2
+    Mill       fly                4      4
+    Mill       All species       11     11
+
+    All sites  mouse              5      5
+    All sites  rat                2      2
+    All sites  fly                4      4
+    All sites  All species       11     11
+
+    Quantities that couldn't be read (3)
+    line 2  Mill  2026-04-01  "ST4": mouse counted as 1
+    line 3  Mill  2026-04-02  "FT12": fly counted as 1
+    line 4  Mill  2026-04-03  "G12": mouse counted as 1
+
+    Numbers to check, which weren't next to a species (1)
+    line 7  Mill  2026-04-06  "3": fly counted as 3
+
+    Counts in each note (6)
+    line 2  Mill  2026-04-01  1 mouse
+    line 3  Mill  2026-04-02  1 fly
+    line 4  Mill  2026-04-03  1 mouse
+    line 5  Mill  2026-04-04  2 rat
+    line 6  Mill  2026-04-05  3 mouse
+    line 7  Mill  2026-04-06  3 fly
+
+    """
+  expect_each_note(rows, expected)
+}
