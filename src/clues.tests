@@ -134,12 +134,44 @@ const fragments: List<Text> = [
 
 const separators: List<Text> = [" ", " ", " ", "", "-", ", ", ". ", "\n"]
 
-test "any mix of the finder's words can be read" (picks: List<(u8, u8)>) {
-  var note = ""
-  for (fragment, separator) in picks {
-    note.add(fragments[Int(fragment) % fragments.size])
-    note.add(separators[Int(separator) % separators.size])
-  }
+type Picks = List<(u8, u8)>
 
-  expect counted("{note}. Seven rats").contains("7 rat")
+fn pick(choices: [Text], n: u8) -> Text { choices[Int(n) % choices.size] }
+
+fn mix(picks: Picks) -> Text {
+  picks.map(((word, separator)) => pick(fragments, word) + pick(separators, separator)).join("")
+}
+
+test "any mix of the finder's words can be read" (picks: Picks) {
+  expect counted("{mix(picks)}. Seven rats").contains("7 rat")
+}
+
+// The units are written out again here, so that a slip in the code's list shows.
+const unit_words: List<Text> = """
+  st nd rd th am pm mm cm inch inches ft feet kg oz ml hour hours day days week weeks month months
+  """.words()
+  .map(word => "{word}")
+
+// Everything that the counts and the lists are made from, with `code` quoted as "B12".
+fn clues_with_code(before: Str, code: Str, after: Str) -> List<Clue> {
+  find("{before}{code}{after}", species.parse(pests)).map(clue => match clue {
+    :quantity(quantity) =>
+      :quantity(Quantity { ..quantity, text: quantity.text.replace(code, "B12") })
+    else => clue
+  })
+}
+
+fn expect_same_as_b12(before: Str, letters: Str, after: Str) {
+  expect clues_with_code(before, "{letters}12", after) == clues_with_code(before, "B12", after)
+}
+
+test "every unit makes a code like B12, even after a number" {
+  before = each("", "3 ", "3", "three ", "several ", "3 in ", "no ", "a ", "trap ", "5 kg ")
+  after = each(" mice", ", mice", " 2 mice", "b mice", " day mice", " ST4 mice")
+  for unit in unit_words { expect_same_as_b12(before, unit.upper_ascii(), after) }
+}
+
+test "a code is read as B12 would be, in any note" (before: Picks, unit: u8, after: Picks) {
+  letters = pick(unit_words, unit).upper_ascii()
+  expect_same_as_b12("{mix(before)} ", letters, " {mix(after)} mice")
 }
