@@ -10,6 +10,9 @@
   mouse seen" twelve mice, and "mice: 3" one. It's followed, and such numbers are listed to check.
 - **Should "no mice or rats" count a rat?** By the spec it does, since a quantity applies to one
   species. It's followed, and the "or" is listed as a quantity that couldn't be read.
+- **Is the "ft2" of "20 ft2 ants" a unit or a code?** It looks just like the one in "3 FT2 mice",
+  so it's a code, and that's twenty ants. A hyphen joins too ("ST-4"), so "5 kg-3 mice" is five.
+  Only a range with a unit at each end, such as "5 kg-10 kg" or "9am-5pm", is a measure.
 
 ## Rules that must always hold
 1. A mention of a longer name, such as german cockroach, is never also counted as a shorter name
@@ -20,6 +23,7 @@
 5. Reordering the notes never changes any total.
 6. Nothing is passed over in silence: a note with no known species is marked, a quantity that can't
    be read is listed, and a row that can't be read stops the run.
+7. A code such as "ST4" or "G12" counts the same as "B12" would in its place.
 
 ## Other rules
 Names
@@ -45,8 +49,9 @@ Quantities
   the species. With other words between, they can't be read. They don't reach past their clause. No
   other negation is understood, so "didn't see mice" is one mouse.
 - A number straight after "trap", "station", "room", "unit", "number", "no." or "#", or joined to
-  the end of a word ("B12"), is a name. If a species follows in its clause with no other quantity,
-  as in "trap 4 mice", it's listed as unread. After "the trap" or "a trap", a number is a quantity.
+  the end of a word ("B12"), even a unit ("ST4"), is a name. If a species follows in its clause with
+  no other quantity, as in "trap 4 mice", it's listed as unread. After "the trap" or "a trap", a
+  number is a quantity.
 - A number before a unit or an ordinal's ending ("5 cm", "two weeks", "10 am", "2nd") is ignored.
 - In a note with a species, a number is listed to check if it applied to none, or if punctuation or
   more than two words came between it and its species.

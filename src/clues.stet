@@ -96,7 +96,7 @@ fn Finder.read_phrase(edit self, rest: [Token]) -> Int {
 
   // A phrase such as "2 three" before "inch" may hold a count too, so it's kept to be listed.
   is_one_number = size == 1 or value_of(rest[..size]) is not none
-  if is_one_number and in_clause(rest, size)?.role == :measure { return size + 1 }
+  if is_one_number and end_of_unit(rest, size) is some(end) { return end }
 
   // A suffix, as in "100s" or "one-way", leaves the phrase without a value. "3x" is just 3.
   while is_suffix(rest, size) and rest[size].word.text != "x" { size += 1 }
@@ -130,7 +130,21 @@ fn is_suffix(rest: [Token], at: Int) -> Bool {
   rest.get(at) is some(token) and token.word.gap is :attached and token.role is not :species(_)
 }
 
-// As in "trap 4", "trap four", "no. 4" and "B12", but not "x3".
+// Where the unit at `from` ends, if there's one there. The "ST" of "3 ST4 mice" starts a name
+// instead. But the "kg-10" of "5 kg-10 kg" is no name, and the whole range is taken.
+fn end_of_unit(rest: [Token], from: Int) -> Int? {
+  var at = from
+  while in_clause(rest, at)?.role == :measure {
+    if not starts_with_name(rest[at..]) { return at + 1 }
+    has_hyphen = rest[at].word.end < rest[at + 1].word.start
+    if not has_hyphen { break }
+    at += 2
+  }
+
+  none
+}
+
+// As in "trap 4", "trap four", "no. 4", "B12" and "ST4", but not "x3" or "80%-3".
 fn starts_with_name(rest: [Token]) -> Bool {
   [first, next, ..] = rest else return false
   match first.role {
@@ -139,9 +153,9 @@ fn starts_with_name(rest: [Token]) -> Bool {
     :denial => first.word.text == "no"
       and next.is_in_digits()
       and next.word.gap is :attached | :space | :full_stop
-    :plain | :term(:article) =>
-      next.is_in_digits() and next.word.gap is :attached and first.word.text != "x"
-    :species(_) | :term(_) | :measure => false
+    :plain | :measure | :term(:article) =>
+      next.is_in_digits() and next.word.gap is :attached and first.word.text is not "x" | "%" | "°"
+    :species(_) | :term(_) => false
   }
 }
 

@@ -99,6 +99,16 @@ test "a measure isn't a quantity" {
   expect counted("two 5 cm cockroaches") == "2 cockroach"
 }
 
+test "a hyphen after a unit makes a code, unless it's in a range" {
+  expect counted("ST-4 mice") == "1 mouse, ?ST-4"
+  expect counted("3 {each("ST-4", "ST-4 FT-12")} mice") == "3 mouse"
+  expect counted("{each("5 kg-10 kg", "9am-5pm", "1st-3rd", "2 cm-4 cm-6 cm")} mice") == "1 mouse"
+}
+
+test "a sign doesn't make a code" {
+  expect counted("80{each("%", "°")}{each("", "-")}3 mice") == "3 mouse"
+}
+
 test "a number that's joined to a word is read only if that's x or a species" {
   expect counted(each("3mice", "3x mice", "x3 mice", "3 x mice")) == "3 mouse"
   expect counted("100s of mice") == "1 mouse, ?100s"

@@ -32,3 +32,14 @@ awk 'BEGIN {
 }' > notes
 "$PROGRAM" --species species notes > out
 expect_total 600001
+
+# A range of 200,000 measures, and then one that turns out to be a number and a run of codes.
+awk 'BEGIN {
+  printf "site,date,note\nMill,2026-04-01,"
+  for (i = 0; i < 200000; i++) printf "5 cm-"
+  printf "5 cm mice. "
+  for (i = 0; i < 200000; i++) printf "3 ST-"
+  print "3 mice"
+}' > notes
+"$PROGRAM" --species species notes > out
+expect_total 4
