@@ -174,3 +174,158 @@ test "trap codes that begin with a unit aren't counted as animals" with scenario
     """
   expect_each_note(rows, expected)
 }
+
+test "pounds, grams and minutes aren't counted as animals" with scenarios {
+  rows = """
+    Mill,2026-04-01,Used 5 lb rat bait
+    Mill,2026-04-02,Applied 15 grams for roaches
+    Mill,2026-04-03,Within 10 minutes saw mice
+    Mill,2026-04-04,Used 5 kg rat bait
+    """
+  expected = """
+    Site       Species      2026-04  Total
+    Mill       cockroach          1      1
+    Mill       mouse              1      1
+    Mill       rat                2      2
+    Mill       All species        4      4
+
+    All sites  cockroach          1      1
+    All sites  mouse              1      1
+    All sites  rat                2      2
+    All sites  All species        4      4
+
+    Counts in each note (4)
+    line 2  Mill  2026-04-01  1 rat
+    line 3  Mill  2026-04-02  1 cockroach
+    line 4  Mill  2026-04-03  1 mouse
+    line 5  Mill  2026-04-04  1 rat
+
+    """
+  expect_each_note(rows, expected)
+}
+
+test "a unit is read in any case, with or without a space" with scenarios {
+  rows = """
+    Mill,2026-04-01,Applied 30g gel for roaches
+    Mill,2026-04-02,Applied 30 G gel bait for roaches
+    Mill,2026-04-03,Sprayed 1.5 Gallons for ants
+    Mill,2026-04-04,"Sprayed twenty-five litres, 12 ants seen"
+    Mill,2026-04-05,200 sq ft ants
+    Mill,2026-04-06,2 fl oz for flies
+    Mill,2026-04-07,"Temp 72F, ants at door"
+    Mill,2026-04-08,Temp 22 C ants at door
+    """
+  expected = """
+    Site       Species      2026-04  Total
+    Mill       cockroach          2      2
+    Mill       ant               16     16
+    Mill       fly                1      1
+    Mill       All species       19     19
+
+    All sites  cockroach          2      2
+    All sites  ant               16     16
+    All sites  fly                1      1
+    All sites  All species       19     19
+
+    Counts in each note (8)
+    line 2  Mill  2026-04-01  1 cockroach
+    line 3  Mill  2026-04-02  1 cockroach
+    line 4  Mill  2026-04-03  1 ant
+    line 5  Mill  2026-04-04  12 ant
+    line 6  Mill  2026-04-05  1 ant
+    line 7  Mill  2026-04-06  1 fly
+    line 8  Mill  2026-04-07  1 ant
+    line 9  Mill  2026-04-08  1 ant
+
+    """
+  expect_each_note(rows, expected)
+}
+
+test "a unit inside a listed name is part of the name" with scenarios {
+  rows = """
+    Mill,2026-04-01,5 G roaches
+    Mill,2026-04-02,5 g gel for 7 G roaches
+    Mill,2026-04-03,two 1 lb rats
+    """
+  expected = """
+    Site       Species           2026-04  Total
+    Mill       german cockroach       12     12
+    Mill       rat                     2      2
+    Mill       All species            14     14
+
+    All sites  german cockroach       12     12
+    All sites  rat                     2      2
+    All sites  All species            14     14
+
+    Counts in each note (3)
+    line 2  Mill  2026-04-01  5 german cockroach
+    line 3  Mill  2026-04-02  7 german cockroach
+    line 4  Mill  2026-04-03  2 rat
+
+    """
+  expect_each_note(rows, expected)
+}
+
+test "a number before any other word is a quantity" with scenarios {
+  rows = """
+    Mill,2026-04-01,3 large rats
+    Mill,2026-04-02,4 bags rat bait
+    Mill,2026-04-03,6 grey mice in yard
+    Mill,2026-04-04,In the yard 2 rats
+    Mill,2026-04-05,"Used 5 lb, 3 mice seen"
+    """
+  expected = """
+    Site       Species      2026-04  Total
+    Mill       mouse              9      9
+    Mill       rat                9      9
+    Mill       All species       18     18
+
+    All sites  mouse              9      9
+    All sites  rat                9      9
+    All sites  All species       18     18
+
+    Counts in each note (5)
+    line 2  Mill  2026-04-01  3 rat
+    line 3  Mill  2026-04-02  4 rat
+    line 4  Mill  2026-04-03  6 mouse
+    line 5  Mill  2026-04-04  2 rat
+    line 6  Mill  2026-04-05  3 mouse
+
+    """
+  expect_each_note(rows, expected)
+}
+
+test "measures are neither in the table nor in the lists" with scenarios {
+  rows = """
+    Cafe,2026-04-02,Placed 4 lbs of bait for rats. 2 dead rats 20 m from dock
+    Cafe,2026-05-02,Sprayed 2 gal
+    Mill,2026-05-09,"3 nights of mice, several ants on a 6 foot trail"
+    """
+  expected = """
+    Site       Species      2026-04  2026-05  Total
+    Cafe       rat                3        0      3
+    Cafe       All species        3        0      3
+
+    Mill       mouse              -        1      1
+    Mill       ant                -        1      1
+    Mill       All species        -        2      2
+
+    All sites  mouse              0        1      1
+    All sites  rat                3        0      3
+    All sites  ant                0        1      1
+    All sites  All species        3        2      5
+
+    Notes that mention no known species (1)
+    line 3  Cafe  2026-05-02  "Sprayed 2 gal"
+
+    Quantities that couldn't be read (1)
+    line 4  Mill  2026-05-09  "several": ant counted as 1
+
+    Counts in each note (3)
+    line 2  Cafe  2026-04-02  1 rat, 2 rat
+    line 3  Cafe  2026-05-02  no known species
+    line 4  Mill  2026-05-09  1 mouse, 1 ant
+
+    """
+  expect_each_note(rows, expected)
+}
