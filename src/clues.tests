@@ -159,8 +159,35 @@ test "any mix of the finder's words can be read" (picks: Picks) {
 // The units are written out again here, so that a slip in the code's list shows.
 const unit_words: List<Text> = """
   st nd rd th am pm mm cm inch inches ft feet kg oz ml hour hours day days week weeks month months
+  mg g gram grams kgs kilo kilos kilogram kilograms ounce ounces lb lbs pound pounds
+  l litre litres liter liters gal gals gallon gallons qt quart quarts pint pints fl
+  m metre metres meter meters foot yd yds yard yards sq square
+  min mins minute minutes hr hrs night nights wk wks yr yrs year years
+  f c degree degrees percent
   """.words()
   .map(word => "{word}")
+
+const units: List<Text> = unit_words + ["%", "°"]
+
+test "a number before any unit is neither counted nor listed" {
+  number = each("5", "5 ", "5-", "1.5 ", "2-3 ", "twenty-five ", "two dozen ")
+  list = species.parse(pests)
+  for unit in units {
+    for spelling in [unit, unit.upper_ascii()] {
+      expect find("Used {number}{spelling} rat bait", list) == find("Used rat bait", list)
+    }
+  }
+}
+
+fn sightings_in(note: Str) -> List<(Int, Int)> {
+  counting.sightings(find(note, species.parse(pests))).map(seen => (seen.species, seen.count))
+}
+
+test "the size of a measure changes no count, in any note" (before: Picks, unit: u8, after: Picks) {
+  (one, other) = each(("37", "41"), ("37 ", "41 "), ("seven ", "eight "))
+  rest = "{pick(units, unit)} {mix(after)} mice"
+  expect sightings_in("{mix(before)} {one}{rest}") == sightings_in("{mix(before)} {other}{rest}")
+}
 
 // Everything that the counts and the lists are made from, with `code` quoted as "B12".
 fn clues_with_code(before: Str, code: Str, after: Str) -> List<Clue> {
