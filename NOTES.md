@@ -10,9 +10,11 @@
   mouse seen" twelve mice, and "mice: 3" one. It's followed, and such numbers are listed to check.
 - **Should "no mice or rats" count a rat?** By the spec it does, since a quantity applies to one
   species. It's followed, and the "or" is listed as a quantity that couldn't be read.
-- **Is the "ft2" of "20 ft2 ants" a unit or a code?** It looks just like the one in "3 FT2 mice",
+- **Is the "m2" of "20 m2 ants" a unit or a code?** It looks just like the one in "3 M2 mice",
   so it's a code, and that's twenty ants. A hyphen joins too ("ST-4"), so "5 kg-3 mice" is five.
   Only a range with a unit at each end, such as "5 kg-10 kg" or "9am-5pm", is a measure.
+- **Is "2 1/2 lb rat bait" one measure?** Here it's two numbers, as "two 1 lb rats" is, so it counts
+  two rats. "2.5 lb" and "2½ lb" are one measure.
 
 ## Rules that must always hold
 1. A mention of a longer name, such as german cockroach, is never also counted as a shorter name
@@ -24,13 +26,14 @@
 6. Nothing is passed over in silence: a note with no known species is marked, a quantity that can't
    be read is listed, and a row that can't be read stops the run.
 7. A code such as "ST4" or "G12" counts the same as "B12" would in its place.
+8. A number straight before a listed unit never becomes a count of animals.
 
 ## Other rules
 Names
 - Names match whole words, whatever the case or spacing. A hyphen or a line break is like a space.
   A name only runs over other punctuation if it has some there itself, as "B. germanica" does.
 - A name that overlaps a longer one in a note isn't counted. Of two as long, the first is.
-- A quantity word inside a name, as in "two-spotted mite", is part of the name.
+- A quantity word or a unit inside a name, as in "two-spotted mite" or "G roaches", is part of it.
 - The list is refused if it's empty, if two species share a name, or if a name has no letter or has
   a tab or one of `: ; | =`.
 
@@ -52,7 +55,8 @@ Quantities
   the end of a word ("B12"), even a unit ("ST4"), is a name. If a species follows in its clause with
   no other quantity, as in "trap 4 mice", it's listed as unread. After "the trap" or "a trap", a
   number is a quantity.
-- A number before a unit or an ordinal's ending ("5 cm", "two weeks", "10 am", "2nd") is ignored.
+- A number before one of README.md's units ("5 cm", "30g", "two weeks", "10 am", "2nd") is ignored.
+  A phrase that isn't one number, as in "two or three lb", is listed as unread.
 - In a note with a species, a number is listed to check if it applied to none, or if punctuation or
   more than two words came between it and its species.
 

@@ -48,8 +48,22 @@ a file that can't be read, and 3 if the output was lost. After 1 or 2 there's no
 ## How a note is counted
 The longest name wins. A quantity, such as 3, "twenty-five", "a dozen" or "no", applies only to the
 nearest species after it in its sentence. A species counts as one if it has no quantity, or one that
-can't be read, such as "several" or "2-3". The 4 of "trap 4" isn't a quantity. NOTES.md has the
-details.
+can't be read, such as "several" or "2-3". The 4 of "trap 4", or of a code such as "B4" or "ST4",
+isn't a quantity. NOTES.md has the details.
+
+A number straight before one of these units is neither counted nor listed, in any case and with or
+without a space, as in "30g" or "5 LB". "(s)" means both forms.
+
+- **Weight:** mg, g, gram(s), kg(s), kilo(s), kilogram(s), oz, ounce(s), lb(s), pound(s)
+- **Volume:** ml, l, litre(s), liter(s), gal(s), gallon(s), qt, quart(s), pint(s), fl
+- **Size:** mm, cm, m, metre(s), meter(s), inch, inches, ft, foot, feet, yd(s), yard(s), sq, square
+- **Time:** am, pm, min(s), minute(s), hr(s), hour(s), day(s), night(s), wk(s), week(s), month(s),
+  yr(s), year(s)
+- **Other:** °, f, c, degree(s), %, percent
+- **Endings of ordinals:** st, nd, rd, th
+
+A number before any other word is taken as a quantity, so "4 bags rat bait" counts four rats. A unit
+inside a name on the species list, such as "G roaches", is part of that name.
 
 ## What's proved, and what's tested
 Proved, for every input:
@@ -64,7 +78,7 @@ Proved, for every input:
 Only tested: reading the two files, finding the names, quantities and sentence ends in a note,
 working out what a quantity is worth, passing each step's results to the next, and printing the
 table and the lists. The printed table is compared with a separate model on generated notes, and
-with itself after the notes are shuffled. Indexes and overflow are checked at run time where they
-aren't proved.
+with itself after the notes are shuffled. The rules for units and codes are tested with every unit,
+and in generated notes. Indexes and overflow are checked at run time where they aren't proved.
 
 The notes are held in memory. 200,000 of them take about a second and 230 MB.

@@ -57,10 +57,25 @@ fn role_of(word: Str, previous: Str) -> Role {
 // After one of these, "trap" needs no number to name it, so "in the trap 3 mice" has three mice.
 const determiners: List<Text> = ["a", "the", "this", "that", "each", "one", "another"]
 
-const measures: List<Text> = [
-  "st", "nd", "rd", "th", "am", "pm", "%", "°", "mm", "cm", "inch", "inches", "ft", "feet", "kg",
-  "oz", "ml", "hour", "hours", "day", "days", "week", "weeks", "month", "months",
-]
+// README.md gives this list to users.
+const measures: Set<Text> = Set.of([
+  // Weight
+  "mg", "g", "gram", "grams", "kg", "kgs", "kilo", "kilos", "kilogram", "kilograms", "oz", "ounce",
+  "ounces", "lb", "lbs", "pound", "pounds",
+  // Volume
+  "ml", "l", "litre", "litres", "liter", "liters", "gal", "gals", "gallon", "gallons", "qt",
+  "quart", "quarts", "pint", "pints", "fl",
+  // Size
+  "mm", "cm", "m", "metre", "metres", "meter", "meters", "inch", "inches", "ft", "foot", "feet",
+  "yd", "yds", "yard", "yards", "sq", "square",
+  // Time
+  "am", "pm", "min", "mins", "minute", "minutes", "hr", "hrs", "hour", "hours", "day", "days",
+  "night", "nights", "wk", "wks", "week", "weeks", "month", "months", "yr", "yrs", "year", "years",
+  // Other
+  "°", "f", "c", "degree", "degrees", "%", "percent",
+  // The endings of ordinals
+  "st", "nd", "rd", "th",
+])
 
 pub fn Token.term(self) -> Term? {
   if @role is :term(term) { term } else { none }
