@@ -99,6 +99,17 @@ test "a measure isn't a quantity" {
   expect counted("two 5 cm cockroaches") == "2 cockroach"
 }
 
+test "a squared or cubed unit isn't a code" {
+  expect counted("Treated {each("20 m²", "20 ft²", "30M³")} for mice") == "1 mouse"
+  expect counted("B² mice") == "1 mouse, ?B2"
+}
+
+test "a whole number and its fraction are one measure" {
+  expect counted("{each("2 1/2 lb", "2 ½ kg", "2½ lb")} rat bait") == "1 rat"
+  expect counted("{each("two 1/2 lb", "2 1.5 lb", "2, 1/2 lb")} rats") == "2 rat"
+  expect counted("2 1/2 rats") == "1 rat, ?1/2"
+}
+
 test "a hyphen after a unit makes a code, unless it's in a range" {
   expect counted("ST-4 mice") == "1 mouse, ?ST-4"
   expect counted("3 {each("ST-4", "ST-4 FT-12")} mice") == "3 mouse"
