@@ -180,11 +180,15 @@ const unit_words: List<Text> = """
 
 const units: List<Text> = unit_words + ["%", "°"]
 
+fn powers_of(unit: Text) -> List<Text> {
+  if unit_words.has(unit) { ["{unit}²", "{unit}³"] } else { [] }
+}
+
 test "a number before any unit is neither counted nor listed" {
-  number = each("5", "5 ", "5-", "1.5 ", "2-3 ", "twenty-five ", "two dozen ")
+  number = each("5", "5 ", "5-", "1.5 ", "2-3 ", "2 3/4 ", "2 ¾", "twenty-five ", "two dozen ")
   list = species.parse(pests)
   for unit in units {
-    for spelling in [unit, unit.upper_ascii()] {
+    for spelling in [unit, unit.upper_ascii()] + powers_of(unit) {
       expect find("Used {number}{spelling} rat bait", list) == find("Used rat bait", list)
     }
   }
@@ -195,7 +199,7 @@ fn sightings_in(note: Str) -> List<(Int, Int)> {
 }
 
 test "the size of a measure changes no count, in any note" (before: Picks, unit: u8, after: Picks) {
-  (one, other) = each(("37", "41"), ("37 ", "41 "), ("seven ", "eight "))
+  (one, other) = each(("37", "41"), ("37 ", "41 "), ("37 1/2 ", "41 1/2 "), ("seven ", "eight "))
   rest = "{pick(units, unit)} {mix(after)} mice"
   expect sightings_in("{mix(before)} {one}{rest}") == sightings_in("{mix(before)} {other}{rest}")
 }
