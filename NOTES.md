@@ -13,8 +13,6 @@
 - **Is the "m2" of "20 m2 ants" a unit or a code?** It looks just like the one in "3 M2 mice",
   so it's a code, and that's twenty ants. A hyphen joins too ("ST-4"), so "5 kg-3 mice" is five.
   Only a range with a unit at each end, such as "5 kg-10 kg" or "9am-5pm", is a measure.
-- **Is "2 1/2 lb rat bait" one measure?** Here it's two numbers, as "two 1 lb rats" is, so it counts
-  two rats. "2.5 lb" and "2½ lb" are one measure.
 
 ## Rules that must always hold
 1. A mention of a longer name, such as german cockroach, is never also counted as a shorter name
@@ -56,7 +54,8 @@ Quantities
   no other quantity, as in "trap 4 mice", it's listed as unread. After "the trap" or "a trap", a
   number is a quantity.
 - A number before one of README.md's units ("5 cm", "30g", "two weeks", "10 am", "2nd") is ignored.
-  A phrase that isn't one number, as in "two or three lb", is listed as unread.
+  That includes "2 1/2 lb" and "20 m²". A phrase that isn't one number, as in "two or three lb", is
+  listed as unread.
 - In a note with a species, a number is listed to check if it applied to none, or if punctuation or
   more than two words came between it and its species.
 

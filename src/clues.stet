@@ -6,7 +6,7 @@ import ./tokens { Token }
 import ./words
 
 pub fn find(note: Str, list: SpeciesList) -> List<Clue> {
-  text = words.normalize(note)
+  text = words.normalize(tokens.without_powers(note))
   all_tokens = tokens.of(text, list)
   var finder = Finder { text, clues: [] }, at = 0
   while at < all_tokens.size {
@@ -96,7 +96,8 @@ fn Finder.read_phrase(edit self, rest: [Token]) -> Int {
 
   // A phrase such as "2 three" before "inch" may hold a count too, so it's kept to be listed.
   is_one_number = size == 1 or value_of(rest[..size]) is not none
-  if is_one_number and end_of_unit(rest, size) is some(end) { return end }
+  unit_at = if is_fraction_of_number(rest, size) { size + 1 } else { size }
+  if is_one_number and end_of_unit(rest, unit_at) is some(end) { return end }
 
   // A suffix, as in "100s" or "one-way", leaves the phrase without a value. "3x" is just 3.
   while is_suffix(rest, size) and rest[size].word.text != "x" { size += 1 }
@@ -128,6 +129,14 @@ fn is_species_near(rest: [Token]) -> Bool {
 
 fn is_suffix(rest: [Token], at: Int) -> Bool {
   rest.get(at) is some(token) and token.word.gap is :attached and token.role is not :species(_)
+}
+
+// As the "1/2" of "2 1/2" is. "½" has been normalized to digits and a fraction slash.
+fn is_fraction_of_number(rest: [Token], at: Int) -> Bool {
+  token = in_clause(rest, at) else return false
+  rest[at - 1].role is :term(:digits(_))
+    and token.is_in_digits()
+    and token.word.text.chars.any(c => c is '/' | '\u{2044}')
 }
 
 // Where the unit at `from` ends, if there's one there. The "ST" of "3 ST4 mice" starts a name

@@ -1,4 +1,5 @@
 // Says what part each word of a note plays.
+import unicode
 import ./numbers { Term }
 import ./species { SpeciesList }
 import ./words { Gap, Word }
@@ -76,6 +77,20 @@ const measures: Set<Text> = Set.of([
   // The endings of ordinals
   "st", "nd", "rd", "th",
 ])
+
+// Puts a space for the power of a unit such as "m²", which `words.normalize` would turn into the
+// code "m2".
+pub fn without_powers(note: Str) -> Text {
+  if note.is_ascii() { return note }
+  var kept = "", letters = ""
+  for c in note.chars {
+    is_power = c is '²' | '³' and measures.has(letters)
+    kept.push_char(if is_power { ' ' } else { c })
+    if unicode.is_letter(c) { letters.push_char(c.lower_ascii()) } else { letters.clear() }
+  }
+
+  kept
+}
 
 pub fn Token.term(self) -> Term? {
   if @role is :term(term) { term } else { none }
