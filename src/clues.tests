@@ -227,3 +227,71 @@ test "a code is read as B12 would be, in any note" (before: Picks, unit: u8, aft
   letters = pick(unit_words, unit).upper_ascii()
   expect_same_as_b12("{mix(before)} ", letters, " {mix(after)} mice")
 }
+
+// Like the units, the words below are written out again, so that a slip in the code's lists shows.
+const vague_words = """
+  several some few many multiple numerous various countless plenty lots loads tons handful bunch
+  cluster clusters swarm swarms pairs tens dozens scores hundreds thousands millions billion
+  billions half
+  """
+
+test "every vague word is listed, and keeps an earlier number from its species" {
+  for word in vague_words.words() {
+    expect counted("12 checked, {word} mice") == "1 mouse, ?{word}"
+    expect counted("a {word} of rats") == "1 rat, ?a {word}"
+    expect counted("two {word} of rats") == "1 rat, ?two {word}"
+    expect counted(word.upper_ascii()) == "?{word.upper_ascii()}"
+  }
+}
+
+test "lot, load, ton and number are vague only straight after a" {
+  word = each("lot", "load", "ton", "number")
+  expect counted("12 checked, a {word} of mice") == "1 mouse, ?a {word}"
+  expect counted("3 in {each("the", "bay A,")} {word} were mice") == "3 mouse"
+}
+
+const words_that_keep_no_at_zero = """
+  sign signs evidence trace traces activity sighting sightings of from a an any live dead or new
+  fresh more further other visible
+  """
+
+test "no is zero across any of the words that it allows" {
+  denial = each("no", "none", "neither", "nor")
+  for word in words_that_keep_no_at_zero.words() {
+    expect counted("{denial} {word} mice") == "0 mouse"
+    expect counted("{denial} {word} bait mice") == "1 mouse, ?{denial}"
+    expect counted("{denial} {word}, mice") == "1 mouse"
+  }
+
+  expect counted("{denial} {words_that_keep_no_at_zero.words().list().join(" ")} mice") == "0 mouse"
+}
+
+// A word that's added to this list can turn a pest that was seen into a zero.
+test "no allows no other words" {
+  expect words_after_denial.sorted().join(" ")
+    == words_that_keep_no_at_zero.words().list().sorted().join(" ")
+}
+
+test "a number after any label is a name" {
+  label = each("trap", "station", "room", "unit", "number", "no.", "no", "#")
+  expect counted("{label} 4 mice") == "1 mouse, ?{label} 4"
+  expect counted("in {label} 4, mice") == "1 mouse"
+  expect counted("3 in {label} 4 were mice") == "3 mouse"
+}
+
+test "after any determiner, a label takes no number" {
+  label = each("trap", "station", "room", "unit")
+  for determiner in "a the this that each one another The".words() {
+    expect counted("in {determiner} {label} 3 mice") == "3 mouse"
+    expect counted("in {determiner}, {label} 3 had a mouse, rats") == "1 mouse, 1 rat"
+    expect counted("{determiner}. {label} 3 mice") == "1 mouse, ?{label} 3"
+    expect counted("{determiner} {label} #3, 2 mice") == "2 mouse"
+  }
+
+  expect counted("{each("in", "at", "and", "glue")} {label} 3 mice") == "1 mouse, ?{label} 3"
+}
+
+test "a determiner doesn't stop number or # from naming a thing" {
+  label = each("number", "#")
+  expect counted("the {label} 3 mice") == "1 mouse, ?{label} 3"
+}

@@ -24,6 +24,15 @@ test "a gap is the strongest break in it" {
   expect second_gap(each("a. b", "a.b", "a!) b", "a?\nb", "a,\r\nb", "4. 5")) == :full_stop
 }
 
+test "every mark makes its own kind of gap" {
+  for mark in ".!?。".chars { expect second_gap("a{mark} b") == :full_stop }
+  for mark in "\n\r\u{2028}\u{2029}".chars { expect second_gap("a{mark}b") == :line_break }
+  for mark in ",;:()[]/&+—".chars { expect second_gap("a{mark}b") == :pause }
+  for mark in "'\"‘’“”*_".chars { expect second_gap("a{mark}b") == :space }
+  for mark in "-‐–".chars { expect second_gap("a{mark}b") == :attached }
+  for mark in ".,:/\u{2044}-‐–".chars { expect texts("2{mark}3") == "2{mark}3" }
+}
+
 test "any text splits into words that are in order" (text: Text) {
   var end = 0
   for word in split(text) {
