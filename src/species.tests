@@ -49,3 +49,51 @@ test "a find gives the words that it covers" {
   expect parse(pests).find(words.split("two german cockroaches, rat"))
     == [Found { first: 1, end: 3, species: 1 }, Found { first: 3, end: 4, species: 2 }]
 }
+
+// With only these words, names often nest, overlap and tie. "ant" is also the end of "giant".
+type Part = ant | rat | giant
+type Name = List<Part> where 1 <= it.size <= 3
+type Names = List<Name> where 1 <= it.size <= 6
+type Parts = List<Part> where it.size <= 12
+
+fn spelled(parts: [Part]) -> Text { parts.map(part => "{part.name}").join(" ") }
+
+// Tries every name at every word, and then compares every pair of mentions.
+fn slow_find(names: [Name], note: [Part]) -> List<Found> {
+  var mentions = List<Found>()
+  for first in 0..note.size {
+    for species, name in names {
+      end = first + name.size
+      if end <= note.size and note[first..end] == name {
+        mentions.push(Found { first, end, species })
+      }
+    }
+  }
+
+  mentions.filter(mention => not mentions.any(other => {
+    size = spelled(names[mention.species]).size
+    other_size = spelled(names[other.species]).size
+    other.first < mention.end
+      and mention.first < other.end
+      and (other_size > size or (other_size == size and other.first < mention.first))
+  }))
+}
+
+test "any list's names are found as a slow search finds them" (drawn: Names, extra: Parts) {
+  names = Set.of(drawn).keys()
+  list = parse(names.map(name => spelled(name)).join("\n"))
+
+  // The names are in the note too, so that the long ones are met.
+  for note in [extra, drawn.flat_map(name => name), extra + drawn.flat_map(name => name)] {
+    expect list.find(words.split(spelled(note))) == slow_find(names, note)
+  }
+}
+
+test "a name by itself is that species alone, whatever names it contains" (drawn: Names) {
+  names = Set.of(drawn).keys()
+  list = parse(names.map(name => spelled(name)).join("\n"))
+  for species, name in names {
+    expect list.find(words.split("saw {spelled(name)} here"))
+      == [Found { first: 1, end: 1 + name.size, species }]
+  }
+}
