@@ -36,8 +36,9 @@ Names
   a tab or one of `: ; | =`.
 
 Sentences
-- A sentence ends at `.`, `!`, `?` or a line break, except inside a name or a number such as 2.5.
-  An abbreviation's period ends one too. A clause ends at any other punctuation, such as `,` or `;`.
+- A sentence ends at `.`, `!`, `?` or a line break, except inside a name or a number such as 2.5
+  or .5. An abbreviation's period ends one too, and so does the one in "empty.5 mice". A clause ends
+  at any other punctuation, such as `,` or `;`.
 
 Quantities
 - These are read: digits (1200 or 1,200), English number words, "single", "pair" and "couple" (2),

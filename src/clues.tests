@@ -65,6 +65,13 @@ test "a quantity that can't be read counts as one, and is quoted whole" {
   expect counted("mice in parking lot") == "1 mouse"
 }
 
+test "a decimal without its zero isn't a whole number in a new sentence" {
+  expect counted("{each("", "Used ", "Used (", "Used:", "~", "3 rooms, ")}.5 bag rat bait")
+    == "1 rat, ?.5"
+  expect counted("two .5 lb rats") == "2 rat"
+  expect counted("{each("Empty.", "Empty...", "Empty?.", "(Empty).", "Empty . ")}5 rats") == "5 rat"
+}
+
 test "a number in a name is part of the name" {
   expect counted("twenty two-spotted mites") == "20 two-spotted mite"
   expect counted("two spotted mites") == "1 two-spotted mite"

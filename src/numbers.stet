@@ -50,7 +50,9 @@ const vague_words: List<Text> = [
   "tens", "dozens", "scores", "hundreds", "thousands", "millions", "billion", "billions",
 ]
 
-pub fn is_in_digits(word: Str) -> Bool { word.chars.first() is some(c) and unicode.is_digit(c) }
+pub fn is_in_digits(word: Str) -> Bool {
+  word.trim_prefix(".").chars.first() is some(c) and unicode.is_digit(c)
+}
 
 // Reads "1200" or "1,200". Anything else with punctuation in it may be a range, a date or a
 // decimal.

@@ -39,8 +39,9 @@ pub fn split(text: Str) -> List<Word> {
   var words = List<Word>(), at = 0, gap_start = 0
   while at < chars.size {
     (start, first) = chars[at]
+    first_kind = if is_leading_point(chars, at) { Kind.digit } else { kind_of(first) }
     at += 1
-    kind = kind_of(first) else continue
+    kind = first_kind else continue
     while at < chars.size and continues(kind, chars[at..]) { at += 1 }
     end = if at < chars.size { chars[at].0 } else { text.size }
     gap = if words.is_empty() { Gap.space } else { gap_of(text[gap_start..start]) }
@@ -56,6 +57,14 @@ fn kind_of(c: Char) -> Kind? {
   if unicode.is_digit(c) { return :digit }
   is_mark = unicode.category(c) is :nonspacing_mark | :spacing_mark
   if unicode.is_letter(c) or is_mark { :letter } else { none }
+}
+
+// The point of "used .5 bag" starts a number, but that of "empty.5 mice" ends a sentence.
+fn is_leading_point(chars: [(Size, Char)], at: Int) -> Bool {
+  [(_, '.'), (_, next), ..] = chars[at..] else return false
+  may_end_sentence = chars.get(at - 1) is some((_, previous))
+    and (kind_of(previous) is not none or previous is '.' | '!' | '?' | ')' | ']')
+  unicode.is_digit(next) and not may_end_sentence
 }
 
 // Punctuation between two digits stays in the number, so that "2.5" doesn't end a sentence and
