@@ -35,7 +35,7 @@ test "a quantity goes to the nearest species after it, however far that is" {
 }
 
 test "a quantity stays in its sentence" {
-  expect counted("Caught 3{each(". ", ".", "! ", "?", "\n")}Mouse by door") == "1 mouse"
+  expect counted("Caught 3{each(". ", ".", "! ", "?", "\n", "\u{b}")}Mouse by door") == "1 mouse"
   expect counted("3 B. germanica") == "3 german cockroach"
   expect counted("3 german\ncockroaches") == "3 german cockroach"
 }

@@ -88,7 +88,7 @@ fn gap_of(between: Str) -> Gap {
 fn gap_made_by(c: Char) -> Gap {
   match c {
     '.' | '!' | '?' | '。' => :full_stop
-    '\n' | '\r' | '\u{2028}' | '\u{2029}' => :line_break
+    '\n' | '\r' | '\u{b}' | '\u{c}' | '\u{85}' | '\u{2028}' | '\u{2029}' => :line_break
     '\'' | '"' | '‘' | '’' | '“' | '”' | '*' | '_' => :space
     else => if c.is_space() { :space } else { :pause }
   }

@@ -26,7 +26,10 @@ test "a gap is the strongest break in it" {
 
 test "every mark makes its own kind of gap" {
   for mark in ".!?。".chars { expect second_gap("a{mark} b") == :full_stop }
-  for mark in "\n\r\u{2028}\u{2029}".chars { expect second_gap("a{mark}b") == :line_break }
+  for mark in "\n\r\u{b}\u{c}\u{85}\u{2028}\u{2029}".chars {
+    expect second_gap("a{mark}b") == :line_break
+  }
+
   for mark in ",;:()[]/&+—".chars { expect second_gap("a{mark}b") == :pause }
   for mark in "'\"‘’“”*_".chars { expect second_gap("a{mark}b") == :space }
   for mark in "-‐–".chars { expect second_gap("a{mark}b") == :attached }
