@@ -33,7 +33,9 @@ pub fn ListError.message(self) -> Text {
 // Each line holds a species' name and then its variants, with commas between them.
 pub fn parse(text: Str) -> SpeciesList {
   var names = List<Text>(), owners = Map<Text, Int>()
-  for index, line in text.lines() {
+
+  // `lines` doesn't split at a lone CR, which would make one species of the whole list.
+  for index, line in text.replace("\r\n", "\n").replace("\r", "\n").lines() {
     variants = names_on(line)
     name = variants.first() else continue
     species = names.size

@@ -20,6 +20,12 @@ test "a species goes by the first name on its line" {
   expect parse("\u{feff}mouse, Mouse, mice\r\nrat\r\n").names == ["mouse", "rat"]
 }
 
+test "each kind of line ending starts a new species" {
+  ending = each("\n", "\r\n", "\r")
+  expect parse("mouse, mice{ending}rat, rats # pests{ending}ant").names == ["mouse", "rat", "ant"]
+  expect parse("rat{ending}{ending}12") fails :bad_name(3, "12")
+}
+
 test "a list that can't be used is refused" {
   expect parse(each("", "# nothing\n , \n")) fails :no_species
   expect parse("rat\nmouse, 12") fails :bad_name(2, "12")
