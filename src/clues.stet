@@ -60,11 +60,18 @@ fn Finder.read(edit self, rest: [Token]) -> Int {
 // A number that names a thing isn't a quantity. But "trap 4 mice" could mean either, so where it
 // might be the species' only quantity, it's one that couldn't be read.
 fn Finder.read_name(edit self, rest: [Token]) -> Int {
-  var size = 2
+  var size = 1 + size_of_number_in_name(rest[1..])
   while is_suffix(rest, size) { size += 1 }
   if @clues.last() is not some(:quantity(_)) { @hint = @quantity(rest[..size], none) }
 
   size
+}
+
+// In words, it may be several tokens, as in "trap twenty five". But "trap four two" is trap four.
+fn size_of_number_in_name(rest: [Token]) -> Int {
+  if rest[0].is_in_digits() { return 1 }
+  size = phrase_size(rest)
+  if value_of(rest[..size]) is none { 1 } else { size }
 }
 
 // "No" is zero only if it's plainly about the species, so that "no bait left as mice ate it" can't

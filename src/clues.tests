@@ -96,6 +96,18 @@ test "a trap's number that could be a quantity is listed" {
   expect counted("unit 4b had mice") == "1 mouse, ?unit 4b"
 }
 
+test "no word of a trap's number is a quantity" {
+  name = each("trap twenty five", "room one hundred twelve", "unit two hundred and five")
+  expect counted("{name}, mice droppings") == "1 mouse"
+  expect counted("{name} mice") == "1 mouse, ?{name}"
+  expect counted("{name} 3 mice") == "3 mouse"
+}
+
+test "a number that can't be part of a trap's number is a quantity" {
+  expect counted("trap {each("four twelve", "20 twelve", "4 dozen", "four a dozen")} mice")
+    == "12 mouse"
+}
+
 test "a number after a trap can still be a quantity" {
   expect counted("{each("trap:", "in the trap", "trap 4 and", "traps")} 3 mice") == "3 mouse"
 }
