@@ -54,7 +54,9 @@ Quantities
 - A number straight after "trap", "station", "room", "unit", "number", "no." or "#", or joined to
   the end of a word ("B12"), even a unit ("ST4"), is a name. If a species follows in its clause with
   no other quantity, as in "trap 4 mice", it's listed as unread. A number in words is taken whole,
-  so "trap twenty five mice" is listed too. After "the trap" or "a trap", a number is a quantity.
+  so "trap twenty five mice" is listed too.
+- After "the trap", a number is a quantity. So it is with "a", "this", "that", "each", "one" or
+  "another" for "the", and "station", "room" or "unit" for "trap". The "A" of "4A" isn't the word "a".
 - A number before one of README.md's units ("5 cm", "30g", "two weeks", "10 am", "2nd") is ignored.
   That includes "2 1/2 lb" and "20 m²". A phrase that isn't one number, as in "two or three lb", is
   listed as unread.

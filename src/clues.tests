@@ -310,6 +310,11 @@ test "after any determiner, a label takes no number" {
   expect counted("{each("in", "at", "and", "glue")} {label} 3 mice") == "1 mouse, ?{label} 3"
 }
 
+test "the end of a name isn't a determiner" {
+  expect counted("{each("unit 4B", "unit 4A", "unit 4-A", "room twenty-one")} trap 3 mice")
+    == "1 mouse, ?trap 3"
+}
+
 test "a determiner doesn't stop number or # from naming a thing" {
   label = each("number", "#")
   expect counted("the {label} 3 mice") == "1 mouse, ?{label} 3"

@@ -32,23 +32,18 @@ pub fn of(note: Str, list: SpeciesList) -> List<Token> {
 }
 
 fn add_word(edit tokens: List<Token>, word: Word) {
-  previous = if word.gap is :space and tokens.last() is some(last) {
-    last.word.text[..]
-  } else {
-    ""
-  }
-
+  previous = if word.gap is :space { tokens.last()?.word } else { none }
   role = role_of(word.text, previous)
   tokens.push(Token { role, word })
 }
 
 // `previous` is the word before, if there's only a space between them.
-fn role_of(word: Str, previous: Str) -> Role {
+fn role_of(word: Str, previous: read Word?) -> Role {
   if numbers.term_of(word) is some(term) { return :term(term) }
   if measures.has(word) { return :measure }
   match word {
-    "lot" | "load" | "ton" | "number" if previous is "a" => :term(:vague)
-    "trap" | "station" | "room" | "unit" if not determiners.has(previous) => :label
+    "lot" | "load" | "ton" | "number" if previous?.text == "a" => :term(:vague)
+    "trap" | "station" | "room" | "unit" if not is_determiner(previous) => :label
     "number" | "#" => :label
     "no" | "none" | "neither" | "nor" => :denial
     else => :plain
@@ -57,6 +52,11 @@ fn role_of(word: Str, previous: Str) -> Role {
 
 // After one of these, "trap" needs no number to name it, so "in the trap 3 mice" has three mice.
 const determiners: List<Text> = ["a", "the", "this", "that", "each", "one", "another"]
+
+// The "A" of "unit 4A" isn't one.
+fn is_determiner(word: read Word?) -> Bool {
+  word is some(whole) and whole.gap is not :attached and determiners.has(whole.text)
+}
 
 // README.md gives this list to users.
 const measures: Set<Text> = Set.of([
