@@ -13,6 +13,9 @@
 - **Is the "m2" of "20 m2 ants" a unit or a code?** It looks just like the one in "3 M2 mice",
   so it's a code, and that's twenty ants. A hyphen joins too ("ST-4"), so "5 kg-3 mice" is five.
   Only a range with a unit at each end, such as "5 kg-10 kg" or "9am-5pm", is a measure.
+- **Does rule 7 cover a code whose letters can be part of a quantity or a name?** Here it doesn't.
+  "X12 mice" is twelve mice, as "x12" is. "3 OR2 mice" and "3 TEN4 mice" are listed as quantities
+  that can't be read. "RAT3 mice" is a rat and three mice.
 
 ## Rules that must always hold
 1. A mention of a longer name, such as german cockroach, is never also counted as a shorter name

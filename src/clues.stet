@@ -166,10 +166,9 @@ fn starts_with_name(rest: [Token]) -> Bool {
   match first.role {
     :label => not next.word.gap.ends_clause()
       and (next.is_in_digits() or next.role is :term(:small(_) | :tens(_)))
-    :denial => first.word.text == "no"
-      and next.is_in_digits()
-      and next.word.gap is :attached | :space | :full_stop
-    :plain | :measure | :term(:article) =>
+    :denial if first.word.text == "no" =>
+      next.is_in_digits() and next.word.gap is :attached | :space | :full_stop
+    :plain | :measure | :denial | :term(:article | :and_word) =>
       next.is_in_digits() and next.word.gap is :attached and first.word.text is not "x" | "%" | "°"
     :species(_) | :term(_) => false
   }

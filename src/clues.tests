@@ -319,3 +319,25 @@ test "a determiner doesn't stop number or # from naming a thing" {
   label = each("number", "#")
   expect counted("the {label} 3 mice") == "1 mouse, ?{label} 3"
 }
+
+const alphabet: List<Text> = "ABCDEFGHIJKLMNOPQRSTUVWXYZ".chars.map(letter => "{letter}")
+
+// Words that mean something else when they stand alone.
+const words_in_codes: List<Text> =
+  "AND NONE NEITHER NOR TRAP STATION ROOM UNIT NUMBER THE LOT NEW DEAD".words()
+    .map(word => "{word}")
+
+test "a code of one or two letters, or of a word that the tool knows, is read as B12 would be" {
+  pairs = alphabet.flat_map(first => alphabet.map(second => first + second))
+  for letters in alphabet + pairs + words_in_codes {
+    if letters == "X" { continue }  // "x12" is a quantity.
+    expect_same_as_b12("", letters, " mice")
+    expect_same_as_b12("no mice, ", letters, " or rats")
+    expect_same_as_b12("3 in ", letters, " were mice")
+  }
+}
+
+test "a code that could be the end of a quantity is listed, and its digits aren't counted" {
+  code = each("OR12", "TO12", "AND12", "TEN12", "FEW12")
+  expect counted("3 {code} mice") == "1 mouse, ?3 {code}"
+}
