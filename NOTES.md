@@ -48,8 +48,8 @@ Quantities
 - These are read: digits (1200 or 1,200), English number words, "single", "pair" and "couple" (2),
   "dozen", "half a dozen", "3x" and "x3". "About", "at least" and the like are ignored.
 - These can't be read: vague words such as "several" or "a lot", ranges, fractions, decimals, dates,
-  times, a number joined to another word ("100s") and one above 2^63 - 1. Each is listed, even if no
-  species follows. A misspelled number word is just an ordinary word.
+  times, powers ("10²"), a number joined to another word ("100s") and one above 2^63 - 1. Each is
+  listed, even if no species follows. A misspelled number word is just an ordinary word.
 - "A" and "an" mean one if a species is next in their clause.
 - "No", "none", "neither" and "nor" mean zero if only words such as "sign of" or "live" come before
   the species. With other words between, they can't be read. They don't reach past their clause. No

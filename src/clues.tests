@@ -123,6 +123,15 @@ test "a squared or cubed unit isn't a code" {
   expect counted("B² mice") == "1 mouse, ?B2"
 }
 
+test "a unit and its power may be one character" {
+  expect counted("Treated 20 {each("㎟", "㎠", "㎡", "㎣", "㎤", "㎥")} for mice") == "1 mouse"
+}
+
+test "a raised digit isn't part of the number before it" {
+  expect counted("{each("10²", "10^2")} mice") == "1 mouse, ?10^2"
+  expect counted("3¹⁰ mice") == "1 mouse, ?3^10"
+}
+
 test "a whole number and its fraction are one measure" {
   expect counted("{each("2 1/2 lb", "2 ½ kg", "2½ lb")} rat bait") == "1 rat"
   expect counted("{each("two 1/2 lb", "2 1.5 lb", "2, 1/2 lb")} rats") == "2 rat"

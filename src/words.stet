@@ -19,7 +19,7 @@ pub fn Gap.ends_sentence(self) -> Bool { self is :line_break | :full_stop }
 pub fn Gap.ends_clause(self) -> Bool { self is :pause or @ends_sentence() }
 
 // Gives one spelling to what Unicode can spell in several ways, and drops invisible characters such
-// as soft hyphens. Text goes through this before it's split.
+// as soft hyphens. "10²" becomes "10^2", and not 102. Text goes through this before it's split.
 pub fn normalize(text: Str) -> Text {
   if text.is_ascii() { return text }
   var visible = ""
@@ -27,6 +27,8 @@ pub fn normalize(text: Str) -> Text {
     if c == '\u{200b}' {
       visible.push(' ')  // A zero-width space is invisible, but it does separate words.
     } else if not unicode.is_default_ignorable(c) {
+      is_raised = c is '⁰' | '¹' | '²' | '³' | '⁴'..='⁹'
+      if is_raised and visible.bytes.last() is some('0'..='9') { visible.push('^') }
       visible.push_char(c)
     }
   }
@@ -72,7 +74,7 @@ fn is_leading_point(chars: [(Size, Char)], at: Int) -> Bool {
 fn continues(kind: Kind, rest: [(Size, Char)]) -> Bool {
   match (kind, rest) {
     (:sign, _) => false
-    (:digit, [(_, '.' | ',' | ':' | '/' | '\u{2044}' | '-' | '‐' | '–'), (_, next), ..]) =>
+    (:digit, [(_, '.' | ',' | ':' | '/' | '\u{2044}' | '^' | '-' | '‐' | '–'), (_, next), ..]) =>
       unicode.is_digit(next)
     else => kind_of(rest[0].1) == kind
   }
