@@ -3,22 +3,16 @@ import unicode
 import ./counting { Quantity, Sighting }
 import ./season { CountedNote }
 
+// The quantity that is clue `at` of note `note_at`, with the sighting that it applied to.
+data Entry { note_at: Size, at: Size, quantity: Quantity, sighting: Sighting? }
+
+type Reason = unread | doubtful
+
 // Each list has a heading, and is left out if it's empty.
 pub fn format(notes: [CountedNote], species_names: [Text]) -> Text {
-  var no_species = List<List<Text>>(), unread = List<List<Text>>()
-  var doubtful = List<List<Text>>()
-  for counted in notes {
-    if counted.sightings.is_empty() { no_species.push(row(counted, quote(counted.note.text))) }
-    for (quantity, sighting) in quantities(counted) {
-      detail = "{quote(quantity.text)}: {effect(sighting, species_names)}"
-      if quantity.count is none {
-        unread.push(row(counted, detail))
-      } else if not counted.sightings.is_empty() and (quantity.is_far or sighting is none) {
-        // By the rules, "12 traps, mouse in one" is twelve mice, and "mice: 3" is one.
-        doubtful.push(row(counted, detail))
-      }
-    }
-  }
+  no_species = without_species(notes).map(at => row(notes[at], quote(notes[at].note.text)))
+  unread = listed(notes, :unread).map(entry => entry.row(notes, species_names))
+  doubtful = listed(notes, :doubtful).map(entry => entry.row(notes, species_names))
 
   section("Notes that mention no known species", no_species)
     + section("Quantities that couldn't be read", unread)
@@ -33,15 +27,118 @@ pub fn format_each_note(notes: [CountedNote], species_names: [Text]) -> Text {
   }))
 }
 
-// Each of a note's quantities, with the sighting that it applied to.
-fn quantities(counted: CountedNote) -> List<(Quantity, Sighting?)> {
-  by_quantity = Map.of(counted.sightings, sighting => (sighting.quantity_at, sighting))
-  var pairs = List<(Quantity, Sighting?)>()
-  for at, clue in counted.clues {
-    if clue is :quantity(quantity) { pairs.push((quantity, by_quantity.get(at))) }
+// Returns positions in `notes`.
+fn without_species(notes: [CountedNote]) -> List<Size> {
+  // Exactly the notes that mention no species are marked, each of them once and in order.
+  claim every at in result { at < notes.size }
+  claim every at, counted in notes { result.has(at) == not has_species(counted) }
+  claim every i in 0..result.size {
+    every j in 0..i { result[j] < result[i] }
   }
 
-  pairs
+  var marked = List<Size>()
+  for at, counted in notes {
+    if counted.sightings.is_empty() { marked.push(at) }
+  }
+
+  marked
+}
+
+fn listed(notes: [CountedNote], reason: Reason) -> List<Entry> {
+  // Every quantity that belongs on the list is there.
+  claim every note_at, counted in notes {
+    every at in 0..counted.clues.size {
+      if belongs(counted, at, reason) { has_entry(result, note_at, at) }
+    }
+  }
+
+  // Nothing else is, and each entry says what became of its quantity.
+  claim every entry in result {
+    entry.note_at < notes.size
+      and belongs(notes[entry.note_at], entry.at, reason)
+      and is_true_of(entry, notes[entry.note_at])
+  }
+
+  // Each is there once, in the file's order.
+  claim every i in 0..result.size {
+    every j in 0..i { is_before(result[j], result[i].note_at, result[i].at) }
+  }
+
+  var entries = List<Entry>()
+  for note_at, counted in notes {
+    invariant every entry in entries { entry.note_at < note_at }
+
+    applied = sighting_of_each_clue(counted)
+    for at, clue in counted.clues {
+      // A new entry comes after all of those so far, which keeps them in order.
+      invariant every entry in entries { is_before(entry, note_at, at) }
+
+      :quantity(quantity) = clue else continue
+      is_listed = match reason {
+        :unread => quantity.count is none
+
+        // By the rules, "12 traps, mouse in one" is twelve mice, and "mice: 3" is one.
+        :doubtful => quantity.count is not none
+          and not counted.sightings.is_empty()
+          and (quantity.is_far or applied[at] is none)
+      }
+
+      if is_listed {
+        entries.push(Entry { note_at, at, quantity, sighting: applied[at] })
+      }
+    }
+  }
+
+  entries
+}
+
+// For each of a note's clues, the sighting that it's the quantity of.
+fn sighting_of_each_clue(counted: CountedNote) -> List<Sighting?> {
+  claim result.size == counted.clues.size
+  claim every at, sighting in result { is_sighting_of(sighting, counted, at) }
+
+  var applied = List<Sighting?>.filled(counted.clues.size, none)
+  for sighting in counted.sightings {
+    if sighting.quantity_at is some(at) { applied[at] = sighting }
+  }
+
+  applied
+}
+
+spec fn has_species(counted: CountedNote) -> Bool {
+  any clue in counted.clues { clue is :species(_) }
+}
+
+spec fn is_applied(counted: CountedNote, at: Int) -> Bool {
+  any sighting in counted.sightings { sighting.quantity_at == at }
+}
+
+spec fn belongs(counted: CountedNote, at: Int, reason: Reason) -> Bool {
+  some(:quantity(quantity)) = counted.clues.get(at) else return false
+  if quantity.count is none { return reason == :unread }
+  reason == :doubtful and has_species(counted) and (quantity.is_far or not is_applied(counted, at))
+}
+
+spec fn is_sighting_of(sighting: Sighting?, counted: CountedNote, at: Int) -> Bool {
+  seen = sighting else return not is_applied(counted, at)
+  counted.sightings.has(seen) and seen.quantity_at == at
+}
+
+spec fn is_true_of(entry: Entry, counted: CountedNote) -> Bool {
+  counted.clues.get(entry.at) == :quantity(entry.quantity)
+    and is_sighting_of(entry.sighting, counted, entry.at)
+}
+
+spec fn has_entry(entries: [Entry], note_at: Int, at: Int) -> Bool {
+  any entry in entries { entry.note_at == note_at and entry.at == at }
+}
+
+spec fn is_before(entry: Entry, note_at: Int, at: Int) -> Bool {
+  entry.note_at < note_at or (entry.note_at == note_at and entry.at < at)
+}
+
+fn Entry.row(self, notes: [CountedNote], species_names: [Text]) -> List<Text> {
+  row(notes[@note_at], "{quote(@quantity.text)}: {effect(@sighting, species_names)}")
 }
 
 fn effect(sighting: Sighting?, species_names: [Text]) -> Text {
