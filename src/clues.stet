@@ -7,13 +7,33 @@ import ./words
 
 pub fn find(note: Str, list: SpeciesList) -> List<Clue> {
   text = words.normalize(tokens.without_powers(note))
-  all_tokens = tokens.of(text, list)
+  among(tokens.of(text, list), text)
+}
+
+fn among(all_tokens: [Token], text: Str) -> List<Clue> {
+  // No quantity, unit or trap number swallows a species, and no species is made up.
+  claim species_among(result) == all_tokens.flat_map(token => species_named_by(token))
+
+  // Nor is the end of a sentence lost or moved, apart from the period of "no. 4".
+  claim if not has_abbreviated_no(all_tokens) {
+    without_quantities(result) == all_tokens.flat_map(token => outline_of(token))
+  }
+
   var finder = Finder { text, clues: [] }, at = 0
   while at < all_tokens.size {
+    invariant 0 <= at <= all_tokens.size
+    invariant species_among(finder.clues)
+      == all_tokens[..at].flat_map(token => species_named_by(token))
+    invariant if not has_abbreviated_no(all_tokens) {
+      without_quantities(finder.clues) == all_tokens[..at].flat_map(token => outline_of(token))
+    }
+
     gap = all_tokens[at].word.gap
     if gap.ends_clause() { finder.hint = none }
     if gap.ends_sentence() { finder.end_sentence() }
-    at += finder.read(all_tokens[at..])
+    size = finder.read(all_tokens[at..])
+    proof only_the_first_matters(all_tokens, at, size)
+    at += size
   }
 
   finder.clues
@@ -34,6 +54,10 @@ fn Finder.end_sentence(edit self) {
 
 // Reads from the start of `rest`, and returns how many tokens that took.
 fn Finder.read(edit self, rest: [Token]) -> Int {
+  claim is_one_step(rest, result)
+  claim species_among(@clues) == species_among(old @clues) + species_named_by(rest[0])
+  claim without_quantities(@clues) == without_quantities(old @clues) + species_named_by(rest[0])
+
   if starts_with_name(rest) { return @read_name(rest) }
   match rest[0].role {
     :species(species) => {
@@ -202,4 +226,55 @@ fn phrase_size(rest: [Token]) -> Int {
 fn value_of(phrase: [Token]) -> Count? {
   terms = phrase.filter_map(token => token.term())
   if terms.size < phrase.size { none } else { numbers.value_of(terms) }
+}
+
+spec fn species_among(clues: [Clue]) -> [Clue] { clues.filter(clue => clue is :species(_)) }
+
+spec fn without_quantities(clues: [Clue]) -> [Clue] {
+  clues.filter(clue => clue is not :quantity(_))
+}
+
+spec fn species_named_by(token: Token) -> [Clue] {
+  if token.role is :species(species) { [:species(species)] } else { [] }
+}
+
+spec fn follows_sentence(token: Token) -> Bool { token.word.gap is :full_stop | :line_break }
+
+spec fn outline_of(token: Token) -> [Clue] {
+  if follows_sentence(token) {
+    [Clue.sentence_end] + species_named_by(token)
+  } else {
+    species_named_by(token)
+  }
+}
+
+spec fn is_abbreviated_no(no: Token, number: Token) -> Bool {
+  no.word.text == "no" and number.word.gap is :full_stop and number.is_in_digits()
+}
+
+spec fn has_abbreviated_no(all_tokens: [Token]) -> Bool {
+  any at in 1..all_tokens.size { is_abbreviated_no(all_tokens[at - 1], all_tokens[at]) }
+}
+
+// Whether the first `size` tokens can be read together without passing a species or a sentence's
+// end.
+spec fn is_one_step(rest: [Token], size: Int) -> Bool {
+  1 <= size <= rest.size and every at in 1..size {
+    rest[at].role is not :species(_)
+      and (not follows_sentence(rest[at]) or is_abbreviated_no(rest[at - 1], rest[at]))
+  }
+}
+
+proof fn only_the_first_matters(all_tokens: [Token], at: Int, size: Int) {
+  require 0 <= at < all_tokens.size, is_one_step(all_tokens[at..], size)
+
+  claim all_tokens[..at + size].flat_map(token => species_named_by(token))
+    == all_tokens[..at].flat_map(token => species_named_by(token))
+      + species_named_by(all_tokens[at])
+  claim if not has_abbreviated_no(all_tokens) {
+    all_tokens[..at + size].flat_map(token => outline_of(token))
+      == all_tokens[..at].flat_map(token => outline_of(token)) + outline_of(all_tokens[at])
+  }
+
+  if size > 1 { only_the_first_matters(all_tokens, at, size - 1) }
 }
