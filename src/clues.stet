@@ -19,6 +19,11 @@ fn among(all_tokens: [Token], text: Str) -> List<Clue> {
     without_quantities(result) == all_tokens.flat_map(token => outline_of(token))
   }
 
+  // A vague word, or digits that can't be read, is always quoted in a quantity that has no count.
+  claim every at in 0..all_tokens.size {
+    if is_vague_quantity(all_tokens, at) { is_quoted(result, text, all_tokens, at) }
+  }
+
   var finder = Finder { text, clues: [] }, at = 0
   while at < all_tokens.size {
     invariant 0 <= at <= all_tokens.size
@@ -28,11 +33,28 @@ fn among(all_tokens: [Token], text: Str) -> List<Clue> {
       without_quantities(finder.clues) == all_tokens[..at].flat_map(token => outline_of(token))
     }
 
+    invariant finder.text == text
+    invariant every done in 0..at {
+      if is_vague_quantity(all_tokens, done) { is_quoted(finder.clues, text, all_tokens, done) }
+    }
+
     gap = all_tokens[at].word.gap
     if gap.ends_clause() { finder.hint = none }
     if gap.ends_sentence() { finder.end_sentence() }
     size = finder.read(all_tokens[at..])
     proof only_the_first_matters(all_tokens, at, size)
+    prove every done in at..at + size {
+      if is_vague_quantity(all_tokens, done) {
+        is_vague_quantity(all_tokens[at..], done - at)
+          and quotes(
+            finder.clues[finder.clues.size - 1],
+            text,
+            all_tokens[at],
+            all_tokens[at + size - 1],
+          )
+      }
+    }
+
     at += size
   }
 
@@ -57,6 +79,8 @@ fn Finder.read(edit self, rest: [Token]) -> Int {
   claim is_one_step(rest, result)
   claim species_among(@clues) == species_among(old @clues) + species_named_by(rest[0])
   claim without_quantities(@clues) == without_quantities(old @clues) + species_named_by(rest[0])
+  claim (old @clues).is_prefix_of(@clues) and @text == old @text
+  claim if has_vague_quantity(rest, result) { ends_by_quoting(@clues, @text, rest, result) }
 
   if starts_with_name(rest) { return @read_name(rest) }
   match rest[0].role {
@@ -84,6 +108,10 @@ fn Finder.read(edit self, rest: [Token]) -> Int {
 // A number that names a thing isn't a quantity. But "trap 4 mice" could mean either, so where it
 // might be the species' only quantity, it's one that couldn't be read.
 fn Finder.read_name(edit self, rest: [Token]) -> Int {
+  proved require starts_with_name(rest)
+
+  claim is_one_step(rest, result) and not has_vague_quantity(rest, result)
+
   var size = 1 + size_of_number_in_name(rest[1..])
   while is_suffix(rest, size) { size += 1 }
   if @clues.last() is not some(:quantity(_)) { @hint = @quantity(rest[..size], none) }
@@ -93,6 +121,9 @@ fn Finder.read_name(edit self, rest: [Token]) -> Int {
 
 // In words, it may be several tokens, as in "trap twenty five". But "trap four two" is trap four.
 fn size_of_number_in_name(rest: [Token]) -> Int {
+  claim is_one_step(rest, result)
+  claim result == 1 or every at in 0..result { rest[at].role is not :term(:vague) }
+
   if rest[0].is_in_digits() { return 1 }
   size = phrase_size(rest)
   if value_of(rest[..size]) is none { 1 } else { size }
@@ -101,6 +132,10 @@ fn size_of_number_in_name(rest: [Token]) -> Int {
 // "No" is zero only if it's plainly about the species, so that "no bait left as mice ate it" can't
 // hide a pest. Otherwise it's a quantity that couldn't be read.
 fn Finder.read_denial(edit self, rest: [Token]) -> Int {
+  proved require rest.first()?.role == :denial
+
+  claim is_one_step(rest, result) and not has_vague_quantity(rest, result)
+
   @sentence_has_denial = true
   var size = 1
   while in_clause(rest, size) is some(next) {
@@ -123,6 +158,9 @@ const words_after_denial: List<Text> = [
 ]
 
 fn Finder.read_phrase(edit self, rest: [Token]) -> Int {
+  claim if rest.size > 0 { is_one_step(rest, result) }
+  claim if has_vague_quantity(rest, result) { ends_by_quoting(@clues, @text, rest, result) }
+
   var size = phrase_size(rest)
 
   // A phrase such as "2 three" before "inch" may hold a count too, so it's kept to be listed.
@@ -173,8 +211,12 @@ fn is_fraction_of_number(rest: [Token], at: Int) -> Bool {
 // Where the unit at `from` ends, if there's one there. The "ST" of "3 ST4 mice" starts a name
 // instead. But the "kg-10" of "5 kg-10 kg" is no name, and the whole range is taken.
 fn end_of_unit(rest: [Token], from: Int) -> Int? {
+  claim if result is some(end) { is_measure(rest, from, end) }
+
   var at = from
   while in_clause(rest, at)?.role == :measure {
+    invariant at == from or is_measure(rest, from, at)
+
     if not starts_with_name(rest[at..]) { return at + 1 }
     has_hyphen = rest[at].word.end < rest[at + 1].word.start
     if not has_hyphen { break }
@@ -207,6 +249,8 @@ fn has_quantity_after_article(rest: [Token]) -> Bool {
 // Quantity words that stand together are read together, so that the end of "two or three" or of
 // "several hundred" isn't taken for an exact count.
 fn phrase_size(rest: [Token]) -> Int {
+  claim if rest.size > 0 { is_one_step(rest, result) }
+
   var size = 1
   while in_clause(rest, size) is some(next) {
     is_link = next.word.text is "and" | "or" | "to" and next.role is not :species(_)
@@ -224,6 +268,8 @@ fn phrase_size(rest: [Token]) -> Int {
 }
 
 fn value_of(phrase: [Token]) -> Count? {
+  claim if any token in phrase { token.role is :term(:vague) } { result is none }
+
   terms = phrase.filter_map(token => token.term())
   if terms.size < phrase.size { none } else { numbers.value_of(terms) }
 }
@@ -262,6 +308,51 @@ spec fn is_one_step(rest: [Token], size: Int) -> Bool {
   1 <= size <= rest.size and every at in 1..size {
     rest[at].role is not :species(_)
       and (not follows_sentence(rest[at]) or is_abbreviated_no(rest[at - 1], rest[at]))
+  }
+}
+
+// Whether these tokens are a unit, or the rest of a range, as "kg-10 kg" is.
+spec fn is_measure(rest: [Token], from: Int, end: Int) -> Bool {
+  0 <= from < end <= rest.size and rest[from].role is :measure and every token in rest[from..end] {
+    not follows_sentence(token)
+      and (token.role is :measure or (token.role is :term(_) and token.word.gap is :attached))
+  }
+}
+
+// Whether the token at `at` has no exact value, and stands apart from all that could make it a name
+// or a measure, as in "trap 2-3", "B2.5" and "2-3 kg".
+spec fn is_vague_quantity(all_tokens: [Token], at: Int) -> Bool {
+  token = all_tokens.get(at) else return false
+  token.role is :term(:vague)
+    and token.word.gap is not :attached
+    and all_tokens.get(at - 1)?.role is not some(:label | :denial)
+    and all_tokens.get(at + 1)?.role is not some(:measure)
+    and not words_after_denial.has(token.word.text)
+}
+
+// Whether the clue is a quantity that couldn't be read, with all the text from `first` to `last`.
+spec fn quotes(clue: Clue, text: Str, first: Token, last: Token) -> Bool {
+  clue is :quantity(quantity)
+    and quantity.count is none
+    and 0 <= first.word.start <= last.word.end <= text.size
+    and quantity.text.bytes == text.bytes[first.word.start..last.word.end]
+}
+
+spec fn has_vague_quantity(rest: [Token], size: Int) -> Bool {
+  any at in 0..size { is_vague_quantity(rest, at) }
+}
+
+spec fn ends_by_quoting(clues: [Clue], text: Str, rest: [Token], size: Int) -> Bool {
+  1 <= size <= rest.size
+    and clues.last() is some(clue)
+    and quotes(clue, text, rest[0], rest[size - 1])
+}
+
+spec fn is_quoted(clues: [Clue], text: Str, all_tokens: [Token], at: Int) -> Bool {
+  0 <= at < all_tokens.size and any clue in clues {
+    any first in 0..=at {
+      any last in at..all_tokens.size { quotes(clue, text, all_tokens[first], all_tokens[last]) }
+    }
   }
 }
 

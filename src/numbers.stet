@@ -71,6 +71,9 @@ fn read_digits(word: Str) -> Count? {
 // Returns none unless the whole phrase is one exact number, so "two three" is never read as 5
 // or 23.
 pub fn value_of(phrase: [Term]) -> Count? {
+  // One vague word leaves the whole phrase without a value, as in "several hundred".
+  claim if phrase.has(:vague) { result is none }
+
   match phrase {
     [:half, :scale(12)] | [:article, :half, :scale(12)] | [:half, :article, :scale(12)] => 6
     [:article] => 1
@@ -81,6 +84,8 @@ pub fn value_of(phrase: [Term]) -> Count? {
 // Splits the phrase at its largest scale, as in "two | hundred | and five". `scales` are the ones
 // that it may still use, largest first.
 fn value_with_scales(phrase: [Term], scales: [Count]) -> Count? {
+  claim if phrase.has(:vague) { result is none }
+
   scale = scales.first() else return value_without_scales(phrase)
   at = phrase.find(:scale(scale)) else return value_with_scales(phrase, scales[1..])
   times = match phrase[..at] {
