@@ -1,0 +1,313 @@
+// A slow reader of notes, written from SPEC.md and NOTES.md, for tests to compare the real one
+// with. It shares no code with it, and knows only the words that a Piece can have.
+
+pub const pests = """
+  cockroach, roaches
+  german cockroach, german roaches, G roaches, B. germanica
+  giant german cockroach, giant german roaches
+  mouse, mice
+  rat
+  black rat
+  rat snake
+  snake
+  two-spotted mite, two spotted mites
+  """
+
+// The pieces are chosen to run into each other, as in "black | rat snake" and "3 | G | roaches".
+pub table Piece | text: Str {
+  mice          | "mice"
+  roaches       | "roaches"
+  german        | "German"
+  giant         | "giant german"
+  germanica     | "B. germanica"
+  rat           | "rat"
+  black         | "black"
+  rat_snake     | "rat snake"
+  snake         | "snake"
+  mites         | "spotted mites"
+  three         | "3"
+  two           | "two"
+  twenty        | "Twenty"
+  range         | "2-3"
+  few           | "few"
+  article       | "a"
+  denial        | "no"
+  sign_of       | "sign of"
+  or_word       | "or"
+  and_word      | "and"
+  the           | "the"
+  trap          | "trap"
+  trap_three    | "Trap 3"
+  code          | "ST4"
+  unit          | "G"
+  measure       | "5kg"
+  filler        | "seen"
+}
+
+pub table Mark | text: Str {
+  comma        | ", "
+  dash         | " - "
+  period       | ". "
+  question     | "? "
+  new_line     | "\n"
+  new_item     | ";\r\n"
+}
+
+pub type Pieces = List<Piece> where 1 <= it.size <= 6
+pub type Draft = List<(Pieces, Mark)> where it.size <= 6
+
+pub fn written(draft: Draft) -> Text {
+  draft.map(((pieces, mark)) => pieces.map(piece => piece.text).join(" ") + mark.text).join("")
+}
+
+// Each mention's species and count, and what the note adds to two of the lists.
+pub data Reading {
+  counts: List<(Text, Int)> = [],
+  unread: List<Text> = [],
+  doubtful: List<Text> = [],
+}
+
+pub fn read(note: Str) -> Reading {
+  items = items_in(with_names(words_in(note)))
+  has_species = items.any(item => item is :species(_))
+  var reading = Reading {}
+  for at, item in items {
+    if item is :species(name) {
+      reading.counts.push((name, quantity_of(items, at)?.count else 1))
+    }
+
+    quantity = item.quantity() else continue
+    target = next_species(items, at)
+    is_applied = target is some((to, _)) and quantity_of(items, to) == quantity
+    effect = if is_applied and target is some((_, name)) {
+      "{name} counted as {quantity.count else 1}"
+    } else {
+      "applied to no species"
+    }
+
+    // "A", "no" and the like are nothing unless they apply to a species.
+    if item is not :number(_) and not is_applied { continue }
+    detail = "\"{quantity.text}\": {effect}"
+    if quantity.count is none {
+      reading.unread.push(detail)
+    } else if has_species and (quantity.is_far or not is_applied) {
+      reading.doubtful.push(detail)
+    }
+  }
+
+  reading
+}
+
+// `lead` is the text between this word and the one before. A whole name is one Word.
+data Word { lead: Text, text: Text, species: Text? = none }
+
+fn Word.lower(self) -> Text {
+  if @species is none { @text.lower_ascii() } else { "" }
+}
+
+fn Word.is_in_same_clause(self) -> Bool { @lead is "" | " " }
+fn Word.follows_stop(self) -> Bool { @lead is ". " | "? " | ";\r\n" }
+fn Word.is_in_digits(self) -> Bool { @lower() is "3" | "2-3" | "5kg" }
+fn Word.is_in_letters(self) -> Bool { @lower() is "two" | "twenty" | "few" }
+fn Word.is_number(self) -> Bool { @is_in_digits() or @is_in_letters() }
+
+fn words_in(note: Str) -> List<Word> {
+  var words = List<Word>(), lead = ""
+  for c in note.bytes {
+    is_in_word = not words.is_empty() and lead.is_empty()
+    if not (c.is_letter() or c.is_digit() or (c == '-' and is_in_word)) {
+      lead.push_char(Char(c))
+      continue
+    }
+
+    if not is_in_word { words.push(Word { lead: replace(edit lead, ""), text: "" }) }
+    words[words.size - 1].text.push_char(Char(c))
+  }
+
+  words
+}
+
+// Each spelling in `pests`, in lower case, with its species.
+const species_named: Map<Text, Text> = Map.of_pairs(pests.lines().flat_map(line => {
+  spellings = line.split_text(", ").map(spelling => "{spelling}")
+  spellings.map(spelling => (spelling.lower_ascii(), "{spellings[0]}"))
+}))
+
+data Mention { first: Int, end: Int, size: Int, species: Text }
+
+// Tries every run of words as a name, and keeps those that no overlapping one beats.
+fn with_names(words: [Word]) -> List<Word> {
+  var mentions = List<Mention>()
+  for first in 0..words.size {
+    for end in first + 1..=min(first + 3, words.size) {
+      spelling = joined(words[first..end]).replace("\n", " ").lower_ascii()
+      if species_named.get(spelling) is some(species) {
+        mentions.push(Mention { first, end, size: spelling.size, species })
+      }
+    }
+  }
+
+  kept = mentions.filter(mention => not mentions.any(other => {
+    other.first < mention.end
+      and mention.first < other.end
+      and (other.size, -other.first) > (mention.size, -mention.first)
+  }))
+
+  var merged = List<Word>()
+  for at, word in words {
+    mention = kept.first_where(name => name.first <= at < name.end)
+    if mention is none or mention?.first == at {
+      merged.push(Word { ..word, species: mention?.species })
+    }
+  }
+
+  merged
+}
+
+fn joined(words: [Word]) -> Text {
+  words[0].text + words[1..].map(word => word.lead + word.text).join("")
+}
+
+// `at` is where its words start, which tells two that look alike apart.
+data Quantity { at: Int, text: Text, count: Int?, is_far: Bool = false }
+
+type Item =
+  | species(Text)
+  | number(Quantity)
+  | place(Quantity)  // a trap's number, or a code
+  | article(Quantity)
+  | denial(Quantity)
+  | or_word(Quantity)
+  | clause_end
+  | sentence_end
+
+fn Item.quantity(self) -> Quantity? {
+  match self {
+    :number(q) | :place(q) | :article(q) | :denial(q) | :or_word(q) => q
+    :species(_) | :clause_end | :sentence_end => none
+  }
+}
+
+fn items_in(words: [Word]) -> List<Item> {
+  var items = List<Item>(), at = 0
+  while at < words.size {
+    word = words[at]
+    if not word.is_in_same_clause() { items.push(:clause_end) }
+    if word.follows_stop() or word.lead == "\n" { items.push(:sentence_end) }
+
+    clause_size = 1
+      + (words[at + 1..].find_where(next => not next.is_in_same_clause()) else words.size - at - 1)
+    clause = words[at..at + clause_size]
+    place_size = size_of_place(words, at, clause)
+    size = place_size else size_of_phrase(clause)
+    text = joined(words[at..at + size]).words().list().join(" ")
+    unread = Quantity { at, text, count: none }
+    after = clause[min(size, clause.size)..]
+    at += size
+
+    if word.species is some(name) {
+      items.push(:species(name))
+    } else if place_size is not none {
+      items.push(:place(unread))
+    } else if word.is_number() or size > 1 {
+      count = value_of(text)
+      is_one_number = size == 1 or count is not none
+      if text == "5kg" or (is_one_number and after.first()?.lower() == "g") { continue }
+      items.push(:number(Quantity { ..unread, count, is_far: is_far(after) }))
+    } else if word.lower() == "a" {
+      items.push(:article(Quantity { ..unread, count: 1 }))
+    } else if word.lower() == "no" {
+      next = after.first_where(other => other.lower() is not "sign" | "of" | "a" | "or")
+      count: Int? = if next?.species is none { none } else { 0 }
+      items.push(:denial(Quantity { ..unread, count }))
+    } else if word.lower() == "or" {
+      items.push(:or_word(unread))
+    }
+  }
+
+  items
+}
+
+// How many words from `at` name a trap, if any do.
+fn size_of_place(words: [Word], at: Int, clause: [Word]) -> Int? {
+  word = words[at]
+  if word.lower() == "st4" { return 1 }
+  next = try words.get(at + 1)
+  if word.lower() == "no" and next.is_in_digits() and (clause.size > 1 or next.follows_stop()) {
+    return 2
+  }
+
+  has_determiner = word.lead == " " and words[at - 1].lower() is "a" | "the"
+  if word.lower() != "trap" or has_determiner or clause.size == 1 { return none }
+  if next.is_in_digits() { return 2 }
+  if next.lower() is not "two" | "twenty" { return none }
+  size = size_of_phrase(clause[1..])
+  if value_of(joined(clause[1..1 + size])) is none { 2 } else { 1 + size }
+}
+
+// Number words run together, and "or" or "and" joins any two numbers. Any other word is alone.
+fn size_of_phrase(clause: [Word]) -> Int {
+  if clause[0].lower() == "5kg" { return 1 }
+  is_a_few = clause[0].lower() == "a" and clause.get(1)?.lower() == "few"
+  if not (clause[0].is_number() or is_a_few) { return 1 }
+  match clause[1..] {
+    [next, ..] if next.is_in_letters() => 1 + size_of_phrase(clause[1..])
+    [link, next, ..] if link.lower() is "or" | "and" and next.is_number() =>
+      2 + size_of_phrase(clause[2..])
+    else => 1
+  }
+}
+
+fn value_of(phrase: Str) -> Int? {
+  match phrase.lower_ascii() {
+    "two" => 2
+    "3" => 3
+    "twenty" => 20
+    "twenty two" => 22
+    else => none
+  }
+}
+
+// Letters and digits are separate words, so "ST4" is two.
+fn is_far(rest_of_clause: [Word]) -> Bool {
+  species_at = rest_of_clause.find_where(word => word.species is not none) else return true
+  rest_of_clause[..species_at].sum(word => if word.lower() is "st4" | "5kg" { 2 } else { 1 }) > 2
+}
+
+fn next_species(items: [Item], from: Int) -> (Int, Text)? {
+  for at in from..items.size {
+    if items[at] is :species(name) { return (at, name) }
+  }
+
+  none
+}
+
+// The items after the last one that `is_start` accepts.
+fn since(items: [Item], is_start: fn(Item) -> Bool) -> [Item] {
+  items[(items.find_last_where(is_start) else -1) + 1..]
+}
+
+// Looks back from the species at `at` for its quantity.
+fn quantity_of(items: [Item], at: Int) -> Quantity? {
+  sentence = since(items[..at], item => item is :sentence_end)
+  reach = since(sentence, item => item is :species(_))
+  number = reach.last_where(item => item is :number(_))?.quantity()
+  nearer = since(reach, item => item is :number(_) | :clause_end)
+
+  // After a "no", an "a" or an "or" only counts if nothing else in the clause does.
+  denied_from =
+    sentence.first_where(item => item is :denial(_))?.quantity()?.at else Int.max_value()
+  firm = nearer.last_where(item => match item {
+    :denial(_) => true
+    :place(_) => number is none
+    :article(article) => article.at < denied_from
+    else => false
+  })
+
+  weak = nearer.first_where(item => match item {
+    :article(quantity) | :or_word(quantity) => quantity.at > denied_from
+    else => false
+  })
+
+  firm?.quantity() else weak?.quantity() else number
+}
