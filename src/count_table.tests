@@ -1,22 +1,10 @@
 // Compares the printed table with a slow model that's written from the spec's words.
 import random
+import ./model { Draft }
 import ./notes
 import ./species
 
-const names: List<Text> = ["cockroach", "german cockroach", "mouse"]
-const pests = "cockroach, roaches\ngerman cockroach, german roaches\nmouse, mice"
-
-table Piece | text: Str {
-  german    | "German"
-  roaches   | "roaches"
-  mice      | "mice"
-  three     | "three large"
-  twenty    | "20 live"
-  several   | "several small"
-  filler    | "seen"
-  comma     | ","
-  stop      | "."
-}
+const names: List<Text> = model.pests.lines().map(line => "{line.cut(',').0}")
 
 table Site  | spelling: Str | key: Str {
   cafe      | "Cafe"        | "cafe"
@@ -24,53 +12,47 @@ table Site  | spelling: Str | key: Str {
   loud_mill | " MILL"       | "mill"
 }
 
-type Month = Int where 4 <= it <= 5
-data Sample { site: Site, month: Month, pieces: List<Piece> }
+// These are in order. Two share a year, and two are the same month of different years.
+table Month  | text: Str {
+  april      | "2026-04"
+  december   | "2026-12"
+  next_april | "2027-04"
+}
+
+data Sample { site: Site, month: Month, draft: Draft }
 
 fn printed_table(samples: [Sample]) -> Text {
   var export = "site,date,note\n"
   for sample in samples {
-    text = sample.pieces.map(piece => piece.text).join(" ")
-    export.add("{sample.site.spelling},2026-0{sample.month}-15,\"{text}\"\n")
+    text = model.written(sample.draft)
+    export.add("{sample.site.spelling},{sample.month.text}-15,\"{text}\"\n")
   }
 
-  list = species.parse(pests)
+  list = species.parse(model.pests)
   format(season.count(notes.parse(export), list), list.names)
 }
 
-// The (species, count) of each mention.
-fn model_counts(pieces: [Piece]) -> List<(Text, Int)> {
-  var counts = List<(Text, Int)>(), waiting = 1
-  for at, piece in pieces {
-    match piece {
-      :three => waiting = 3
-      :twenty => waiting = 20
-      :several | :stop => waiting = 1
-      :mice => counts.push(("mouse", replace(edit waiting, 1)))
-      :roaches => {
-        name = if pieces.get(at - 1) == :german { "german cockroach" } else { "cockroach" }
-        counts.push((name, replace(edit waiting, 1)))
-      }
-      :german | :filler | :comma => {}
-    }
-  }
+data ReadSample { site: Site, month: Month, counts: List<(Text, Int)> }
 
-  counts
-}
-
-fn model_mentions(samples: [Sample], name: Str) -> List<(Text, Int)> {
-  all = samples.flat_map(sample => model_counts(sample.pieces))
+fn model_mentions(samples: [ReadSample], name: Str) -> List<(Text, Int)> {
+  all = samples.flat_map(sample => sample.counts)
   all.filter(((found, _)) => name == "all species" or found == name)
 }
 
-fn model_cell(samples: [Sample], name: Str) -> Text {
+fn model_cell(samples: [ReadSample], name: Str) -> Text {
   "{model_mentions(samples, name).sum(((_, count)) => count)}"
 }
 
 // The table's lines, in lower case and with single spaces.
-fn model_table(samples: [Sample]) -> List<Text> {
-  months = [4, 5].filter(month => samples.any(sample => sample.month == month))
-  var lines: List<Text> = ["site species {months.map(month => "2026-0{month} ").join("")}total"]
+fn model_table(drawn: [Sample]) -> List<Text> {
+  samples = drawn.map(sample => ReadSample {
+    site: sample.site,
+    month: sample.month,
+    counts: model.read(model.written(sample.draft)).counts,
+  })
+
+  months = Month.all.filter(month => samples.any(sample => sample.month == month))
+  var lines: List<Text> = ["site species {months.map(month => "{month.text} ").join("")}total"]
   for site in ["cafe", "mill", "all sites"] {
     here = samples.filter(sample => site == "all sites" or sample.site.key == site)
     if here.is_empty() and site != "all sites" { continue }
