@@ -108,6 +108,25 @@ test "bad input stops the run before anything is printed" with scenarios {
   })
 }
 
+test "a refusal says what's wrong, and where" with scenarios {
+  with_tool(() => {
+    expect tally_rows([",2026-04-01,mouse"])
+      == refusal(1, "standard input: line 2: the site is blank")
+    expect run_command("-s pests -", input: "site,note\n") == refusal(
+      1,
+      "standard input: the first row has no \"date\" column. It needs site, date and note",
+    )
+
+    write_file("empty", "# nothing yet\n")
+    expect run_command("-s empty -") == refusal(1, "empty: the list has no species")
+    write_file("list", "rat\nmouse; mice")
+    expect run_command("-s list -") == refusal(
+      1,
+      "list: line 2: \"mouse; mice\" isn't a name. Names have letters, and commas go between them",
+    )
+  })
+}
+
 test "a reader that goes away ends the tool with 141" with scenarios {
   with_tool(() => {
     write_file("notes", "site,date,note\n")

@@ -29,3 +29,46 @@ test "a missing column is named" {
   expect parse(each("", "date,note\n")) fails :no_column("site")
   expect parse("site,date\n") fails :no_column("note")
 }
+
+// `lines` is how many lines of the file the row takes.
+table Row    | text: Str                     | lines: Int | note: Str? {
+  plain      | "Mill,2026-04-30,rat"         | 1          | "rat"
+  wrapped    | "Mill,2026-04-30,\"a,\n\nb\"" | 3          | "a,\n\nb"
+  no_note    | "Mill,2026-04-30,"            | 1          | ""
+  blank      | " ,, "                        | 1          | none
+  empty_line | ""                            | 1          | none
+}
+
+fn export_of(rows: [Row]) -> Text { rows.map(row => "{row.text}\n").join("") }
+
+test "every row that isn't blank becomes a note, with its own line" (rows: List<Row>) {
+  var expected = List<(Int, Text)>(), line = 2
+  for row in rows {
+    if row.note is some(note) { expected.push((line, note)) }
+    line += row.lines
+  }
+
+  expect parse_row(export_of(rows)).map(note => (note.line, note.text)) == expected
+}
+
+table BadRow | text: Str {
+  no_site    | ",2026-04-30,rat"
+  no_date    | "Mill,,rat"
+  bad_date   | "Mill,2026-13-01,rat"
+  only_site  | "Mill,,"
+  only_date  | ",2026-04-30,"
+  only_note  | ",,rat"
+  short      | "Mill,2026-04-30"
+  long       | "Mill,2026-04-30,rat,mouse"
+  stray      | "Mill,2026-04-30,3\" rat"
+}
+
+test "a bad row is refused wherever it is" (before: List<Row>, bad: BadRow, after: List<Row>) {
+  line = 2 + before.sum(row => row.lines)
+  _ = parse_row("{export_of(before)}{bad.text}\n{export_of(after)}") catch e {
+    expect "{e.message().replace(":", "")} ".contains("line {line} ")
+    return
+  }
+
+  panic("the row was passed over")
+}

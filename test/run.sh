@@ -32,3 +32,9 @@ expect_text err 'no such file or folder'
 
 expect_exit 0 "$PROGRAM" --help
 expect_text out usage
+
+# A table that couldn't be written mustn't look like a success.
+if [ -w /dev/full ]; then
+  expect_exit 3 sh -c '"$PROGRAM" --species species notes > /dev/full'
+  expect_text err 'the output is incomplete'
+fi
