@@ -195,6 +195,17 @@ test "any mix of the finder's words can be read" (picks: Picks) {
   expect counted("{mix(picks)}. Seven rats").contains("7 rat")
 }
 
+// Unlike the model's notes, these have words that are run together or hyphenated.
+test "nothing in one sentence changes how another is read" (first: Picks, second: Picks) {
+  list = species.parse(pests)
+  one = "{mix(first)} seen"
+  other = "{mix(second)} mice"
+  for ending in [". ", "! ", "\n"] {
+    expect find("{one}{ending}{other}", list)
+      == find(one, list) + [:sentence_end] + find(other, list)
+  }
+}
+
 // The units are written out again here, so that a slip in the code's list shows.
 const unit_words: List<Text> = """
   st nd rd th am pm mm cm inch inches ft feet kg oz ml hour hours day days week weeks month months

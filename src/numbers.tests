@@ -6,6 +6,7 @@ test "digits" {
   expect read("0") == 0
   expect read("007") == 7
   expect read("1,200") == 1200
+  expect read("120,000") == 120_000
   expect read("9223372036854775807") == Int.max_value()
 }
 
@@ -26,6 +27,7 @@ test "what isn't one exact whole number isn't read" {
   expect read(each("2-3", "2.5", "1/2", "10:30", "1,20", "0,200", "1200,000", "\u{663}")) is none
   expect read(each("two three", "1 200", "twenty ten", "twenty zero", "two and three")) is none
   expect read(each("hundred hundred", "a hundred dozen", "a hundred 200", "a hundred and")) is none
+  expect read(each("a hundred 100", "a thousand ten hundred", "a dozen twelve")) is none
   expect read(each("9223372036854775808", "9223372036854775807 dozen")) is none
 }
 
