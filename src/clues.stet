@@ -26,6 +26,7 @@ fn among(all_tokens: [Token], text: Str) -> List<Clue> {
 
   var finder = Finder { text, clues: [] }, at = 0
   while at < all_tokens.size {
+    // Each claim holds of the tokens that have been read so far.
     invariant 0 <= at <= all_tokens.size
     invariant species_among(finder.clues)
       == all_tokens[..at].flat_map(token => species_named_by(token))
@@ -43,6 +44,8 @@ fn among(all_tokens: [Token], text: Str) -> List<Clue> {
     if gap.ends_sentence() { finder.end_sentence() }
     size = finder.read(all_tokens[at..])
     proof only_the_first_matters(all_tokens, at, size)
+
+    // If a vague token was among those just read, the newest clue quotes it.
     prove every done in at..at + size {
       if is_vague_quantity(all_tokens, done) {
         is_vague_quantity(all_tokens[at..], done - at)
@@ -215,6 +218,7 @@ fn end_of_unit(rest: [Token], from: Int) -> Int? {
 
   var at = from
   while in_clause(rest, at)?.role == :measure {
+    // What has been passed so far is the start of a range.
     invariant at == from or is_measure(rest, from, at)
 
     if not starts_with_name(rest[at..]) { return at + 1 }

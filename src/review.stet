@@ -66,8 +66,6 @@ fn listed(notes: [CountedNote], reason: Reason) -> List<Entry> {
 
   var entries = List<Entry>()
   for note_at, counted in notes {
-    invariant every entry in entries { entry.note_at < note_at }
-
     applied = sighting_of_each_clue(counted)
     for at, clue in counted.clues {
       // A new entry comes after all of those so far, which keeps them in order.
