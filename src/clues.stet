@@ -315,22 +315,29 @@ spec fn is_one_step(rest: [Token], size: Int) -> Bool {
   }
 }
 
+spec fn is_unit_in_clause(token: Token) -> Bool {
+  token.role is :measure and token.word.gap is :attached | :space
+}
+
 // Whether these tokens are a unit, or the rest of a range, as "kg-10 kg" is.
 spec fn is_measure(rest: [Token], from: Int, end: Int) -> Bool {
-  0 <= from < end <= rest.size and rest[from].role is :measure and every token in rest[from..end] {
-    not follows_sentence(token)
-      and (token.role is :measure or (token.role is :term(_) and token.word.gap is :attached))
-  }
+  0 <= from < end <= rest.size
+    and is_unit_in_clause(rest[from])
+    and every token in rest[from..end] {
+      not follows_sentence(token)
+        and (token.role is :measure or (token.role is :term(_) and token.word.gap is :attached))
+    }
 }
 
 // Whether the token at `at` has no exact value, and stands apart from all that could make it a name
-// or a measure, as in "trap 2-3", "B2.5" and "2-3 kg".
+// or a measure, as in "trap 2-3", "B2.5" and "2-3 kg". No vague word is in `words_after_denial`,
+// but only tests know that.
 spec fn is_vague_quantity(all_tokens: [Token], at: Int) -> Bool {
   token = all_tokens.get(at) else return false
   token.role is :term(:vague)
     and token.word.gap is not :attached
-    and all_tokens.get(at - 1)?.role is not some(:label | :denial)
-    and all_tokens.get(at + 1)?.role is not some(:measure)
+    and not (token.is_in_digits() and all_tokens.get(at - 1)?.role is some(:label | :denial))
+    and not (all_tokens.get(at + 1) is some(next) and is_unit_in_clause(next))
     and not words_after_denial.has(token.word.text)
 }
 
