@@ -16,6 +16,8 @@
 - **Does rule 7 cover a code whose letters can be part of a quantity or a name?** Here it doesn't.
   "X12 mice" is twelve mice, as "x12" is. "3 OR2 mice" and "3 TEN4 mice" are listed as quantities
   that can't be read. "RAT3 mice" is a rat and three mice.
+- **Is "2 - 3 mice" a range?** Here it isn't, since a spaced or long dash ends a clause, as in
+  "checked 12 - 3 mice". It's three mice, and the 2 is listed to check.
 
 ## Rules that must always hold
 1. A mention of a longer name, such as german cockroach, is never also counted as a shorter name
@@ -50,25 +52,33 @@ Quantities
 - These can't be read: vague words such as "several" or "a lot", ranges, fractions, decimals, dates,
   times, powers ("10²"), a number joined to another word ("100s") and one above 2^63 - 1. Each is
   listed, even if no species follows. A misspelled number word is just an ordinary word.
+- The vague words are several, some, few, many, multiple, numerous, various, countless, plenty,
+  lots, loads, tons, handful, bunch, cluster(s), swarm(s), pairs, tens, dozens, scores, hundreds,
+  thousands, millions, billion(s), half, "a lot", "a load", "a ton" and "a number". No others are
+  known, so "a large number of mice" is one mouse, and isn't listed.
 - "A" and "an" mean one if a species is next in their clause.
-- "No", "none", "neither" and "nor" mean zero if only words such as "sign of" or "live" come before
-  the species. With other words between, they can't be read. They don't reach past their clause. No
-  other negation is understood, so "didn't see mice" is one mouse.
+- "No", "none", "neither" and "nor" mean zero if only these come before the species: sign(s),
+  evidence, trace(s), activity, sighting(s), of, from, a, an, any, live, dead, or, new, fresh, more,
+  further, other and visible. With other words between, they can't be read. They don't reach past
+  their clause. No other negation is understood, so "didn't see mice" is one mouse.
+- If a clause has several of "a", "no" and a trap's number before a species, the last is taken. But
+  after a "no" in the sentence, "a" gives way to the others, so "no marks from a mouse" is listed.
 - A number straight after "trap", "station", "room", "unit", "number", "no." or "#", or joined to
   the end of a word ("B12"), even a unit ("ST4"), is a name. If a species follows in its clause with
   no other quantity, as in "trap 4 mice", it's listed as unread. A number in words is taken whole,
   so "trap twenty five mice" is listed too.
 - After "the trap", a number is a quantity. So it is with "a", "this", "that", "each", "one" or
-  "another" for "the", and "station", "room" or "unit" for "trap". The "A" of "4A" isn't the word "a".
+  "another" for "the", and "station", "room" or "unit" for "trap". The "A" of "4A" doesn't count.
 - A number before one of README.md's units ("5 cm", "30g", "two weeks", "10 am", "2nd") is ignored.
   That includes "2 1/2 lb" and "20 m²". A phrase that isn't one number, as in "two or three lb", is
   listed as unread.
 - In a note with a species, a number is listed to check if it applied to none, or if punctuation or
-  more than two words came between it and its species.
+  more than two words came between it and its species. "ST4" and "5kg" are two words each.
 
 Rows and the table
-- A row with a blank site, a bad date or the wrong number of cells stops the run. A wholly blank row
-  is skipped, and repeated rows all count. A time after the date is ignored, with its zone.
+- A row with a blank site, a bad date or the wrong number of cells stops the run. An empty line or a
+  full row of blank cells is skipped, and repeated rows all count. A time after the date is ignored,
+  with its zone.
 - Sites that differ only in case or spacing are one site. Sites and months are sorted, and species
   are in the list's order. A site has a row for each species that its notes mention.
 - The lists give a note by the line of the file that it starts on, in the file's order.

@@ -66,19 +66,41 @@ A number before any other word is taken as a quantity, so "4 bags rat bait" coun
 inside a name on the species list, such as "G roaches", is part of that name.
 
 ## What's proved, and what's tested
-Proved, for every input:
+A note is split into words, its names are found, and each other word is looked up as a number, a
+unit and so on. That much is only tested, and the proofs take it as given. They cover every input
+on which the program finishes.
+
+Proved:
 - Of the names found in a note, one that's inside a longer one is never kept, no two that are kept
   overlap, and a name is only dropped for an overlapping one that's at least as long.
+- Reading a quantity, a unit or a trap's number never swallows a species. Nor does it lose the end
+  of a sentence, though that's only tested for a note in which "no." comes before digits.
 - Given the species, quantities and sentence ends that were found in a note, each mention is counted
   once. A quantity applies to at most one species, the nearest after it in its sentence. A species
   counts as the nearest such quantity, or as one if there's none or it can't be read.
+- Every note that was read from the file is counted once, from its own text.
 - Given each note's site, month and counts, every total is the sum of the counts that belong in it.
   So a site's total is the sum of its notes' counts, and reordering the notes changes no total.
+- A word that's known to be vague, such as "several" or "2-3", is always part of a quantity that
+  can't be read. This leaves out one that may belong to a name or a measure: one that's joined to
+  the word before, digits after a word such as "trap" or "no", and one straight before a unit.
+- The notes that are marked are exactly those in which no species was found. The quantities that are
+  listed as unread, or to check, are exactly the ones found that belong there, each with the mention
+  that it applied to. Each is listed once, in the file's order.
 
-Only tested: reading the two files, finding the names, quantities and sentence ends in a note,
-working out what a quantity is worth, passing each step's results to the next, and printing the
-table and the lists. The printed table is compared with a separate model on generated notes, and
-with itself after the notes are shuffled. The rules for units and codes are tested with every unit,
-and in generated notes. Indexes and overflow are checked at run time where they aren't proved.
+Only tested:
+- Splitting a note, finding its names and knowing its words. The names are compared with a slow
+  search on generated lists. Every unit, vague word, word allowed after "no" and word that stops
+  "trap" from taking a number is tried.
+- Where a quantity starts and ends, what it's worth, which species it stands before and whether
+  it's next to it, and the rules for "a", "no", trap numbers, codes and units. Counts and lists are
+  compared with a separate model on generated notes that mix all of these with nested names and
+  line breaks. Hyphens, "3x", fractions and numbers such as "a dozen" aren't in that model. They
+  have examples, and generated tests of codes, units and sentence ends.
+- Reading the two files, including that a bad row anywhere stops the run.
+- Printing the table and the lists. Both are compared with the model, and the table with itself
+  after the notes are shuffled.
+
+Indexes and overflow are checked at run time where they aren't proved.
 
 The notes are held in memory. 200,000 of them take about a second and 230 MB.
