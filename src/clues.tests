@@ -40,6 +40,11 @@ test "a quantity stays in its sentence" {
   expect counted("3 german\ncockroaches") == "3 german cockroach"
 }
 
+test "a sentence may end in no, and the next begin with digits" {
+  expect counted("Checked 12 traps, bait taken: no{each("! ", "? ", ".\n", ";\n")}3 mice seen")
+    == "3 mouse"
+}
+
 test "a quantity may take several words" {
   expect counted("twenty-five mice, half a dozen rats") == "25 mouse, 6 rat"
   expect counted("a hundred and two mice and a pair of rats") == "102 mouse, 2 rat"
