@@ -14,10 +14,8 @@ fn among(all_tokens: [Token], text: Str) -> List<Clue> {
   // No quantity, unit or trap number swallows a species, and no species is made up.
   claim species_among(result) == all_tokens.flat_map(token => species_named_by(token))
 
-  // Nor is the end of a sentence lost or moved, apart from the period of "no. 4".
-  claim if not has_abbreviated_no(all_tokens) {
-    without_quantities(result) == all_tokens.flat_map(token => outline_of(token))
-  }
+  // Nor is the end of a sentence lost or moved.
+  claim without_quantities(result) == all_tokens.flat_map(token => outline_of(token))
 
   // A vague word, or digits that can't be read, is always quoted in a quantity that has no count.
   claim every at in 0..all_tokens.size {

@@ -211,6 +211,19 @@ test "nothing in one sentence changes how another is read" (first: Picks, second
   }
 }
 
+// A period and a space can be part of "no. 4", and a bare line break part of a name.
+test "whatever words stand on each side of a sentence's end, it ends there" {
+  list = species.parse(pests)
+  ending = each("! ", "?", "... ", ".) ", ".\n", ";\r\n", "\n- ")
+  for last in fragments {
+    for first in fragments {
+      (one, other) = ("12 checked, {last}", "{first} mice")
+      expect find("{one}{ending}{other}", list)
+        == find(one, list) + [:sentence_end] + find(other, list)
+    }
+  }
+}
+
 // The units are written out again here, so that a slip in the code's list shows.
 const unit_words: List<Text> = """
   st nd rd th am pm mm cm inch inches ft feet kg oz ml hour hours day days week weeks month months

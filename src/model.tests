@@ -233,7 +233,7 @@ fn size_of_place(words: [Word], at: Int, clause: [Word]) -> Int? {
   word = words[at]
   if word.lower() == "st4" { return 1 }
   next = try words.get(at + 1)
-  if word.lower() == "no" and next.is_in_digits() and (clause.size > 1 or next.follows_stop()) {
+  if word.lower() == "no" and next.is_in_digits() and (clause.size > 1 or next.lead == ". ") {
     return 2
   }
 
