@@ -42,9 +42,9 @@ Names
   a tab or one of `: ; | =`.
 
 Sentences
-- A sentence ends at `.`, `!`, `?` or a line break, except inside a name or a number such as 2.5
-  or .5. An abbreviation's period ends one too, and so does the one in "empty.5 mice". A clause ends
-  at any other punctuation, such as `,` or `;`.
+- A sentence ends at `.`, `!`, `?` or a line break, except inside a name, a number such as 2.5 or
+  .5, or "no. 4" on one line. Any other abbreviation's period ends one too, and so does the one in
+  "empty.5 mice". A clause ends at any other punctuation, such as `,` or `;`.
 
 Quantities
 - These are read: digits (1200 or 1,200), English number words, "single", "pair" and "couple" (2),
@@ -63,10 +63,10 @@ Quantities
   their clause. No other negation is understood, so "didn't see mice" is one mouse.
 - If a clause has several of "a", "no" and a trap's number before a species, the last is taken. But
   after a "no" in the sentence, "a" gives way to the others, so "no marks from a mouse" is listed.
-- A number straight after "trap", "station", "room", "unit", "number", "no." or "#", or joined to
-  the end of a word ("B12"), even a unit ("ST4"), is a name. If a species follows in its clause with
-  no other quantity, as in "trap 4 mice", it's listed as unread. A number in words is taken whole,
-  so "trap twenty five mice" is listed too.
+- A number straight after "trap", "station", "room", "unit", "number" or "#" is a name. So are
+  digits after "no" or "no.", or joined to the end of a word ("B12"), even a unit ("ST4"). If a
+  species follows in its clause with no other quantity, as in "trap 4 mice", it's listed as unread.
+  A number in words is taken whole, so "trap twenty five mice" is listed too.
 - After "the trap", a number is a quantity. So it is with "a", "this", "that", "each", "one" or
   "another" for "the", and "station", "room" or "unit" for "trap". The "A" of "4A" doesn't count.
 - A number before one of README.md's units ("5 cm", "30g", "two weeks", "10 am", "2nd") is ignored.

@@ -66,15 +66,14 @@ A number before any other word is taken as a quantity, so "4 bags rat bait" coun
 inside a name on the species list, such as "G roaches", is part of that name.
 
 ## What's proved, and what's tested
-A note is split into words, its names are found, and each other word is looked up as a number, a
-unit and so on. That much is only tested, and the proofs take it as given. They cover every input
-on which the program finishes.
+A note is split into words and sentences, its names are found, and each other word is looked up as a
+number, a unit and so on. That much is only tested, and the proofs take it as given. They cover
+every input on which the program finishes.
 
 Proved:
 - Of the names found in a note, one that's inside a longer one is never kept, no two that are kept
   overlap, and a name is only dropped for an overlapping one that's at least as long.
-- Reading a quantity, a unit or a trap's number never swallows a species. Nor does it lose the end
-  of a sentence, though that's only tested for a note in which "no." comes before digits.
+- Reading a quantity, a unit or a trap's number never swallows a species or the end of a sentence.
 - Given the species, quantities and sentence ends that were found in a note, each mention is counted
   once. A quantity applies to at most one species, the nearest after it in its sentence. A species
   counts as the nearest such quantity, or as one if there's none or it can't be read.

@@ -28,9 +28,8 @@ fn among(all_tokens: [Token], text: Str) -> List<Clue> {
     invariant 0 <= at <= all_tokens.size
     invariant species_among(finder.clues)
       == all_tokens[..at].flat_map(token => species_named_by(token))
-    invariant if not has_abbreviated_no(all_tokens) {
-      without_quantities(finder.clues) == all_tokens[..at].flat_map(token => outline_of(token))
-    }
+    invariant without_quantities(finder.clues)
+      == all_tokens[..at].flat_map(token => outline_of(token))
 
     invariant finder.text == text
     invariant every done in 0..at {
@@ -187,10 +186,11 @@ fn in_clause(rest: [Token], at: Int) -> read Token? {
   if token.word.gap.ends_clause() { none } else { token }
 }
 
-// Whether a species comes after at most two words, as in "3 large dead rats".
+// Whether a species comes after at most two words and no punctuation, as in "3 large dead rats".
 fn is_species_near(rest: [Token]) -> Bool {
   for at in 0..=2 {
     token = in_clause(rest, at) else return false
+    if token.word.gap is :abbreviation { return false }
     if token.role is :species(_) { return true }
   }
 
@@ -234,8 +234,7 @@ fn starts_with_name(rest: [Token]) -> Bool {
   match first.role {
     :label => not next.word.gap.ends_clause()
       and (next.is_in_digits() or next.role is :term(:small(_) | :tens(_)))
-    :denial if first.word.text == "no" =>
-      next.is_in_digits() and next.word.gap is :attached | :space | :full_stop
+    :denial if first.word.text == "no" => next.is_in_digits() and not next.word.gap.ends_clause()
     :plain | :measure | :denial | :term(:article | :and_word) =>
       next.is_in_digits() and next.word.gap is :attached and first.word.text is not "x" | "%" | "°"
     :species(_) | :term(_) => false
@@ -296,25 +295,16 @@ spec fn outline_of(token: Token) -> [Clue] {
   }
 }
 
-spec fn is_abbreviated_no(no: Token, number: Token) -> Bool {
-  no.word.text == "no" and number.word.gap is :full_stop and number.is_in_digits()
-}
-
-spec fn has_abbreviated_no(all_tokens: [Token]) -> Bool {
-  any at in 1..all_tokens.size { is_abbreviated_no(all_tokens[at - 1], all_tokens[at]) }
-}
-
 // Whether the first `size` tokens can be read together without passing a species or a sentence's
 // end.
 spec fn is_one_step(rest: [Token], size: Int) -> Bool {
   1 <= size <= rest.size and every at in 1..size {
-    rest[at].role is not :species(_)
-      and (not follows_sentence(rest[at]) or is_abbreviated_no(rest[at - 1], rest[at]))
+    rest[at].role is not :species(_) and not follows_sentence(rest[at])
   }
 }
 
 spec fn is_unit_in_clause(token: Token) -> Bool {
-  token.role is :measure and token.word.gap is :attached | :space
+  token.role is :measure and token.word.gap is :attached | :space | :abbreviation
 }
 
 // Whether these tokens are a unit, or the rest of a range, as "kg-10 kg" is.
@@ -371,10 +361,8 @@ proof fn only_the_first_matters(all_tokens: [Token], at: Int, size: Int) {
   claim all_tokens[..at + size].flat_map(token => species_named_by(token))
     == all_tokens[..at].flat_map(token => species_named_by(token))
       + species_named_by(all_tokens[at])
-  claim if not has_abbreviated_no(all_tokens) {
-    all_tokens[..at + size].flat_map(token => outline_of(token))
-      == all_tokens[..at].flat_map(token => outline_of(token)) + outline_of(all_tokens[at])
-  }
+  claim all_tokens[..at + size].flat_map(token => outline_of(token))
+    == all_tokens[..at].flat_map(token => outline_of(token)) + outline_of(all_tokens[at])
 
   if size > 1 { only_the_first_matters(all_tokens, at, size - 1) }
 }

@@ -111,7 +111,7 @@ fn spell_out(phrase: [Word]) -> Spelled {
     match word.gap {
       :attached | :space | :line_break => {}
       :pause => text.add(", ")
-      :full_stop => text.add(". ")
+      :abbreviation | :full_stop => text.add(". ")
     }
 
     starts.push(text.size)

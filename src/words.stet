@@ -5,9 +5,10 @@ import unicode
 pub type Gap =
   | attached  // "B12", "twenty-five"
   | space
-  | pause       // a comma, a colon, a bracket, a spaced dash and so on
-  | line_break  // with no punctuation, so it may be just a wrapped line
-  | full_stop   // . ! ? or a line break with punctuation
+  | abbreviation  // the period of "no. 4", which ends nothing
+  | pause         // a comma, a colon, a bracket, a spaced dash and so on
+  | line_break    // with no punctuation, so it may be just a wrapped line
+  | full_stop     // . ! ? or a line break with punctuation
 
 // A run of letters, a number in digits, or one of the signs # % °. `text` is in lower case, and
 // `start` and `end` are byte offsets in the text that was split.
@@ -46,7 +47,13 @@ pub fn split(text: Str) -> List<Word> {
     kind = first_kind else continue
     while at < chars.size and continues(kind, chars[at..]) { at += 1 }
     end = if at < chars.size { chars[at].0 } else { text.size }
-    gap = if words.is_empty() { Gap.space } else { gap_of(text[gap_start..start]) }
+    between = text[gap_start..start]
+    gap: Gap = match words.last()?.text {
+      none => :space
+      some("no") if kind is :digit and between.trim_chars(" ") == "." => :abbreviation
+      else => gap_of(between)
+    }
+
     words.push(Word { text: unicode.fold_full(text[start..end]), gap, start, end })
     gap_start = end
   }
