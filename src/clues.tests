@@ -82,6 +82,11 @@ test "a number in a name is part of the name" {
   expect counted("two spotted mites") == "1 two-spotted mite"
 }
 
+test "a line may be wrapped at the hyphen of a name" {
+  expect counted("two german-\ncockroaches") == "2 german cockroach"
+  expect counted("3 two-\r\nspotted mites") == "3 two-spotted mite"
+}
+
 test "an article is a quantity only within its clause" {
   expect counted("checked 12 and found a dead mouse") == "1 mouse"
   expect counted("3 under a sink, all mice") == "3 mouse"
