@@ -103,3 +103,16 @@ test "a name by itself is that species alone, whatever names it contains" (drawn
       == [Found { first: 1, end: 1 + name.size, species }]
   }
 }
+
+test "a name is that species alone, however it's hyphenated and wrapped" (drawn: Names) {
+  names = Set.of(drawn).keys()
+  list = parse(names.map(name => spelled(name)).join("\n"))
+  for hyphen in ["", "-", "‐", "–"] {
+    for wrap in ["\n", "\r\n", " \n  ", "\u{2028}"] {
+      for species, name in names {
+        note = spelled(name).replace(" ", "{hyphen}{wrap}")
+        expect list.find(words.split(note)) == [Found { first: 0, end: name.size, species }]
+      }
+    }
+  }
+}
