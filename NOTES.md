@@ -33,8 +33,9 @@
 
 ## Other rules
 Names
-- Names match whole words, whatever the case or spacing. A hyphen or a line break is like a space.
-  A name only runs over other punctuation if it has some there itself, as "B. germanica" does.
+- Names match whole words, whatever the case or spacing. A hyphen, a line break, or a line break
+  straight after a hyphen, is like a space. A name only runs over other punctuation if it has some
+  there itself, as "B. germanica" does.
 - A name that overlaps a longer one in a note isn't counted. Of two as long, the first is.
 - A quantity word or a unit inside a name, as in "two-spotted mite" or "G roaches", is part of it.
 - The list's lines may end in LF, CR LF or CR.

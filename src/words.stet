@@ -7,7 +7,7 @@ pub type Gap =
   | space
   | abbreviation  // the period of "no. 4", which ends nothing
   | pause         // a comma, a colon, a bracket, a spaced dash and so on
-  | line_break    // with no punctuation, so it may be just a wrapped line
+  | line_break    // with no punctuation but a hyphen, so it may be just a wrapped line
   | full_stop     // . ! ? or a line break with punctuation
 
 // A run of letters, a number in digits, or one of the signs # % °. `text` is in lower case, and
@@ -88,11 +88,19 @@ fn continues(kind: Kind, rest: [(Size, Char)]) -> Bool {
 }
 
 fn gap_of(between: Str) -> Gap {
-  if between is "" | "-" | "‐" | "–" { return :attached }
+  if between.is_empty() or is_hyphen(between) { return :attached }
   gaps = between.chars.map(gap_made_by)
-  if gaps.has(:full_stop) or (gaps.has(:line_break) and gaps.has(:pause)) { return :full_stop }
-  if gaps.has(:line_break) { :line_break } else if gaps.has(:pause) { :pause } else { :space }
+  if gaps.has(:full_stop) { return :full_stop }
+  if not gaps.has(:line_break) {
+    return if gaps.has(:pause) { :pause } else { :space }
+  }
+
+  // A line may be wrapped at the hyphen of "two-spotted", but the dash of a list starts its line.
+  (marks, _) = unicode.split_suffix_where(between, c => c.is_space())
+  if is_hyphen(marks) or not gaps.has(:pause) { :line_break } else { :full_stop }
 }
+
+fn is_hyphen(text: Str) -> Bool { text is "-" | "‐" | "–" }
 
 fn gap_made_by(c: Char) -> Gap {
   match c {
