@@ -26,6 +26,10 @@ test "each kind of line ending starts a new species" {
   expect parse("rat{ending}{ending}12") fails :bad_name(3, "12")
 }
 
+test "a line separator starts a new species" {
+  expect parse("mouse, mice\u{2028}rat, rats").names == ["mouse", "rat"]
+}
+
 test "a list that can't be used is refused" {
   expect parse(each("", "# nothing\n , \n")) fails :no_species
   expect parse("rat\nmouse, 12") fails :bad_name(2, "12")
