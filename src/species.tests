@@ -30,6 +30,15 @@ test "a line separator starts a new species" {
   expect parse("mouse, mice\u{2028}rat, rats").names == ["mouse", "rat"]
 }
 
+test "whatever breaks a line in a note starts a new species in the list" {
+  for code in 0..0x3000 {
+    c = Char.of(u32(code)) else continue
+    if words.split("a{c}b").last()?.gap != :line_break { continue }
+    expect parse("mouse, mice # small{c}rat, rats{c}ant").names == ["mouse", "rat", "ant"]
+    expect parse("rat{c}{c}12") fails :bad_name(3, "12")
+  }
+}
+
 test "a list that can't be used is refused" {
   expect parse(each("", "# nothing\n , \n")) fails :no_species
   expect parse("rat\nmouse, 12") fails :bad_name(2, "12")
