@@ -38,7 +38,7 @@ Names
   there itself, as "B. germanica" does.
 - A name that overlaps a longer one in a note isn't counted. Of two as long, the first is.
 - A quantity word or a unit inside a name, as in "two-spotted mite" or "G roaches", is part of it.
-- The list's lines may end in LF, CR LF or CR.
+- The list's lines may end in LF, CR LF, CR or any other line break, such as U+2028.
 - The list is refused if it's empty, if two species share a name, or if a name has no letter or has
   a tab or one of `: ; | =`.
 

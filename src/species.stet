@@ -34,8 +34,8 @@ pub fn ListError.message(self) -> Text {
 pub fn parse(text: Str) -> SpeciesList {
   var names = List<Text>(), owners = Map<Text, Int>()
 
-  // `lines` doesn't split at a lone CR, which would make one species of the whole list.
-  for index, line in text.replace("\r\n", "\n").replace("\r", "\n").lines() {
+  // `lines` only splits at LF, and any other line break would make one species of two.
+  for index, line in unicode.split_where(text.replace("\r\n", "\n"), words.is_line_break) {
     variants = names_on(line)
     name = variants.first() else continue
     species = names.size

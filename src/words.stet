@@ -105,8 +105,12 @@ fn is_hyphen(text: Str) -> Bool { text is "-" | "‐" | "–" }
 fn gap_made_by(c: Char) -> Gap {
   match c {
     '.' | '!' | '?' | '。' => :full_stop
-    '\n' | '\r' | '\u{b}' | '\u{c}' | '\u{85}' | '\u{2028}' | '\u{2029}' => :line_break
+    _ if is_line_break(c) => :line_break
     '\'' | '"' | '‘' | '’' | '“' | '”' | '*' | '_' => :space
     else => if c.is_space() { :space } else { :pause }
   }
+}
+
+pub fn is_line_break(c: Char) -> Bool {
+  c is '\n' | '\r' | '\u{b}' | '\u{c}' | '\u{85}' | '\u{2028}' | '\u{2029}'
 }
