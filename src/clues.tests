@@ -142,6 +142,14 @@ test "a raised digit isn't part of the number before it" {
   expect counted("3¹⁰ mice") == "1 mouse, ?3^10"
 }
 
+test "a footnote's mark or a fraction doesn't turn into plain digits" {
+  expect counted("Bait eaten² rats") == "1 rat, ?eaten²"
+  expect counted("3 mice² rats") == "3 mouse, 1 rat, ?²"
+  expect counted("①3 mice") == "1 mouse, ?①3"
+  expect counted("3½ mice") == "1 mouse, ?3½"
+  expect counted("20 ｍ² for mice") == "1 mouse"
+}
+
 test "a whole number and its fraction are one measure" {
   expect counted("{each("2 1/2 lb", "2 ½ kg", "2½ lb")} rat bait") == "1 rat"
   expect counted("{each("two 1/2 lb", "2 1.5 lb", "2, 1/2 lb")} rats") == "2 rat"
