@@ -1,3 +1,4 @@
+import unicode
 import ./counting
 import ./species
 
@@ -148,6 +149,19 @@ test "a footnote's mark or a fraction doesn't turn into plain digits" {
   expect counted("①3 mice") == "1 mouse, ?①3"
   expect counted("3½ mice") == "1 mouse, ?3½"
   expect counted("20 ｍ² for mice") == "1 mouse"
+}
+
+test "no numeral but a plain digit is counted, and each is quoted as it was written" {
+  numerals = List
+    .filled_by(0x20000, code => Char.of(u32(code)) else ' ')
+    .filter(c => unicode.category(c) is :other_number)
+  expect numerals.has('₂')
+
+  // One long note is much quicker than a short one for each.
+  (before, after) = each(("", ""), ("3", ""), ("", "3"))
+  note = numerals.map(c => "{before}{c}{after} mice. ").join("")
+  expect counted(note)
+    == "1 mouse, ".repeat(numerals.size) + numerals.map(c => "?{before}{c}{after}").join(", ")
 }
 
 test "a whole number and its fraction are one measure" {
