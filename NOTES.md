@@ -51,8 +51,9 @@ Quantities
 - These are read: digits (1200 or 1,200), English number words, "single", "pair" and "couple" (2),
   "dozen", "half a dozen", "3x" and "x3". "About", "at least" and the like are ignored.
 - These can't be read: vague words such as "several" or "a lot", ranges, fractions, decimals, dates,
-  times, powers ("10²"), a number joined to another word ("100s") and one above 2^63 - 1. Each is
-  listed, even if no species follows. A misspelled number word is just an ordinary word.
+  times, powers ("10²"), raised or circled digits, a number joined to another word ("100s") and one
+  above 2^63 - 1. Each is listed, even if no species follows. A misspelled number word is just an
+  ordinary word.
 - The vague words are several, some, few, many, multiple, numerous, various, countless, plenty,
   lots, loads, tons, handful, bunch, cluster(s), swarm(s), pairs, tens, dozens, scores, hundreds,
   thousands, millions, billion(s), half, "a lot", "a load", "a ton" and "a number". No others are

@@ -1,4 +1,5 @@
 // Picks out of a note what the counting rules need: species, quantities and the ends of sentences.
+import unicode
 import ./counting { Clue, Count, Quantity }
 import ./numbers
 import ./species { SpeciesList }
@@ -6,7 +7,7 @@ import ./tokens { Token }
 import ./words
 
 pub fn find(note: Str, list: SpeciesList) -> List<Clue> {
-  text = words.normalize(tokens.without_powers(note))
+  text = tokens.without_powers(words.normalize(note))
   among(tokens.of(text, list), text)
 }
 
@@ -201,12 +202,12 @@ fn is_suffix(rest: [Token], at: Int) -> Bool {
   rest.get(at) is some(token) and token.word.gap is :attached and token.role is not :species(_)
 }
 
-// As the "1/2" of "2 1/2" is. "½" has been normalized to digits and a fraction slash.
+// As the "1/2" of "2 1/2" is. NFKC spells "½" with a fraction slash.
 fn is_fraction_of_number(rest: [Token], at: Int) -> Bool {
   token = in_clause(rest, at) else return false
   rest[at - 1].role is :term(:digits(_))
     and token.is_in_digits()
-    and token.word.text.chars.any(c => c is '/' | '\u{2044}')
+    and unicode.nfkc(token.word.text).chars.any(c => c is '/' | '\u{2044}')
 }
 
 // Where the unit at `from` ends, if there's one there. The "ST" of "3 ST4 mice" starts a name

@@ -1,4 +1,3 @@
-import unicode
 import ./counting
 import ./species
 
@@ -131,7 +130,7 @@ test "a measure isn't a quantity" {
 
 test "a squared or cubed unit isn't a code" {
   expect counted("Treated {each("20 m²", "20 ft²", "30M³")} for mice") == "1 mouse"
-  expect counted("B² mice") == "1 mouse, ?B2"
+  expect counted("B² mice") == "1 mouse, ?B²"
 }
 
 test "a unit and its power may be one character" {
@@ -139,8 +138,8 @@ test "a unit and its power may be one character" {
 }
 
 test "a raised digit isn't part of the number before it" {
-  expect counted("{each("10²", "10^2")} mice") == "1 mouse, ?10^2"
-  expect counted("3¹⁰ mice") == "1 mouse, ?3^10"
+  power = each("10²", "10^2", "3¹⁰")
+  expect counted("{power} mice") == "1 mouse, ?{power}"
 }
 
 test "a footnote's mark or a fraction doesn't turn into plain digits" {

@@ -78,20 +78,13 @@ const measures: Set<Text> = Set.of([
   "st", "nd", "rd", "th",
 ])
 
-// Puts a space for the power of a unit such as "m²" or "㎡", which `words.normalize` would turn
-// into the code "m2".
+// Puts a space for the power of a unit such as "m²", which would otherwise be a code, as "m2" is.
 pub fn without_powers(note: Str) -> Text {
   if note.is_ascii() { return note }
   var kept = "", letters = ""
   for c in note.chars {
     is_power = c is '²' | '³' and measures.has(letters)
-    match c {
-      '㎟' | '㎣' => kept.add("mm ")
-      '㎠' | '㎤' => kept.add("cm ")
-      '㎡' | '㎥' => kept.add("m ")
-      else => kept.push_char(if is_power { ' ' } else { c })
-    }
-
+    kept.push_char(if is_power { ' ' } else { c })
     if unicode.is_letter(c) { letters.push_char(c.lower_ascii()) } else { letters.clear() }
   }
 

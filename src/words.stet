@@ -20,22 +20,38 @@ pub fn Gap.ends_sentence(self) -> Bool { self is :line_break | :full_stop }
 pub fn Gap.ends_clause(self) -> Bool { self is :pause or @ends_sentence() }
 
 // Gives one spelling to what Unicode can spell in several ways, and drops invisible characters such
-// as soft hyphens. "10²" becomes "10^2", and not 102. Text goes through this before it's split.
+// as soft hyphens. Text goes through this before it's split.
 pub fn normalize(text: Str) -> Text {
   if text.is_ascii() { return text }
-  var visible = ""
+  var normal = "", pending = ""
   for c in text.chars {
-    if c == '\u{200b}' {
-      visible.push(' ')  // A zero-width space is invisible, but it does separate words.
+    // NFKC would make 102 of "10²", and the code "m2" of "㎡", so these go around it.
+    if spelling_to_keep(c) is some(spelling) {
+      normal.add(unicode.nfkc(replace(edit pending, "")) + spelling)
+    } else if c == '\u{200b}' {
+      pending.push(' ')  // A zero-width space is invisible, but it does separate words.
     } else if not unicode.is_default_ignorable(c) {
-      is_raised = c is '⁰' | '¹' | '²' | '³' | '⁴'..='⁹'
-      if is_raised and visible.bytes.last() is some('0'..='9') { visible.push('^') }
-      visible.push_char(c)
+      pending.push_char(c)
     }
   }
 
-  unicode.nfkc(visible)
+  normal + unicode.nfkc(pending)
 }
+
+fn spelling_to_keep(c: Char) -> Text? {
+  match c {
+    '㎟' => "mm²"
+    '㎠' => "cm²"
+    '㎡' => "m²"
+    '㎣' => "mm³"
+    '㎤' => "cm³"
+    '㎥' => "m³"
+    else => if unicode.category(c) is :other_number { "{c}" } else { none }
+  }
+}
+
+// A digit, or a character such as ², ½ or ①.
+pub fn is_numeral(c: Char) -> Bool { unicode.category(c) is :decimal_number | :other_number }
 
 pub fn split(text: Str) -> List<Word> {
   chars = unicode.char_indices(text).list()
@@ -63,7 +79,7 @@ pub fn split(text: Str) -> List<Word> {
 
 fn kind_of(c: Char) -> Kind? {
   if c is '#' | '%' | '°' { return :sign }
-  if unicode.is_digit(c) { return :digit }
+  if is_numeral(c) { return :digit }
   is_mark = unicode.category(c) is :nonspacing_mark | :spacing_mark
   if unicode.is_letter(c) or is_mark { :letter } else { none }
 }
@@ -82,7 +98,7 @@ fn continues(kind: Kind, rest: [(Size, Char)]) -> Bool {
   match (kind, rest) {
     (:sign, _) => false
     (:digit, [(_, '.' | ',' | ':' | '/' | '\u{2044}' | '^' | '-' | '‐' | '–'), (_, next), ..]) =>
-      unicode.is_digit(next)
+      is_numeral(next)
     else => kind_of(rest[0].1) == kind
   }
 }
