@@ -142,6 +142,11 @@ test "a raised digit isn't part of the number before it" {
   expect counted("{power} mice") == "1 mouse, ?{power}"
 }
 
+test "a power that's typed with a caret isn't a count" {
+  expect counted("Treated 20 m^2 for mice") == "1 mouse"
+  expect counted("B^2 mice") == "1 mouse, ?B^2"
+}
+
 test "a footnote's mark or a fraction doesn't turn into plain digits" {
   expect counted("Bait eaten² rats") == "1 rat, ?eaten²"
   expect counted("3 mice² rats") == "3 mouse, 1 rat, ?²"
