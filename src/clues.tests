@@ -269,7 +269,7 @@ const unit_words: List<Text> = """
 const units: List<Text> = unit_words + ["%", "°"]
 
 fn powers_of(unit: Text) -> List<Text> {
-  if unit_words.has(unit) { ["{unit}²", "{unit}³"] } else { [] }
+  if unit_words.has(unit) { ["{unit}²", "{unit}³", "{unit}^2", "{unit}^3"] } else { [] }
 }
 
 test "a number before any unit is neither counted nor listed" {
@@ -290,6 +290,13 @@ test "the size of a measure changes no count, in any note" (before: Picks, unit:
   (one, other) = each(("37", "41"), ("37 ", "41 "), ("37 1/2 ", "41 1/2 "), ("seven ", "eight "))
   rest = "{pick(units, unit)} {mix(after)} mice"
   expect sightings_in("{mix(before)} {one}{rest}") == sightings_in("{mix(before)} {other}{rest}")
+}
+
+test "the size of a power changes no count, in any note" (before: Picks, after: Picks) {
+  for base in fragments {
+    (start, rest) = ("{mix(before)}{base}", " {mix(after)} mice")
+    expect sightings_in("{start}^37{rest}") == sightings_in("{start}^41{rest}")
+  }
 }
 
 // Everything that the counts and the lists are made from, with `code` quoted as "B12".
