@@ -51,9 +51,9 @@ Quantities
 - These are read: digits (1200 or 1,200), English number words, "single", "pair" and "couple" (2),
   "dozen", "half a dozen", "3x" and "x3". "About", "at least" and the like are ignored.
 - These can't be read: vague words such as "several" or "a lot", ranges, fractions, decimals, dates,
-  times, powers ("10²"), raised or circled digits, a number joined to another word ("100s") and one
-  above 2^63 - 1. Each is listed, even if no species follows. A misspelled number word is just an
-  ordinary word.
+  times, powers ("10²", "10^2"), raised or circled digits, a number joined to another word ("100s")
+  and one above 2^63 - 1. Each is listed, even if no species follows. A misspelled number word is
+  just an ordinary word.
 - The vague words are several, some, few, many, multiple, numerous, various, countless, plenty,
   lots, loads, tons, handful, bunch, cluster(s), swarm(s), pairs, tens, dozens, scores, hundreds,
   thousands, millions, billion(s), half, "a lot", "a load", "a ton" and "a number". No others are
@@ -72,8 +72,8 @@ Quantities
 - After "the trap", a number is a quantity. So it is with "a", "this", "that", "each", "one" or
   "another" for "the", and "station", "room" or "unit" for "trap". The "A" of "4A" doesn't count.
 - A number before one of README.md's units ("5 cm", "30g", "two weeks", "10 am", "2nd") is ignored.
-  That includes "2 1/2 lb" and "20 m²". A phrase that isn't one number, as in "two or three lb", is
-  listed as unread.
+  That includes "2 1/2 lb", "20 m²" and "20 m^2". A phrase that isn't one number, as in "two or
+  three lb", is listed as unread.
 - In a note with a species, a number is listed to check if it applied to none, or if punctuation or
   more than two words came between it and its species. "ST4" and "5kg" are two words each.
 

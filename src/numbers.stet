@@ -51,7 +51,7 @@ const vague_words: List<Text> = [
 ]
 
 pub fn is_in_digits(word: Str) -> Bool {
-  word.trim_prefix(".").chars.first() is some(c) and words.is_numeral(c)
+  word.trim_prefix(".").trim_prefix("^").chars.first() is some(c) and words.is_numeral(c)
 }
 
 // Reads "1200" or "1,200". Anything else with punctuation in it may be a range, a date or a

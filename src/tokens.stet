@@ -78,12 +78,13 @@ const measures: Set<Text> = Set.of([
   "st", "nd", "rd", "th",
 ])
 
-// Puts a space for the power of a unit such as "m²", which would otherwise be a code, as "m2" is.
+// Puts a space for the power of a unit, as in "m²" or "m^2", which would otherwise be a code.
 pub fn without_powers(note: Str) -> Text {
-  if note.is_ascii() { return note }
-  var kept = "", letters = ""
+  if note.is_ascii() and not note.has('^') { return note }
+  var kept = "", letters = "", is_after_caret = false
   for c in note.chars {
-    is_power = c is '²' | '³' and measures.has(letters)
+    is_power = (c is '²' | '³' | '^' and measures.has(letters)) or (is_after_caret and c.is_digit())
+    is_after_caret = is_power and c is not '²' | '³'
     kept.push_char(if is_power { ' ' } else { c })
     if unicode.is_letter(c) { letters.push_char(c.lower_ascii()) } else { letters.clear() }
   }

@@ -58,7 +58,7 @@ pub fn split(text: Str) -> List<Word> {
   var words = List<Word>(), at = 0, gap_start = 0
   while at < chars.size {
     (start, first) = chars[at]
-    first_kind = if is_leading_point(chars, at) { Kind.digit } else { kind_of(first) }
+    first_kind = if is_mark_before_number(chars, at) { Kind.digit } else { kind_of(first) }
     at += 1
     kind = first_kind else continue
     while at < chars.size and continues(kind, chars[at..]) { at += 1 }
@@ -84,12 +84,14 @@ fn kind_of(c: Char) -> Kind? {
   if unicode.is_letter(c) or is_mark { :letter } else { none }
 }
 
-// The point of "used .5 bag" starts a number, but that of "empty.5 mice" ends a sentence.
-fn is_leading_point(chars: [(Size, Char)], at: Int) -> Bool {
-  [(_, '.'), (_, next), ..] = chars[at..] else return false
+// The caret of "m^2" and the point of "used .5 bag" start a number, but the point of "empty.5 mice"
+// ends a sentence.
+fn is_mark_before_number(chars: [(Size, Char)], at: Int) -> Bool {
+  [(_, mark), (_, next), ..] = chars[at..] else return false
+  if mark is not '.' | '^' or not unicode.is_digit(next) { return false }
   may_end_sentence = chars.get(at - 1) is some((_, previous))
     and (kind_of(previous) is not none or previous is '.' | '!' | '?' | ')' | ']')
-  unicode.is_digit(next) and not may_end_sentence
+  mark == '^' or not may_end_sentence
 }
 
 // Punctuation between two digits stays in the number, so that "2.5" doesn't end a sentence and
