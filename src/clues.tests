@@ -70,6 +70,12 @@ test "a quantity that can't be read counts as one, and is quoted whole" {
   expect counted("mice in parking lot") == "1 mouse"
 }
 
+test "the end of a range isn't an exact count" {
+  expect counted("from station 3 to 7 rat droppings") == "1 rat, ?station 3 to 7"
+  expect counted("two or a dozen mice") == "1 mouse, ?two or a dozen"
+  expect counted("2 and a half dozen mice") == "1 mouse, ?2 and a half dozen"
+}
+
 test "a decimal without its zero isn't a whole number in a new sentence" {
   expect counted("{each("", "Used ", "Used (", "Used:", "~", "3 rooms, ")}.5 bag rat bait")
     == "1 rat, ?.5"
