@@ -76,6 +76,22 @@ test "the end of a range isn't an exact count" {
   expect counted("2 and a half dozen mice") == "1 mouse, ?2 and a half dozen"
 }
 
+test "any range is one quantity that can't be read, even if it starts as a name" {
+  lows: List<Text> = [
+    "2", "two", "twenty five", "a dozen", "2.5", "trap 2", "room twenty five", "no. 2", "B2", "#2a",
+  ]
+  highs: List<Text> = [
+    "7", "seven", "thirty-one", "7 hundred", "a dozen", "a couple", "a few", "a half dozen",
+    "half a dozen", "a hundred and five", "7 or 8", "7b",
+  ]
+  link = each("or", "to")
+  for low in lows {
+    for high in highs {
+      expect counted("12 checked, {low} {link} {high} mice") == "1 mouse, ?{low} {link} {high}"
+    }
+  }
+}
+
 test "a decimal without its zero isn't a whole number in a new sentence" {
   expect counted("{each("", "Used ", "Used (", "Used:", "~", "3 rooms, ")}.5 bag rat bait")
     == "1 rat, ?.5"

@@ -199,7 +199,8 @@ fn items_in(words: [Word]) -> List<Item> {
       + (words[at + 1..].find_where(next => not next.is_in_same_clause()) else words.size - at - 1)
     clause = words[at..at + clause_size]
     place_size = size_of_place(words, at, clause)
-    size = place_size else size_of_phrase(clause)
+    range_size = size_of_range(words[at..], place_size)
+    size = range_size else place_size else size_of_phrase(clause)
     text = joined(words[at..at + size]).words().list().join(" ")
     unread = Quantity { at, text, count: none }
     after = clause[min(size, clause.size)..]
@@ -207,6 +208,8 @@ fn items_in(words: [Word]) -> List<Item> {
 
     if word.species is some(name) {
       items.push(:species(name))
+    } else if range_size is not none {
+      items.push(:number(unread))
     } else if place_size is not none {
       items.push(:place(unread))
     } else if word.is_number() or size > 1 {
@@ -245,6 +248,24 @@ fn size_of_place(words: [Word], at: Int, clause: [Word]) -> Int? {
   if value_of(joined(clause[1..1 + size])) is none { 2 } else { 1 + size }
 }
 
+// "Trap 3 or two" may be a range, whether of traps or of animals.
+fn size_of_range(rest: [Word], place_size: Int?) -> Int? {
+  after = rest[(try place_size)..]
+  clause = after[..(after.find_where(word => not word.is_in_same_clause()) else after.size)]
+  if clause.first()?.lower() != "or" { return none }
+  (try place_size) + (try size_from_link(clause))
+}
+
+// The "or" or "and" that starts `clause`, with the number after it.
+fn size_from_link(clause: [Word]) -> Int? {
+  match clause[1..] {
+    [next, ..] if next.is_number() => 1 + size_of_phrase(clause[1..])
+    [article, next, ..] if article.lower() == "a" and next.is_in_letters() =>
+      2 + size_of_phrase(clause[2..])
+    else => none
+  }
+}
+
 // Number words run together, and "or" or "and" joins any two numbers. Any other word is alone.
 fn size_of_phrase(clause: [Word]) -> Int {
   if clause[0].lower() == "5kg" { return 1 }
@@ -252,8 +273,7 @@ fn size_of_phrase(clause: [Word]) -> Int {
   if not (clause[0].is_number() or is_a_few) { return 1 }
   match clause[1..] {
     [next, ..] if next.is_in_letters() => 1 + size_of_phrase(clause[1..])
-    [link, next, ..] if link.lower() is "or" | "and" and next.is_number() =>
-      2 + size_of_phrase(clause[2..])
+    [link, ..] if link.lower() is "or" | "and" => 1 + (size_from_link(clause[1..]) else 0)
     else => 1
   }
 }
