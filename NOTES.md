@@ -69,6 +69,8 @@ Quantities
   digits after "no" or "no.", or joined to the end of a word ("B12"), even a unit ("ST4"). If a
   species follows in its clause with no other quantity, as in "trap 4 mice", it's listed as unread.
   A number in words is taken whole, so "trap twenty five mice" is listed too.
+- A name that runs on with "to" or "or" and a quantity, as in "station 3 to 7", is one quantity that
+  can't be read. But "trap 4 and 3 mice" is three mice.
 - After "the trap", a number is a quantity. So it is with "a", "this", "that", "each", "one" or
   "another" for "the", and "station", "room" or "unit" for "trap". The "A" of "4A" doesn't count.
 - A number before one of README.md's units ("5 cm", "30g", "two weeks", "10 am", "2nd") is ignored.

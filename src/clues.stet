@@ -111,10 +111,17 @@ fn Finder.read(edit self, rest: [Token]) -> Int {
 fn Finder.read_name(edit self, rest: [Token]) -> Int {
   proved require starts_with_name(rest)
 
-  claim is_one_step(rest, result) and not has_vague_quantity(rest, result)
+  claim is_one_step(rest, result)
+  claim if has_vague_quantity(rest, result) { ends_by_quoting(@clues, @text, rest, result) }
 
   var size = 1 + size_of_number_in_name(rest[1..])
   while is_suffix(rest, size) { size += 1 }
+
+  // "Station 3 to 7" may be a range of stations or of animals, but it's never seven of them.
+  if size_of_link(rest, size) is not none and rest[size].word.text != "and" {
+    return @read_quantity(rest, size - 1 + phrase_size(rest[size - 1..]))
+  }
+
   if @clues.last() is not some(:quantity(_)) { @hint = @quantity(rest[..size], none) }
 
   size
@@ -126,7 +133,8 @@ fn size_of_number_in_name(rest: [Token]) -> Int {
   claim result == 1 or every at in 0..result { rest[at].role is not :term(:vague) }
 
   if rest[0].is_in_digits() { return 1 }
-  size = phrase_size(rest)
+  phrase = rest[..phrase_size(rest)]
+  size = 1 + (phrase[1..].find_where(token => token.word.text is "or" | "to") else phrase.size - 1)
   if value_of(rest[..size]) is none { 1 } else { size }
 }
 
@@ -162,14 +170,22 @@ fn Finder.read_phrase(edit self, rest: [Token]) -> Int {
   claim if rest.size > 0 { is_one_step(rest, result) }
   claim if has_vague_quantity(rest, result) { ends_by_quoting(@clues, @text, rest, result) }
 
-  var size = phrase_size(rest)
+  size = phrase_size(rest)
 
   // A phrase such as "2 three" before "inch" may hold a count too, so it's kept to be listed.
   is_one_number = size == 1 or value_of(rest[..size]) is not none
   unit_at = if is_fraction_of_number(rest, size) { size + 1 } else { size }
   if is_one_number and end_of_unit(rest, unit_at) is some(end) { return end }
+  @read_quantity(rest, size)
+}
 
-  // A suffix, as in "100s" or "one-way", leaves the phrase without a value. "3x" is just 3.
+// Makes a quantity of the first `size_before_suffix` tokens. A suffix, as in "100s" or "one-way",
+// goes with them and leaves them without a value. "3x" is just 3.
+fn Finder.read_quantity(edit self, rest: [Token], size_before_suffix: Int) -> Int {
+  claim if is_one_step(rest, size_before_suffix) { is_one_step(rest, result) }
+  claim if has_vague_quantity(rest, result) { ends_by_quoting(@clues, @text, rest, result) }
+
+  var size = size_before_suffix
   while is_suffix(rest, size) and rest[size].word.text != "x" { size += 1 }
   @hint = none
   quantity = @quantity(rest[..size], value_of(rest[..size]))
@@ -255,18 +271,31 @@ fn phrase_size(rest: [Token]) -> Int {
 
   var size = 1
   while in_clause(rest, size) is some(next) {
-    is_link = next.word.text is "and" | "or" | "to" and next.role is not :species(_)
     is_half_a = next.role is :term(:article) and rest[size - 1].role is :term(:half)
     if is_half_a or (next.is_quantity() and not next.is_in_digits()) {
       size += 1
-    } else if is_link and in_clause(rest, size + 1) is some(after) and after.is_quantity() {
-      size += 2
+    } else if size_of_link(rest, size) is some(link_size) {
+      size += link_size
     } else {
       break
     }
   }
 
   size
+}
+
+// The size of a link at `at`, such as "to 3" or "or a dozen", up to its first quantity word.
+fn size_of_link(rest: [Token], at: Int) -> Int? {
+  link = try in_clause(rest, at)
+  if link.word.text is not "and" | "or" | "to" or link.role is :species(_) { return none }
+  next = try in_clause(rest, at + 1)
+  if next.is_quantity() { return 2 }
+  after = try in_clause(rest, at + 2)
+  if next.role is :term(:article) and after.is_quantity() and not after.is_in_digits() {
+    3
+  } else {
+    none
+  }
 }
 
 fn value_of(phrase: [Token]) -> Count? {

@@ -244,7 +244,8 @@ fn size_of_place(words: [Word], at: Int, clause: [Word]) -> Int? {
   if word.lower() != "trap" or has_determiner or clause.size == 1 { return none }
   if next.is_in_digits() { return 2 }
   if next.lower() is not "two" | "twenty" { return none }
-  size = size_of_phrase(clause[1..])
+  phrase = clause[1..1 + size_of_phrase(clause[1..])]
+  size = phrase.find_where(other => other.lower() == "or") else phrase.size
   if value_of(joined(clause[1..1 + size])) is none { 2 } else { 1 + size }
 }
 
