@@ -92,6 +92,18 @@ test "any range is one quantity that can't be read, even if it starts as a name"
   }
 }
 
+test "a number may go on after of" {
+  expect counted("a couple of lbs rat bait") == "1 rat"
+  expect counted("a couple of hundred mice") == "1 mouse, ?couple of hundred"
+  expect counted("half of a dozen mice") == "1 mouse, ?half of a dozen"
+  expect counted("a couple of two inch mice") == "2 mouse"
+}
+
+test "a fraction in words isn't a count" {
+  expect counted("two thirds of rat bait eaten") == "1 rat, ?two thirds"
+  expect counted("3 in staff quarters were mice") == "3 mouse"
+}
+
 test "a decimal without its zero isn't a whole number in a new sentence" {
   expect counted("{each("", "Used ", "Used (", "Used:", "~", "3 rooms, ")}.5 bag rat bait")
     == "1 rat, ?.5"
