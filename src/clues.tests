@@ -104,6 +104,19 @@ test "a fraction in words isn't a count" {
   expect counted("3 in staff quarters were mice") == "3 mouse"
 }
 
+test "no number is exact when a fraction's word, or of and a larger number, comes next" {
+  number = each("3", "three", "twenty one", "couple")
+  parts = "halves thirds quarter quarters fourths fifths sixths sevenths eighths ninths tenths"
+  for part in parts.words() {
+    expect counted("{number} {part} of rat bait") == "1 rat, ?{number} {part}"
+  }
+
+  for scale in "dozen hundred thousand million".words() {
+    expect counted("{number} of {scale} rats") == "1 rat, ?{number} of {scale}"
+    expect counted("{number} of a {scale} rats") == "1 rat, ?{number} of a {scale}"
+  }
+}
+
 test "a decimal without its zero isn't a whole number in a new sentence" {
   expect counted("{each("", "Used ", "Used (", "Used:", "~", "3 rooms, ")}.5 bag rat bait")
     == "1 rat, ?.5"
@@ -313,6 +326,12 @@ test "a number before any unit is neither counted nor listed" {
     for spelling in [unit, unit.upper_ascii()] + powers_of(unit) {
       expect find("Used {number}{spelling} rat bait", list) == find("Used rat bait", list)
     }
+  }
+}
+
+test "a couple of any unit is neither counted nor listed" {
+  for unit in units {
+    expect counted("Used a couple of {unit} rat bait") == "1 rat"
   }
 }
 
