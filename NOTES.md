@@ -54,6 +54,8 @@ Quantities
   times, powers ("10²", "10^2"), raised or circled digits, a number joined to another word ("100s")
   and one above 2^63 - 1. Each is listed, even if no species follows. A misspelled number word is
   just an ordinary word.
+- A fraction may be in words: a number and then "quarter", or a plural from "halves" to "tenths". A
+  number that goes on with "of" and a larger one, as in "a couple of hundred", can't be read either.
 - The vague words are several, some, few, many, multiple, numerous, various, countless, plenty,
   lots, loads, tons, handful, bunch, cluster(s), swarm(s), pairs, tens, dozens, scores, hundreds,
   thousands, millions, billion(s), half, "a lot", "a load", "a ton" and "a number". No others are
@@ -74,8 +76,8 @@ Quantities
 - After "the trap", a number is a quantity. So it is with "a", "this", "that", "each", "one" or
   "another" for "the", and "station", "room" or "unit" for "trap". The "A" of "4A" doesn't count.
 - A number before one of README.md's units ("5 cm", "30g", "two weeks", "10 am", "2nd") is ignored.
-  That includes "2 1/2 lb", "20 m²" and "20 m^2". A phrase that isn't one number, as in "two or
-  three lb", is listed as unread.
+  That includes "2 1/2 lb", "a couple of lbs", "20 m²" and "20 m^2". A phrase that isn't one number,
+  as in "two or three lb", is listed as unread.
 - In a note with a species, a number is listed to check if it applied to none, or if punctuation or
   more than two words came between it and its species. "ST4" and "5kg" are two words each.
 

@@ -118,7 +118,7 @@ fn Finder.read_name(edit self, rest: [Token]) -> Int {
   while is_suffix(rest, size) { size += 1 }
 
   // "Station 3 to 7" may be a range of stations or of animals, but it's never seven of them.
-  if size_of_link(rest, size) is not none and rest[size].word.text != "and" {
+  if size_of_link(rest, size) is not none and rest[size].word.text is "or" | "to" {
     return @read_quantity(rest, size - 1 + phrase_size(rest[size - 1..]))
   }
 
@@ -174,7 +174,8 @@ fn Finder.read_phrase(edit self, rest: [Token]) -> Int {
 
   // A phrase such as "2 three" before "inch" may hold a count too, so it's kept to be listed.
   is_one_number = size == 1 or value_of(rest[..size]) is not none
-  unit_at = if is_fraction_of_number(rest, size) { size + 1 } else { size }
+  is_longer = is_fraction_of_number(rest, size) or is_of_after_couple(rest, size)
+  unit_at = if is_longer { size + 1 } else { size }
   if is_one_number and end_of_unit(rest, unit_at) is some(end) { return end }
   @read_quantity(rest, size)
 }
@@ -224,6 +225,15 @@ fn is_fraction_of_number(rest: [Token], at: Int) -> Bool {
   rest[at - 1].role is :term(:digits(_))
     and token.is_in_digits()
     and unicode.nfkc(token.word.text).chars.any(c => c is '/' | '\u{2044}')
+}
+
+// As in "a couple of lbs".
+fn is_of_after_couple(rest: [Token], at: Int) -> Bool {
+  token = in_clause(rest, at) else return false
+  token.role is :plain
+    and token.word.text == "of"
+    and rest[at - 1].role is :term(:small(_))
+    and rest[at - 1].word.text == "couple"
 }
 
 // Where the unit at `from` ends, if there's one there. The "ST" of "3 ST4 mice" starts a name
@@ -284,18 +294,20 @@ fn phrase_size(rest: [Token]) -> Int {
   size
 }
 
-// The size of a link at `at`, such as "to 3" or "or a dozen", up to its first quantity word.
+// The size of a link at `at`, such as "to 3", "or a dozen" or "of hundred", with its first quantity
+// word.
 fn size_of_link(rest: [Token], at: Int) -> Int? {
   link = try in_clause(rest, at)
-  if link.word.text is not "and" | "or" | "to" or link.role is :species(_) { return none }
-  next = try in_clause(rest, at + 1)
-  if next.is_quantity() { return 2 }
-  after = try in_clause(rest, at + 2)
-  if next.role is :term(:article) and after.is_quantity() and not after.is_in_digits() {
-    3
-  } else {
-    none
+  has_article = in_clause(rest, at + 1)?.role == :term(:article)
+  size = if has_article { 3 } else { 2 }
+  last = try in_clause(rest, at + size - 1)
+  is_link = link.role is not :species(_) and match link.word.text {
+    "and" | "or" | "to" => last.is_quantity() and not (has_article and last.is_in_digits())
+    "of" => last.role is :term(:scale(_))
+    else => false
   }
+
+  if is_link { size } else { none }
 }
 
 fn value_of(phrase: [Token]) -> Count? {

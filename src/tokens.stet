@@ -32,23 +32,30 @@ pub fn of(note: Str, list: SpeciesList) -> List<Token> {
 }
 
 fn add_word(edit tokens: List<Token>, word: Word) {
-  previous = if word.gap is :space { tokens.last()?.word } else { none }
+  previous = if word.gap is :space { tokens.last() } else { none }
   role = role_of(word.text, previous)
   tokens.push(Token { role, word })
 }
 
-// `previous` is the word before, if there's only a space between them.
-fn role_of(word: Str, previous: read Word?) -> Role {
+// `previous` is the token before, if there's only a space between them.
+fn role_of(word: Str, previous: read Token?) -> Role {
   if numbers.term_of(word) is some(term) { return :term(term) }
   if measures.has(word) { return :measure }
+  if denominators.has(word) and previous?.is_quantity() == true { return :term(:vague) }
   match word {
-    "lot" | "load" | "ton" | "number" if previous?.text == "a" => :term(:vague)
-    "trap" | "station" | "room" | "unit" if not is_determiner(previous) => :label
+    "lot" | "load" | "ton" | "number" if previous?.word.text == "a" => :term(:vague)
+    "trap" | "station" | "room" | "unit" if not is_determiner(previous?.word) => :label
     "number" | "#" => :label
     "no" | "none" | "neither" | "nor" => :denial
     else => :plain
   }
 }
+
+// These make a fraction of a number before them. "Third" and "fifth" may be floors, so they don't.
+const denominators: List<Text> = [
+  "halves", "thirds", "quarter", "quarters", "fourths", "fifths", "sixths", "sevenths", "eighths",
+  "ninths", "tenths",
+]
 
 // After one of these, "trap" needs no number to name it, so "in the trap 3 mice" has three mice.
 const determiners: List<Text> = ["a", "the", "this", "that", "each", "one", "another"]
