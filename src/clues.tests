@@ -398,6 +398,12 @@ test "lot, load, ton and number are vague only straight after a" {
   expect counted("3 in {each("the", "bay A,")} {word} were mice") == "3 mouse"
 }
 
+test "number is vague in a large number of, and a label in a number 4 trap" {
+  expect counted("a large number of mice") == "1 mouse, ?number"
+  expect counted("large numbers of mice") == "1 mouse, ?numbers"
+  expect counted("a number 4 trap caught mice") == "1 mouse, ?number 4"
+}
+
 const words_that_keep_no_at_zero = """
   sign signs evidence trace traces activity sighting sightings of from a an any live dead or new
   fresh more further other visible
