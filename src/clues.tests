@@ -404,6 +404,18 @@ test "number is vague in a large number of, and a label in a number 4 trap" {
   expect counted("a number 4 trap caught mice") == "1 mouse, ?number 4"
 }
 
+test "what follows number says what it means, whatever is before it" {
+  for word in fragments + ["large", "the", "in"] {
+    for vague in ["number", "numbers"] {
+      expect counted("12 checked, {word} {vague} of rats").contains("1 rat, ?")
+    }
+
+    for name in ["7", "seven", "seventy"] {
+      expect sightings_in("{word} number {name} rats") == sightings_in("{word} number 8 rats")
+    }
+  }
+}
+
 const words_that_keep_no_at_zero = """
   sign signs evidence trace traces activity sighting sightings of from a an any live dead or new
   fresh more further other visible
