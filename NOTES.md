@@ -58,8 +58,8 @@ Quantities
   number that goes on with "of" and a larger one, as in "a couple of hundred", can't be read either.
 - The vague words are several, some, few, many, multiple, numerous, various, countless, plenty,
   lots, loads, tons, handful, bunch, cluster(s), swarm(s), pairs, tens, dozens, scores, hundreds,
-  thousands, millions, billion(s), half, "a lot", "a load", "a ton" and "a number". No others are
-  known, so "a large number of mice" is one mouse, and isn't listed.
+  thousands, millions, billion(s), half, "a lot", "a load", "a ton", "a number" and "number(s) of".
+  No others are known, so "heavy mouse activity" is one mouse, and isn't listed.
 - "A" and "an" mean one if a species is next in their clause.
 - "No", "none", "neither" and "nor" mean zero if only these come before the species: sign(s),
   evidence, trace(s), activity, sighting(s), of, from, a, an, any, live, dead, or, new, fresh, more,

@@ -20,29 +20,41 @@ pub fn of(note: Str, list: SpeciesList) -> List<Token> {
   all_words = words.split(note)
   var tokens = List<Token>(), at = 0
   for found in list.find(all_words) {
-    for word in all_words[at..found.first] { add_word(edit tokens, word) }
+    add_words(edit tokens, all_words[at..found.first])
     name = Word { ..all_words[found.first], end: all_words[found.end - 1].end }
     tokens.push(Token { role: :species(found.species), word: name })
     at = found.end
   }
 
-  for word in all_words[at..] { add_word(edit tokens, word) }
-
+  add_words(edit tokens, all_words[at..])
   tokens
 }
 
-fn add_word(edit tokens: List<Token>, word: Word) {
-  previous = if word.gap is :space { tokens.last() } else { none }
-  role = role_of(word.text, previous)
-  tokens.push(Token { role, word })
+// `run` is the words between two names.
+fn add_words(edit tokens: List<Token>, run: [Word]) {
+  for at, word in run {
+    previous = if word.gap is :space { tokens.last() } else { none }
+    next = if run.get(at + 1) is some(after) and not after.gap.ends_clause() {
+      after.text[..]
+    } else {
+      ""
+    }
+
+    role = role_of(word.text, previous, next)
+    tokens.push(Token { role, word })
+  }
 }
 
-// `previous` is the token before, if there's only a space between them.
-fn role_of(word: Str, previous: read Token?) -> Role {
+// `previous` is the token before, if there's only a space between them. `next` is the word after,
+// or is empty at the end of a clause.
+fn role_of(word: Str, previous: read Token?, next: Str) -> Role {
   if numbers.term_of(word) is some(term) { return :term(term) }
   if measures.has(word) { return :measure }
   if denominators.has(word) and previous?.is_quantity() == true { return :term(:vague) }
   match word {
+    "number" | "numbers" if next == "of" => :term(:vague)
+    "number" if numbers.is_in_digits(next) or numbers.term_of(next) is some(:small(_) | :tens(_)) =>
+      :label
     "lot" | "load" | "ton" | "number" if previous?.word.text == "a" => :term(:vague)
     "trap" | "station" | "room" | "unit" if not is_determiner(previous?.word) => :label
     "number" | "#" => :label
