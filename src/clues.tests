@@ -462,6 +462,12 @@ test "the end of a name isn't a determiner" {
     == "1 mouse, ?trap 3"
 }
 
+test "the name of a zone or a room isn't a determiner" {
+  expect counted("Zone A station 12 rat activity") == "1 rat, ?station 12"
+  expect counted("room one trap 3 mice") == "1 mouse, ?trap 3"
+  expect counted("A trap 3 mice. In a trap 2 rats") == "3 mouse, 2 rat"
+}
+
 test "a determiner doesn't stop number or # from naming a thing" {
   label = each("number", "#")
   expect counted("the {label} 3 mice") == "1 mouse, ?{label} 3"
