@@ -490,6 +490,24 @@ test "a code of one or two letters, or of a word that the tool knows, is read as
   }
 }
 
+test "a trap's number is a name, whatever the place or the species before it is called" {
+  rest = "{each("trap", "station", "room", "unit")} 12"
+  for letter in alphabet {
+    for place in ["Zone {letter}", "ZONE {letter}", "room {letter.lower_ascii()}"] {
+      expect counted("{place} {rest} rats") == "1 rat, ?{rest}"
+    }
+  }
+
+  for number in ["one", "two", "twenty one"] {
+    expect counted("room {number} {rest} rats") == "1 rat, ?{rest}"
+  }
+
+  for name in ["A. aegypti", "one-spotted mite", "the usual"] {
+    list = species.parse("{name}\nrats")
+    expect counting.sightings(find("{name} {rest} rats", list)).map(seen => seen.count) == [1, 1]
+  }
+}
+
 test "a code that could be the end of a quantity is listed, and its digits aren't counted" {
   code = each("OR12", "TO12", "AND12", "TEN12", "FEW12")
   expect counted("3 {code} mice") == "1 mouse, ?3 {code}"

@@ -240,7 +240,13 @@ fn size_of_place(words: [Word], at: Int, clause: [Word]) -> Int? {
     return 2
   }
 
-  has_determiner = word.lead == " " and words[at - 1].lower() is "a" | "the"
+  // The "a" of "trap a" is that trap's name.
+  has_determiner = word.lead == " " and match words[at - 1].lower() {
+    "the" => true
+    "a" => words[at - 1].lead != " " or words[at - 2].lower() != "trap"
+    else => false
+  }
+
   if word.lower() != "trap" or has_determiner or clause.size == 1 { return none }
   if next.is_in_digits() { return 2 }
   if next.lower() is not "two" | "twenty" { return none }
