@@ -74,7 +74,9 @@ Quantities
 - A name that runs on with "to" or "or" and a quantity, as in "station 3 to 7", is one quantity that
   can't be read. But "trap 4 and 3 mice" is three mice.
 - After "the trap", a number is a quantity. So it is with "a", "this", "that", "each", "one" or
-  "another" for "the", and "station", "room" or "unit" for "trap". The "A" of "4A" doesn't count.
+  "another" for "the", and "station", "room" or "unit" for "trap". An "a" or a "one" that names a
+  place doesn't count: that of "4A", "room a", "room one" or "twenty one", or a capital "A" after a
+  word, as in "zone A".
 - A number before one of README.md's units ("5 cm", "30g", "two weeks", "10 am", "2nd") is ignored.
   That includes "2 1/2 lb", "a couple of lbs", "20 m²" and "20 m^2". A phrase that isn't one number,
   as in "two or three lb", is listed as unread.

@@ -20,48 +20,54 @@ pub fn of(note: Str, list: SpeciesList) -> List<Token> {
   all_words = words.split(note)
   var tokens = List<Token>(), at = 0
   for found in list.find(all_words) {
-    add_words(edit tokens, all_words[at..found.first])
+    add_words(edit tokens, all_words[at..found.first], note)
     name = Word { ..all_words[found.first], end: all_words[found.end - 1].end }
     tokens.push(Token { role: :species(found.species), word: name })
     at = found.end
   }
 
-  add_words(edit tokens, all_words[at..])
+  add_words(edit tokens, all_words[at..], note)
   tokens
 }
 
 // `run` is the words between two names.
-fn add_words(edit tokens: List<Token>, run: [Word]) {
-  for at, word in run {
-    previous = if word.gap is :space { tokens.last() } else { none }
-    next = if run.get(at + 1) is some(after) and not after.gap.ends_clause() {
-      after.text[..]
-    } else {
-      ""
-    }
-
-    role = role_of(word.text, previous, next)
-    tokens.push(Token { role, word })
-  }
+fn add_words(edit tokens: List<Token>, run: [Word], note: Str) {
+  for at, word in run { tokens.push(Token { role: role_of(run, at, note), word }) }
 }
 
-// `previous` is the token before, if there's only a space between them. `next` is the word after,
-// or is empty at the end of a clause.
-fn role_of(word: Str, previous: read Token?, next: Str) -> Role {
+fn role_of(run: [Word], at: Int, note: Str) -> Role {
+  word = run[at].text
   if numbers.term_of(word) is some(term) { return :term(term) }
   if measures.has(word) { return :measure }
-  if denominators.has(word) and previous?.is_quantity() == true { return :term(:vague) }
+  previous = word_before(run, at)
+  next = word_after(run, at)
   match word {
     "number" | "numbers" if next == "of" => :term(:vague)
-    "number" if numbers.is_in_digits(next) or numbers.term_of(next) is some(:small(_) | :tens(_)) =>
-      :label
-    "lot" | "load" | "ton" | "number" if previous?.word.text == "a" => :term(:vague)
-    "trap" | "station" | "room" | "unit" if not is_determiner(previous?.word) => :label
+    "number" if is_number(next) => :label
+    "lot" | "load" | "ton" | "number" if previous == "a" => :term(:vague)
     "number" | "#" => :label
     "no" | "none" | "neither" | "nor" => :denial
+    _ if places.has(word) and not follows_determiner(run, at, note) => :label
+    _ if denominators.has(word) and is_number(previous) => :term(:vague)
     else => :plain
   }
 }
+
+// This is empty unless there's just a space between the two.
+fn word_before(run: [Word], at: Int) -> Str {
+  if at > 0 and run[at].gap is :space { run[at - 1].text } else { "" }
+}
+
+// This is empty at the end of a clause.
+fn word_after(run: [Word], at: Int) -> Str {
+  if run.get(at + 1) is some(next) and not next.gap.ends_clause() { next.text } else { "" }
+}
+
+fn is_number(word: Str) -> Bool {
+  numbers.is_in_digits(word) or numbers.term_of(word) is some(:small(_) | :tens(_))
+}
+
+const places: List<Text> = ["trap", "station", "room", "unit"]
 
 // These make a fraction of a number before them. "Third" and "fifth" may be floors, so they don't.
 const denominators: List<Text> = [
@@ -72,9 +78,19 @@ const denominators: List<Text> = [
 // After one of these, "trap" needs no number to name it, so "in the trap 3 mice" has three mice.
 const determiners: List<Text> = ["a", "the", "this", "that", "each", "one", "another"]
 
-// The "A" of "unit 4A" isn't one.
-fn is_determiner(word: read Word?) -> Bool {
-  word is some(whole) and whole.gap is not :attached and determiners.has(whole.text)
+// The last word of "unit 4A", "zone A", "room a" or "room twenty one" is a name, and not one of
+// them.
+fn follows_determiner(run: [Word], at: Int, note: Str) -> Bool {
+  if not determiners.has(word_before(run, at)) { return false }
+  word = run[at - 1]
+  earlier = word_before(run, at - 1)
+  is_name = match word.text {
+    "a" => places.has(earlier) or (note[word.start..word.end] == "A" and not earlier.is_empty())
+    "one" => places.has(earlier) or numbers.term_of(earlier) is some(:tens(_))
+    else => false
+  }
+
+  word.gap is not :attached and not is_name
 }
 
 // README.md gives this list to users.
