@@ -17,6 +17,11 @@ test "a site's case and spacing don't matter" {
   expect parse_row(" OLD \u{a0}Mill ,2026-04-30,rat")[0].site_key() == "old mill"
 }
 
+test "a site with an invisible character is the same site" {
+  expect parse_row("Mill\u{200b},2026-04-30,rat")[0].site_key() == "mill"
+  expect parse_row("\u{200b},2026-04-30,rat") fails :no_site(2)
+}
+
 test "a row that can't be read is refused" {
   expect parse_row(" ,2026-04-30,rat") fails :no_site(2)
   expect parse_row(
