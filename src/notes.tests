@@ -22,6 +22,16 @@ test "a site with an invisible character is the same site" {
   expect parse_row("\u{200b},2026-04-30,rat") fails :no_site(2)
 }
 
+test "no invisible character makes a site, or tells two apart" {
+  for code in 0..0xe1000 {
+    c = Char.of(u32(code)) else continue
+    if not unicode.is_default_ignorable(c) { continue }
+    site = "{c} Old {c} Cafe{c}\u{301}{c}"
+    expect parse_row("{site},2026-04-30,rat")[0].site_key() == "old café"
+    expect parse_row("{c} {c},2026-04-30,rat") fails :no_site(2)
+  }
+}
+
 test "a row that can't be read is refused" {
   expect parse_row(" ,2026-04-30,rat") fails :no_site(2)
   expect parse_row(
