@@ -87,6 +87,7 @@ Rows and the table
 - A row with a blank site, a bad date or the wrong number of cells stops the run. An empty line or a
   full row of blank cells is skipped, and repeated rows all count. A time after the date is ignored,
   with its zone.
-- Sites that differ only in case or spacing are one site. Sites and months are sorted, and species
-  are in the list's order. A site has a row for each species that its notes mention.
+- Sites that differ only in case, spacing or invisible characters are one site. Sites and months are
+  sorted, and species are in the list's order. A site has a row for each species that its notes
+  mention.
 - The lists give a note by the line of the file that it starts on, in the file's order.

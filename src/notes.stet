@@ -40,7 +40,7 @@ fn read_rows(export: Str) -> List<Note> {
     if reader.row.all(cell => cell.is_blank()) { continue }  // Spreadsheets export such rows.
     line = reader.line
     site = unicode.words(reader.row[site_at]).list().join(" ")
-    if site.is_empty() { fail ExportError.no_site(line) }
+    if key_of(site).is_empty() { fail ExportError.no_site(line) }
     date = read_date(reader.row[date_at]) else fail ExportError.bad_date(line, reader.row[date_at])
     notes.push(Note { line, site, date, text: reader.row[text_at] })
   }
@@ -60,5 +60,10 @@ fn read_date(cell: Str) -> Date? {
   Date.parse(try unicode.trim(cell).split_in(before_time).first())
 }
 
-// Spellings of a site that differ only in case or spacing share a key.
-pub fn Note.site_key(self) -> Text { unicode.name_key(@site) }
+pub fn Note.site_key(self) -> Text { key_of(@site) }
+
+// Spellings of a site that differ only in case, spacing or invisible characters share a key.
+fn key_of(site: Str) -> Text {
+  visible = unicode.split_where(site, unicode.is_default_ignorable).join("")
+  unicode.name_key(unicode.words(visible).join(" "))
+}
