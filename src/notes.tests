@@ -8,6 +8,10 @@ test "columns are found by name, and other columns are ignored" {
     == [(2, "Mill", "2026-04-30", "2 mice,\n1 rat"), (5, "Cafe", "2026-05-01", "")]
 }
 
+test "ignored columns may share a name" {
+  expect parse("site,date,note,photo,photo\nMill,2026-04-30,rat,a,b")[0].text == "rat"
+}
+
 test "a time after the date is ignored" {
   cell = each(" 2026-04-30 ", "2026-04-30 23:30 EST", "2026-04-30T23:30:00-05:00")
   expect "{parse_row("Mill,{cell},rat")[0].date}" == "2026-04-30"
