@@ -12,6 +12,31 @@ test "ignored columns may share a name" {
   expect parse("site,date,note,photo,photo\nMill,2026-04-30,rat,a,b")[0].text == "rat"
 }
 
+table Extra  | header: Str {
+  photo      | "photo"
+  loud_photo | " PHOTO"
+  unnamed    | ""
+  blank      | " "
+}
+
+fn cells(extras: [Extra]) -> Text { extras.map(extra => "{extra.header},").join("") }
+
+test "no other columns change a note" (first: List<Extra>, second: List<Extra>) {
+  header = "{cells(first)}site,date,{cells(second)}note"
+  row = "{"x,".repeat(first.size)}Mill,2026-04-30,{"x,".repeat(second.size)}rat"
+  expect parse("{header}\n{row}") == parse_row("Mill,2026-04-30,rat")
+}
+
+test "a column that's needed can't be there twice" {
+  header = each(
+    "site,date,note,Site",
+    "site,date,date,note",
+    "note,site,date,note",
+    "site,date,notes,notes",
+  )
+  expect parse("{header}\n") fails :bad_csv(csv.ParseError { line: 1, kind: :duplicate_column })
+}
+
 test "a time after the date is ignored" {
   cell = each(" 2026-04-30 ", "2026-04-30 23:30 EST", "2026-04-30T23:30:00-05:00")
   expect "{parse_row("Mill,{cell},rat")[0].date}" == "2026-04-30"
