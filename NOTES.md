@@ -84,6 +84,7 @@ Quantities
   more than two words came between it and its species. "ST4" and "5kg" are two words each.
 
 Rows and the table
+- The file is refused if a column that's needed is there twice. Other columns may share a name.
 - A row with a blank site, a bad date or the wrong number of cells stops the run. An empty line or a
   full row of blank cells is skipped, and repeated rows all count. A time after the date is ignored,
   with its zone.

@@ -27,18 +27,19 @@ pub fn parse(export: Str) -> List<Note> {
 }
 
 fn read_rows(export: Str) -> List<Note> {
-  var reader = csv.named_reader(export, ',')
-  reader.rename_columns(unicode.name_key)
-  site_at = column(reader, "site")
-  date_at = column(reader, "date")
-  text_at = reader.names.find("note")
-    else reader.names.find("notes")
-    else fail ExportError.no_column("note")
+  // `csv.named_reader` would refuse two columns of one name, even if both are ignored.
+  var reader = csv.reader(export, ',')
+  names: List<Text> = if reader.next() { reader.row.map(unicode.name_key) } else { [] }
+  site_at = column(names, "site", reader.line)
+  date_at = column(names, "date", reader.line)
+  has_only_notes = names.has("notes") and not names.has("note")
+  text_at = column(names, if has_only_notes { "notes" } else { "note" }, reader.line)
 
   var notes = List<Note>()
   while reader.next() {
-    if reader.row.all(cell => cell.is_blank()) { continue }  // Spreadsheets export such rows.
     line = reader.line
+    if reader.row.size != names.size { fail csv.ParseError { line, kind: :wrong_cell_count } }
+    if reader.row.all(cell => cell.is_blank()) { continue }  // Spreadsheets export such rows.
     site = unicode.words(reader.row[site_at]).list().join(" ")
     if key_of(site).is_empty() { fail ExportError.no_site(line) }
     date = read_date(reader.row[date_at]) else fail ExportError.bad_date(line, reader.row[date_at])
@@ -48,8 +49,12 @@ fn read_rows(export: Str) -> List<Note> {
   notes
 }
 
-fn column(reader: csv.Reader, name: Str) -> Size {
-  reader.names.find(name) else fail ExportError.no_column(name)
+fn column(names: [Text], name: Str, line: Size) -> Size {
+  if names.count(other => other == name) > 1 {
+    fail csv.ParseError { line, kind: :duplicate_column }
+  }
+
+  names.find(name) else fail ExportError.no_column(name)
 }
 
 const before_time = ascii_set("T ")
