@@ -111,7 +111,7 @@ fn Finder.read(edit self, rest: [Token]) -> Int {
 fn Finder.read_name(edit self, rest: [Token]) -> Int {
   proved require starts_with_name(rest)
 
-  claim is_one_step(rest, result)
+  claim is_one_step(rest, result) and only_adds_quantities(old @clues, @clues)
   claim if has_vague_quantity(rest, result) { ends_by_quoting(@clues, @text, rest, result) }
 
   var size = 1 + size_of_number_in_name(rest[1..])
@@ -184,6 +184,7 @@ fn Finder.read_phrase(edit self, rest: [Token]) -> Int {
 // goes with them and leaves them without a value. "3x" is just 3.
 fn Finder.read_quantity(edit self, rest: [Token], size_before_suffix: Int) -> Int {
   claim if is_one_step(rest, size_before_suffix) { is_one_step(rest, result) }
+  claim only_adds_quantities(old @clues, @clues)
   claim if has_vague_quantity(rest, result) { ends_by_quoting(@clues, @text, rest, result) }
 
   var size = size_before_suffix
@@ -321,6 +322,12 @@ spec fn species_among(clues: [Clue]) -> [Clue] { clues.filter(clue => clue is :s
 
 spec fn without_quantities(clues: [Clue]) -> [Clue] {
   clues.filter(clue => clue is not :quantity(_))
+}
+
+spec fn only_adds_quantities(before: [Clue], after: [Clue]) -> Bool {
+  before.is_prefix_of(after)
+    and species_among(after) == species_among(before)
+    and without_quantities(after) == without_quantities(before)
 }
 
 spec fn species_named_by(token: Token) -> [Clue] {
