@@ -80,9 +80,10 @@ Proved:
 - Every note that was read from the file is counted once, from its own text.
 - Given each note's site, month and counts, every total is the sum of the counts that belong in it.
   So a site's total is the sum of its notes' counts, and reordering the notes changes no total.
-- A word that's known to be vague, such as "several" or "2-3", is always part of a quantity that
-  can't be read. This leaves out one that may belong to a name or a measure: one that's joined to
-  the word before, digits after a word such as "trap" or "no", and one straight before a unit.
+- A word that's known to be vague, such as "several" or "2-3", is always quoted by a quantity that
+  can't be read, between the same species and sentence ends. This leaves out one that may belong to
+  a name or a measure: one that's joined to the word before, digits after a word such as "trap" or
+  "no", and one straight before a unit.
 - The notes that are marked are exactly those in which no species was found. The quantities that are
   listed as unread, or to check, are exactly the ones found that belong there, each with the mention
   that it applied to. Each is listed once, in the file's order.

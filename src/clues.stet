@@ -18,7 +18,8 @@ fn among(all_tokens: [Token], text: Str) -> List<Clue> {
   // Nor is the end of a sentence lost or moved.
   claim without_quantities(result) == all_tokens.flat_map(token => outline_of(token))
 
-  // A vague word, or digits that can't be read, is always quoted in a quantity that has no count.
+  // A vague word, or digits that can't be read, is always quoted in a quantity that has no count,
+  // and that stands in the word's own place among the species and the ends of sentences.
   claim every at in 0..all_tokens.size {
     if is_vague_quantity(all_tokens, at) { is_quoted(result, text, all_tokens, at) }
   }
@@ -397,9 +398,14 @@ spec fn ends_by_quoting(clues: [Clue], text: Str, rest: [Token], size: Int) -> B
 }
 
 spec fn is_quoted(clues: [Clue], text: Str, all_tokens: [Token], at: Int) -> Bool {
-  0 <= at < all_tokens.size and any clue in clues {
+  0 <= at < all_tokens.size and any place in 0..clues.size {
     any first in 0..=at {
-      any last in at..all_tokens.size { quotes(clue, text, all_tokens[first], all_tokens[last]) }
+      without_quantities(clues[..place])
+          == all_tokens[..first + 1].flat_map(token => outline_of(token))
+        and is_one_step(all_tokens[first..], at - first + 1)
+        and any last in at..all_tokens.size {
+          quotes(clues[place], text, all_tokens[first], all_tokens[last])
+        }
     }
   }
 }
