@@ -175,6 +175,13 @@ test "a measure isn't a quantity" {
   expect counted("two 5 cm cockroaches") == "2 cockroach"
 }
 
+test "a count isn't lost in the size that follows it" {
+  expect counted("twenty two-inch cockroaches") == "1 cockroach, ?twenty two-inch"
+  expect counted("a dozen two inch cockroaches") == "1 cockroach, ?a dozen two"
+  expect counted("{each("twenty-two-inch", "twenty two inch", "two hundred-inch")} rat run")
+    == "1 rat"
+}
+
 test "a squared or cubed unit isn't a code" {
   expect counted("Treated {each("20 m²", "20 ft²", "30M³")} for mice") == "1 mouse"
   expect counted("B² mice") == "1 mouse, ?B²"
