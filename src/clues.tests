@@ -336,6 +336,16 @@ test "a number before any unit is neither counted nor listed" {
   }
 }
 
+test "any count in words before any hyphenated size is listed with it" {
+  count = each("two", "twelve", "twenty", "a dozen", "two dozen", "a hundred", "3 thousand")
+  for size in ["one", "nine", "twelve", "twenty", "twenty-five"] {
+    note = unit_words.map(unit => "{count} {size}-{unit} rats. ").join("")
+    expect counted(note)
+      == "1 rat, ".repeat(unit_words.size)
+        + unit_words.map(unit => "?{count} {size}-{unit}").join(", ")
+  }
+}
+
 test "a couple of any unit is neither counted nor listed" {
   for unit in units {
     expect counted("Used a couple of {unit} rat bait") == "1 rat"
