@@ -79,7 +79,7 @@ Quantities
   word, as in "zone A".
 - A number before one of README.md's units ("5 cm", "30g", "two weeks", "10 am", "2nd") is ignored.
   That includes "2 1/2 lb", "a couple of lbs", "20 m²" and "20 m^2". A phrase that isn't one number,
-  as in "two or three lb", is listed as unread.
+  as in "two or three lb" or "twenty two-inch", is listed as unread.
 - In a note with a species, a number is listed to check if it applied to none, or if punctuation or
   more than two words came between it and its species. "ST4" and "5kg" are two words each.
 

@@ -173,8 +173,9 @@ fn Finder.read_phrase(edit self, rest: [Token]) -> Int {
 
   size = phrase_size(rest)
 
-  // A phrase such as "2 three" before "inch" may hold a count too, so it's kept to be listed.
-  is_one_number = size == 1 or value_of(rest[..size]) is not none
+  // "2 three inch" and "twenty two-inch" may hold a count too, so they're kept to be listed.
+  is_one_number =
+    size == 1 or (value_of(rest[..size]) is not none and not has_hyphenated_end(rest, size))
   is_longer = is_fraction_of_number(rest, size) or is_of_after_couple(rest, size)
   unit_at = if is_longer { size + 1 } else { size }
   if is_one_number and end_of_unit(rest, unit_at) is some(end) { return end }
@@ -219,6 +220,12 @@ fn is_species_near(rest: [Token]) -> Bool {
 
 fn is_suffix(rest: [Token], at: Int) -> Bool {
   rest.get(at) is some(token) and token.word.gap is :attached and token.role is not :species(_)
+}
+
+// Whether hyphens join the last number of a phrase to the next word, but not to the phrase's start.
+fn has_hyphenated_end(rest: [Token], size: Int) -> Bool {
+  last_space = rest[1..size].find_last_where(token => token.word.gap is :space) else return false
+  is_suffix(rest, size) and rest[1 + last_space].role is :term(:small(_) | :tens(_))
 }
 
 // As the "1/2" of "2 1/2" is. NFKC spells "½" with a fraction slash.

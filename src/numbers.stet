@@ -97,6 +97,7 @@ fn value_with_scales(phrase: [Term], scales: [Count]) -> Count? {
     [] => 0
     [:scale(_), ..] => return none
     [:and_word, ..] => try value_with_scales(phrase[at + 2..], scales[1..])
+    _ if scale == 12 => return none  // "A dozen two" isn't fourteen.
     else => try value_with_scales(phrase[at + 1..], scales[1..])
   }
 

@@ -28,8 +28,11 @@ test "what isn't one exact whole number isn't read" {
   expect read(each("two three", "1 200", "twenty ten", "twenty zero", "two and three")) is none
   expect read(each("hundred hundred", "a hundred dozen", "a hundred 200", "a hundred and")) is none
   expect read(each("a hundred 100", "a thousand ten hundred", "a dozen twelve")) is none
-  expect read("{each("dozen", "a dozen", "two dozen")} {each("one", "two", "eleven")}") is none
   expect read(each("9223372036854775808", "9223372036854775807 dozen")) is none
+}
+
+test "a number straight after dozen isn't added to it" {
+  expect read("{each("dozen", "a dozen", "two dozen")} {each("one", "two", "eleven")}") is none
 }
 
 test "other words aren't terms" {
