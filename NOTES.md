@@ -17,7 +17,25 @@
   "X12 mice" is twelve mice, as "x12" is. "3 OR2 mice" and "3 TEN4 mice" are listed as quantities
   that can't be read. "RAT3 mice" is a rat and three mice.
 - **Is "2 - 3 mice" a range?** Here it isn't, since a spaced or long dash ends a clause, as in
-  "checked 12 - 3 mice". It's three mice, and the 2 is listed to check.
+  "checked 12 - 3 mice". It's three mice, and the 2 is listed to check. Likewise "2 - 3 lb rat bait"
+  is two rats, and "1 200 ants" is 200, each with its first number listed.
+- **Is "no. 3" always a trap's number?** On one line it is, so "12 traps, bait taken: no. 3 mice" is
+  one sentence, and is twelve mice, with the 12 listed to check. Only "trap no. 3" could be taken
+  instead.
+- **Should a number be listed when its unit may be a word about the animals?** By rule 8 it isn't,
+  so "3 F mice", "3 Am cockroaches" and "3 day-old mice" each count as one, with no warning.
+- **Is a line break the end of a sentence, or a wrapped line?** Here it's an end, except in a name.
+  So "trap" at the end of one line and "4 mice" on the next is four mice. But "bait was black" and
+  then "rat seen" is a black rat, even with a blank line between them. Neither is listed.
+- **Should a name be dropped for one that's dropped itself?** Here it is. If "black rat", "rat
+  snake" and "snake" are all on the list, "black rat snake" is just a black rat. It could be a snake
+  too.
+- **Should more words be vague?** Those below are all that's known. "A whole lot of mice", "mice in
+  large numbers" and "heavy mouse activity" are each one mouse, and aren't listed.
+- **Should a file with both a `note` and a `notes` column be refused?** Here `notes` is ignored.
+- **Can a name on the list have a second one in brackets, or after a slash?** Here that's all one
+  name. So with "german cockroach (Blattella germanica)", a plain "german cockroach" in a note
+  counts as a cockroach. Such a list could be refused.
 
 ## Rules that must always hold
 1. A mention of a longer name, such as german cockroach, is never also counted as a shorter name
@@ -59,7 +77,6 @@ Quantities
 - The vague words are several, some, few, many, multiple, numerous, various, countless, plenty,
   lots, loads, tons, handful, bunch, cluster(s), swarm(s), pairs, tens, dozens, scores, hundreds,
   thousands, millions, billion(s), half, "a lot", "a load", "a ton", "a number" and "number(s) of".
-  No others are known, so "heavy mouse activity" is one mouse, and isn't listed.
 - "A" and "an" mean one if a species is next in their clause.
 - "No", "none", "neither" and "nor" mean zero if only these come before the species: sign(s),
   evidence, trace(s), activity, sighting(s), of, from, a, an, any, live, dead, or, new, fresh, more,
@@ -71,8 +88,8 @@ Quantities
   digits after "no" or "no.", or joined to the end of a word ("B12"), even a unit ("ST4"). If a
   species follows in its clause with no other quantity, as in "trap 4 mice", it's listed as unread.
   A number in words is taken whole, so "trap twenty five mice" is listed too.
-- A name that runs on with "to" or "or" and a quantity, as in "station 3 to 7", is one quantity that
-  can't be read. But "trap 4 and 3 mice" is three mice.
+- A trap's number or a code that runs on with "to" or "or" and a quantity, as in "station 3 to 7",
+  is one quantity that can't be read. But "trap 4 and 3 mice" is three mice.
 - After "the trap", a number is a quantity. So it is with "a", "this", "that", "each", "one" or
   "another" for "the", and "station", "room" or "unit" for "trap". An "a" or a "one" that names a
   place doesn't count: that of "4A", "room a", "room one" or "twenty one", or a capital "A" after a

@@ -43,7 +43,8 @@ Both files are UTF-8.
   `date` (as 2026-04-30) and `note` (or `notes`), in any order. Other columns are ignored.
 
 It exits with 0 if it printed the table, 1 if a file's contents are invalid, 2 for a wrong option or
-a file that can't be read, and 3 if the output was lost. After 1 or 2 there's no table.
+a file that can't be read, and 3 if the output was lost, or 141 if that's because a pipe was closed.
+After 1 or 2 there's no table.
 
 ## How a note is counted
 The longest name wins. A quantity, such as 3, "twenty-five", "a dozen" or "no", applies only to the
@@ -72,7 +73,8 @@ every input on which the program finishes.
 
 Proved:
 - Of the names found in a note, one that's inside a longer one is never kept, no two that are kept
-  overlap, and a name is only dropped for an overlapping one that's at least as long.
+  overlap, and a name is only dropped for an overlapping one that's at least as long, though that
+  one may be dropped too.
 - Reading a quantity, a unit or a trap's number never swallows a species or the end of a sentence.
 - Given the species, quantities and sentence ends that were found in a note, each mention is counted
   once. A quantity applies to at most one species, the nearest after it in its sentence. A species
@@ -95,8 +97,8 @@ Only tested:
 - Where a quantity starts and ends, what it's worth, which species it stands before and whether
   it's next to it, and the rules for "a", "no", trap numbers, codes and units. Counts and lists are
   compared with a separate model on generated notes that mix all of these with nested names and
-  line breaks. Hyphens, "3x", fractions and numbers such as "a dozen" aren't in that model. They
-  have examples, and generated tests of codes, units and sentence ends.
+  line breaks. Hyphens, "3x", fractions, powers and numbers such as "a dozen" aren't in that model.
+  They have examples, and generated tests of codes, units, ranges and sentence ends.
 - Reading the two files, including that a bad row anywhere stops the run.
 - Printing the table and the lists. Both are compared with the model, and the table with itself
   after the notes are shuffled.
