@@ -145,9 +145,9 @@ const pests_with_unit_in_name = """
   fly, flies
   """
 
-fn expect_each_note(rows: Str, expected: Str) {
+fn expect_each_note(rows: Str, expected: Str, list: Str = pests_with_unit_in_name) {
   with_tool(() => {
-    write_file("species", pests_with_unit_in_name)
+    write_file("species", list)
     write_file("notes", "site,date,note\n{rows}\n")
     expect run_command("--species species notes --each-note") == CommandResult { stdout: expected }
   })
@@ -347,4 +347,54 @@ test "measures are neither in the table nor in the lists" with scenarios {
 
     """
   expect_each_note(rows, expected)
+}
+
+const common_pests = """
+  cockroach, cockroaches, roach, roaches
+  german cockroach, german cockroaches
+  mouse, mice
+  house mouse, house mice
+  rat, rats
+  ant, ants
+  fly, flies
+  """
+
+test "areas and volumes aren't counted as animals" with scenarios {
+  rows = """
+    Mill,2026-04-01,Fogged 500 m3 flies
+    Mill,2026-04-02,Treated 200 ft2 for ants
+    Mill,2026-04-03,20m2 ants
+    Mill,2026-04-04,"TREATED 20 M2, 12 ANTS"
+    Mill,2026-04-05,1.5 yd3 rat burrow
+    Mill,2026-04-06,M2 mice
+    Mill,2026-04-07,3 M2 mice
+    """
+  expected = """
+    Site       Species      2026-04  Total
+    Mill       mouse              2      2
+    Mill       rat                1      1
+    Mill       ant               14     14
+    Mill       fly                1      1
+    Mill       All species       18     18
+
+    All sites  mouse              2      2
+    All sites  rat                1      1
+    All sites  ant               14     14
+    All sites  fly                1      1
+    All sites  All species       18     18
+
+    Quantities that couldn't be read (1)
+    line 7  Mill  2026-04-06  "M2": mouse counted as 1
+
+    Counts in each note (7)
+    line 2  Mill  2026-04-01  1 fly
+    line 3  Mill  2026-04-02  1 ant
+    line 4  Mill  2026-04-03  1 ant
+    line 5  Mill  2026-04-04  12 ant
+    line 6  Mill  2026-04-05  1 rat
+    line 7  Mill  2026-04-06  1 mouse
+    line 8  Mill  2026-04-07  1 mouse
+
+    """
+  expect_each_note(rows, expected, common_pests)
 }
