@@ -369,17 +369,88 @@ test "the size of a power changes no count, in any note" (before: Picks, after: 
   }
 }
 
-// Everything that the counts and the lists are made from, with `code` quoted as "B12".
-fn clues_with_code(before: Str, code: Str, after: Str) -> List<Clue> {
-  find("{before}{code}{after}", species.parse(pests)).map(clue => match clue {
+const areas: List<Text> = ["mm2", "cm2", "cm3", "m2", "m3", "ft2", "ft3", "yd2", "yd3"]
+
+// Everything that the counts and the lists are made from, with `word` quoted as `other`.
+fn clues_quoting(note: Str, word: Str, other: Str) -> List<Clue> {
+  find(note, species.parse(pests)).map(clue => match clue {
     :quantity(quantity) =>
-      :quantity(Quantity { ..quantity, text: quantity.text.replace(code, "B12") })
+      :quantity(Quantity { ..quantity, text: quantity.text.replace(word, other) })
     else => clue
   })
 }
 
+fn expect_read_alike(before: Str, word: Str, other: Str, after: Str) {
+  expect (before, clues_quoting("{before}{word}{after}", word, other), after)
+    == (before, find("{before}{other}{after}", species.parse(pests)), after)
+}
+
+test "after any number, an area or a volume is read as its plain unit is" {
+  number = each(
+    "20",
+    "20 ",
+    "20-",
+    "1.5 ",
+    "2-3 ",
+    "2 1/2 ",
+    "½ ",
+    "twenty ",
+    "two dozen ",
+    "a couple of ",
+    "two or three ",
+    "twenty two-",
+    "two 20 ",
+    "3x4",
+    "room 20 ",
+    "5 m-10 ",
+  )
+  for area in areas {
+    for spelling in [area, area.upper_ascii()] {
+      expect_read_alike(number, spelling, spelling[..area.size - 1], " rats")
+    }
+  }
+}
+
+test "whatever follows an area, it's read as its plain unit is" {
+  for mark in [" ", "-", "–", ",", ":", "/", ". ", "\n"] {
+    for next in fragments + ["10 m", "10-20 m", "quarters"] {
+      expect_read_alike("20 ", "m2", "m", "{mark}{next} rats")
+    }
+  }
+
+  expect counted("{each("5 m2-10 m2", "5m3-10m3-20m3", "20 m2 10 m2")} rats") == "1 rat"
+  expect counted("20m2rats") == "1 rat"
+}
+
+test "an area is read as its plain unit is, in any note" (before: Picks, at: u8, after: Picks) {
+  area = pick(areas, at).upper_ascii()
+  number = each("37", "37 ", "seven ")
+  expect_read_alike("{mix(before)} {number}", area, area[..area.size - 1], " {mix(after)} mice")
+}
+
+test "anywhere but straight after a number, an area's letters and digit are a code" {
+  before = each("", "3, ", "3\n", "3 in ", "3 mice ", "several ", "a ", "no ", "5 kg ", "B12 ")
+  for area in areas { expect_read_alike(before, area.upper_ascii(), "B2", " mice") }
+}
+
+test "no other unit and digits make an area" {
+  for unit in unit_words {
+    for digits in ["1", "2", "3", "4", "02", "25", "2.5", "2a", "2²", "-2"] {
+      if areas.has("{unit}{digits}") { continue }
+      expect counted("7 {unit}{digits} mice") == "7 mouse"
+    }
+  }
+}
+
+test "an area's letters and digit may be part of a name" {
+  list = species.parse("M2 mice\nM rats\nrats")
+  expect counting.sightings(find("3 M2 mice, 4 M2 rats", list))
+      .map(seen => (seen.species, seen.count))
+    == [(0, 3), (2, 1)]
+}
+
 fn expect_same_as_b12(before: Str, letters: Str, after: Str) {
-  expect clues_with_code(before, "{letters}12", after) == clues_with_code(before, "B12", after)
+  expect_read_alike(before, "{letters}12", "B12", after)
 }
 
 test "every unit makes a code like B12, even after a number" {

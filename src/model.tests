@@ -41,6 +41,7 @@ pub table Piece | text: Str {
   code          | "ST4"
   unit          | "G"
   measure       | "5kg"
+  area          | "m2"
   filler        | "seen"
 }
 
@@ -68,7 +69,7 @@ pub data Reading {
 }
 
 pub fn read(note: Str) -> Reading {
-  items = items_in(with_names(words_in(note)))
+  items = items_in(with_areas(with_names(words_in(note))))
   has_species = items.any(item => item is :species(_))
   var reading = Reading {}
   for at, item in items {
@@ -99,7 +100,7 @@ pub fn read(note: Str) -> Reading {
 }
 
 // `lead` is the text between this word and the one before. A whole name is one Word.
-data Word { lead: Text, text: Text, species: Text? = none }
+data Word { lead: Text, text: Text, species: Text? = none, is_area: Bool = false }
 
 fn Word.lower(self) -> Text {
   if @species is none { @text.lower_ascii() } else { "" }
@@ -110,6 +111,8 @@ fn Word.follows_stop(self) -> Bool { @lead is ". " | "? " | ";\r\n" }
 fn Word.is_in_digits(self) -> Bool { @lower() is "3" | "2-3" | "5kg" }
 fn Word.is_in_letters(self) -> Bool { @lower() is "two" | "twenty" | "few" }
 fn Word.is_number(self) -> Bool { @is_in_digits() or @is_in_letters() }
+fn Word.is_unit(self) -> Bool { @lower() == "g" or @is_area }
+fn Word.is_code(self) -> Bool { @lower() is "st4" | "m2" and not @is_area }
 
 fn words_in(note: Str) -> List<Word> {
   var words = List<Word>(), lead = ""
@@ -164,6 +167,15 @@ fn with_names(words: [Word]) -> List<Word> {
   merged
 }
 
+// "m2" is a unit straight after a number, and a code anywhere else.
+fn with_areas(words: [Word]) -> List<Word> {
+  List.filled_by(words.size, at => {
+    follows_number =
+      words[at].lead == " " and words.get(at - 1)?.lower() is some("3" | "2-3" | "two" | "twenty")
+    Word { ..words[at], is_area: follows_number and words[at].lower() == "m2" }
+  })
+}
+
 fn joined(words: [Word]) -> Text {
   words[0].text + words[1..].map(word => word.lead + word.text).join("")
 }
@@ -215,7 +227,7 @@ fn items_in(words: [Word]) -> List<Item> {
     } else if word.is_number() or size > 1 {
       count = value_of(text)
       is_one_number = size == 1 or count is not none
-      if text == "5kg" or (is_one_number and after.first()?.lower() == "g") { continue }
+      if text == "5kg" or (is_one_number and after.first()?.is_unit() == true) { continue }
       items.push(:number(Quantity { ..unread, count, is_far: is_far(after) }))
     } else if word.lower() == "a" {
       items.push(:article(Quantity { ..unread, count: 1 }))
@@ -234,7 +246,7 @@ fn items_in(words: [Word]) -> List<Item> {
 // How many words from `at` name a trap, if any do.
 fn size_of_place(words: [Word], at: Int, clause: [Word]) -> Int? {
   word = words[at]
-  if word.lower() == "st4" { return 1 }
+  if word.is_code() { return 1 }
   next = try words.get(at + 1)
   if word.lower() == "no" and next.is_in_digits() and (clause.size > 1 or next.lead == ". ") {
     return 2
@@ -298,7 +310,11 @@ fn value_of(phrase: Str) -> Int? {
 // Letters and digits are separate words, so "ST4" is two.
 fn is_far(rest_of_clause: [Word]) -> Bool {
   species_at = rest_of_clause.find_where(word => word.species is not none) else return true
-  rest_of_clause[..species_at].sum(word => if word.lower() is "st4" | "5kg" { 2 } else { 1 }) > 2
+  rest_of_clause[..species_at].sum(word => if word.is_code() or word.lower() == "5kg" {
+    2
+  } else {
+    1
+  }) > 2
 }
 
 fn next_species(items: [Item], from: Int) -> (Int, Text)? {
