@@ -58,6 +58,8 @@ without a space, as in "30g" or "5 LB". "(s)" means both forms.
 - **Weight:** mg, g, gram(s), kg(s), kilo(s), kilogram(s), oz, ounce(s), lb(s), pound(s)
 - **Volume:** ml, l, litre(s), liter(s), gal(s), gallon(s), qt, quart(s), pint(s), fl
 - **Size:** mm, cm, m, metre(s), meter(s), inch, inches, ft, foot, feet, yd(s), yard(s), sq, square
+- **Area and volume:** mm2, cm2, cm3, m2, m3, ft2, ft3, yd2, yd3. Anywhere but straight after a
+  number, these are codes
 - **Time:** am, pm, min(s), minute(s), hr(s), hour(s), day(s), night(s), wk(s), week(s), month(s),
   yr(s), year(s)
 - **Other:** °, f, c, degree(s), %, percent
@@ -65,6 +67,12 @@ without a space, as in "30g" or "5 LB". "(s)" means both forms.
 
 A number before any other word is taken as a quantity, so "4 bags rat bait" counts four rats. A unit
 inside a name on the species list, such as "G roaches", is part of that name.
+
+These are the limits that you're likeliest to meet:
+
+| The note says | It counts | Listed? | Why |
+|-|-|-|-|
+| 3 M2 mice | one mouse | no | "3 M2" is an area, even if you meant trap M2 |
 
 ## What's proved, and what's tested
 A note is split into words and sentences, its names are found, and each other word is looked up as a

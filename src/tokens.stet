@@ -12,7 +12,8 @@ pub type Role =
   | denial   // As in "no mice".
   | plain
 
-// A word, or all the words of a species' name. `word` has the first one's text and gap.
+// A word, or all the words of a species' name or of a unit such as "m2". `word` has the first one's
+// text and gap.
 pub data Token { role: Role, word: Word }
 
 // Names are found first, so the "two" of "two-spotted mite" is never a quantity.
@@ -32,14 +33,55 @@ pub fn of(note: Str, list: SpeciesList) -> List<Token> {
 
 // `run` is the words between two names.
 fn add_words(edit tokens: List<Token>, run: [Word], note: Str) {
-  for at, word in run { tokens.push(Token { role: role_of(run, at, note), word }) }
+  for at, word in run {
+    if is_power_of_unit(tokens, run[at..]) {
+      tokens[tokens.size - 1].word.end = word.start + 1
+
+      // The range "5 m2-10 m2" was split with "2-10" as one word.
+      rest = word.after_first_digit() else continue
+      tokens.push(Token { role: role_of([rest], 0, "", note), word: rest })
+    } else {
+      has_previous = at > 0 and word.gap is :space
+      previous: Str = if has_previous { tokens[tokens.size - 1].word.text } else { "" }
+      tokens.push(Token { role: role_of(run, at, previous, note), word })
+    }
+  }
 }
 
-fn role_of(run: [Word], at: Int, note: Str) -> Role {
+// Whether `rest` starts with the 2 of "20 m2". That of "20 m25", "20 m2a" or "20 m-2" is in a code.
+fn is_power_of_unit(before: [Token], rest: [Word]) -> Bool {
+  [.., unit] = before else return false
+  digits = rest[0]
+  if unit.role is not :measure or unit.word.end != digits.start { return false }
+  is_digit_alone = digits.text.size == 1
+    and not (rest.get(1) is some(next) and next.start == digits.end and next.is_in_letters())
+  (is_digit_alone or digits.after_first_digit() is not none)
+    and areas.has(unit.word.text + digits.text.first_bytes(1))
+    and not unit.word.gap.ends_clause()
+    and ends_with_number(before[..before.size - 1])
+}
+
+fn ends_with_number(tokens: [Token]) -> Bool {
+  match tokens {
+    [.., couple, last] if last.word.text == "of" =>
+      couple.word.text == "couple" and couple.is_quantity() and not last.word.gap.ends_clause()
+
+    // The digits of "B12" belong to that code, but "x12" is a number.
+    [.., letters, last]
+      if letters.role is not :species(_)
+        and letters.word.end == last.word.start
+        and letters.word.is_in_letters()
+        and letters.word.text != "x" => false
+    [.., last] => last.is_in_digits() or last.role is :term(:small(_) | :tens(_) | :scale(_))
+    [] => false
+  }
+}
+
+// `previous` is the last token's text, and is empty unless there's just a space between the two.
+fn role_of(run: [Word], at: Int, previous: Str, note: Str) -> Role {
   word = run[at].text
   if numbers.term_of(word) is some(term) { return :term(term) }
   if measures.has(word) { return :measure }
-  previous = word_before(run, at)
   next = word_after(run, at)
   match word {
     "number" | "numbers" if next == "of" => :term(:vague)
@@ -112,6 +154,9 @@ const measures: Set<Text> = Set.of([
   // The endings of ordinals
   "st", "nd", "rd", "th",
 ])
+
+// These are units only straight after a number. README.md gives this list too.
+const areas: List<Text> = ["mm2", "cm2", "cm3", "m2", "m3", "ft2", "ft3", "yd2", "yd3"]
 
 // Puts a space for the power of a unit, as in "m²" or "m^2", which would otherwise be a code.
 pub fn without_powers(note: Str) -> Text {

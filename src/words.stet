@@ -77,6 +77,17 @@ pub fn split(text: Str) -> List<Word> {
   words
 }
 
+pub fn Word.is_in_letters(self) -> Bool { @text.chars.first() is some(c) and kind_of(c) == :letter }
+
+// The "10" of "2-10" or of "2,10", as a word of its own. A decimal such as "2.5" is never cut.
+pub fn Word.after_first_digit(self) -> Word? {
+  (at, mark) = try unicode.char_indices(@text).get(1)
+  end = at + mark.utf8_size()
+  gap = gap_of(@text[at..end])
+  if mark is not ',' | ':' | '/' and gap is not :attached { return none }
+  Word { text: @text[end..], gap, start: @start + end, end: @end }
+}
+
 fn kind_of(c: Char) -> Kind? {
   if c is '#' | '%' | '°' { return :sign }
   if is_numeral(c) { return :digit }
