@@ -398,3 +398,37 @@ test "areas and volumes aren't counted as animals" with scenarios {
     """
   expect_each_note(rows, expected, common_pests)
 }
+
+test "a number before a code that begins with a unit is counted, and listed" with scenarios {
+  rows = """
+    Mill,2026-04-01,Used 5 lb-3 mice
+    Mill,2026-04-02,3 ST4 mice
+    Mill,2026-04-03,3 B12 mice
+    Mill,2026-04-04,4 m25 rats
+    Mill,2026-04-05,5 kg-10 kg rat bait
+    """
+  expected = """
+    Site       Species      2026-04  Total
+    Mill       mouse             11     11
+    Mill       rat                5      5
+    Mill       All species       16     16
+
+    All sites  mouse             11     11
+    All sites  rat                5      5
+    All sites  All species       16     16
+
+    Numbers to check, which weren't next to a species (3)
+    line 2  Mill  2026-04-01  "5": mouse counted as 5
+    line 3  Mill  2026-04-02  "3": mouse counted as 3
+    line 5  Mill  2026-04-04  "4": rat counted as 4
+
+    Counts in each note (5)
+    line 2  Mill  2026-04-01  5 mouse
+    line 3  Mill  2026-04-02  3 mouse
+    line 4  Mill  2026-04-03  3 mouse
+    line 5  Mill  2026-04-04  4 rat
+    line 6  Mill  2026-04-05  1 rat
+
+    """
+  expect_each_note(rows, expected, common_pests)
+}
