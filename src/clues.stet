@@ -84,6 +84,12 @@ fn Finder.read(edit self, rest: [Token]) -> Int {
   claim (old @clues).is_prefix_of(@clues) and @text == old @text
   claim if has_vague_quantity(rest, result) { ends_by_quoting(@clues, @text, rest, result) }
 
+  // A number straight before a unit only has a count if that unit begins a code, and then it's
+  // marked to be checked. All that a species can add is a hint, such as "a" or "no".
+  claim if rest[0].role is not :species(_) {
+    every clue in @clues[(old @clues).size..] { is_safe_before(clue, rest, result) }
+  }
+
   if starts_with_name(rest) { return @read_name(rest) }
   match rest[0].role {
     :species(species) => {
@@ -372,6 +378,15 @@ spec fn is_measure(rest: [Token], from: Int, end: Int) -> Bool {
       not follows_sentence(token)
         and (token.role is :measure or (token.role is :term(_) and token.word.gap is :attached))
     }
+}
+
+// Whether the clue may stand straight before the token at `at`, should that be a unit.
+spec fn is_safe_before(clue: Clue, rest: [Token], at: Int) -> Bool {
+  :quantity(quantity) = clue else return true
+  is_before_unit = rest.get(at) is some(next) and is_unit_in_clause(next)
+  begins_code =
+    rest.get(at + 1) is some(digits) and digits.is_in_digits() and digits.word.gap is :attached
+  quantity.count is none or not is_before_unit or (begins_code and quantity.is_far)
 }
 
 // Whether the token at `at` has no exact value, and stands apart from all that could make it a name

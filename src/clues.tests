@@ -453,6 +453,33 @@ fn expect_same_as_b12(before: Str, letters: Str, after: Str) {
   expect_read_alike(before, "{letters}12", "B12", after)
 }
 
+// Whether each quantity that has a count is marked to be checked.
+fn marks_in(note: Str) -> List<(Text, Bool)> {
+  find(note, species.parse(pests)).filter_map(clue => {
+    if clue is :quantity(quantity) and quantity.count is not none {
+      (quantity.text, quantity.is_far)
+    } else {
+      none
+    }
+  })
+}
+
+test "any number straight before a code that begins with any unit is marked to be checked" {
+  number = each("3", "1,200", "three", "twenty-five", "a dozen")
+  ending = each("4", "-4", "25", "4.5")
+  for unit in unit_words {
+    for spelling in [unit, unit.upper_ascii()] {
+      expect marks_in("{number} {spelling}{ending} mice") == [(number, true)]
+    }
+  }
+
+  expect marks_in("{number} B{ending} mice") == [(number, false)]
+}
+
+test "a number that ends in joined digits isn't counted before a unit" {
+  expect counted("two-hundred-50 g rat bait") == "1 rat, ?two-hundred-50"
+}
+
 test "every unit makes a code like B12, even after a number" {
   before = each("", "3 ", "3", "three ", "several ", "3 in ", "no ", "a ", "trap ", "5 kg ")
   after = each(" mice", ", mice", " 2 mice", "b mice", " day mice", " ST4 mice")

@@ -307,8 +307,10 @@ fn value_of(phrase: Str) -> Int? {
   }
 }
 
-// Letters and digits are separate words, so "ST4" is two.
+// Letters and digits are separate words, so "ST4" is two. Each of the model's codes begins with a
+// unit, so a number straight before one is always listed.
 fn is_far(rest_of_clause: [Word]) -> Bool {
+  if rest_of_clause.first()?.is_code() == true { return true }
   species_at = rest_of_clause.find_where(word => word.species is not none) else return true
   rest_of_clause[..species_at].sum(word => if word.is_code() or word.lower() == "5kg" {
     2
