@@ -10,8 +10,6 @@
   mouse seen" twelve mice, and "mice: 3" one. It's followed, and such numbers are listed to check.
 - **Should "no mice or rats" count a rat?** By the spec it does, since a quantity applies to one
   species. It's followed, and the "or" is listed as a quantity that couldn't be read.
-- **Is the "kg-3" of "5 kg-3 mice" a code?** A hyphen joins one ("ST-4"), so that's five mice.
-  Only a range with a unit at each end, such as "5 kg-10 kg" or "9am-5pm", is a measure.
 - **Does rule 7 cover a code whose letters can be part of a quantity or a name?** Here it doesn't.
   "X12 mice" is twelve mice, as "x12" is. "3 OR2 mice" and "3 TEN4 mice" are listed as quantities
   that can't be read. "RAT3 mice" is a rat and three mice.
@@ -47,7 +45,8 @@
    be read is listed, and a row that can't be read stops the run.
 7. A code such as "ST4" or "G12" counts the same as "B12" would in its place. This leaves out
    mm2, cm2, cm3, m2, m3, ft2, ft3, yd2 and yd3 straight after a number, where they're units.
-8. A number straight before a listed unit never becomes a count of animals.
+8. A number straight before a listed unit is never counted as animals. If that unit begins a code,
+   the number is never counted without being listed.
 
 ## Other rules
 Names
@@ -97,11 +96,14 @@ Quantities
 - A number before one of README.md's units ("5 cm", "30g", "two weeks", "10 am", "2nd") is ignored.
   That includes "2 1/2 lb", "a couple of lbs", "20 m²" and "20 m^2". A phrase that isn't one number,
   as in "two or three lb" or "twenty two-inch", is listed as unread.
+- A hyphen after a unit makes a code ("ST-4"), so "5 kg-3 mice" is five mice, with the 5 listed to
+  check. Only a range with a unit at each end, such as "5 kg-10 kg" or "9am-5pm", is a measure.
 - "20 m2" is read and listed as "20 m" is, even in "a couple of m2", "room 20 m2", "5 m2-10 m2" and
   "20 m2,12 ants". The "m2" is a code after a vague word ("several m2") or another code ("B12 M2"),
   and so are "m25", "m2.5", "m2a" and "m-2".
 - In a note with a species, a number is listed to check if it applied to none, or if punctuation or
-  more than two words came between it and its species. "ST4" and "5kg" are two words each.
+  more than two words came between it and its species. "ST4" and "5kg" are two words each. It's
+  also listed if it's straight before a code whose letters are a unit, as in "3 ST4 mice".
 
 Rows and the table
 - The file is refused if a column that's needed is there twice. Other columns may share a name.

@@ -66,7 +66,8 @@ without a space, as in "30g" or "5 LB". "(s)" means both forms.
 - **Endings of ordinals:** st, nd, rd, th
 
 A number before any other word is taken as a quantity, so "4 bags rat bait" counts four rats. A unit
-inside a name on the species list, such as "G roaches", is part of that name.
+inside a name on the species list, such as "G roaches", is part of that name. If a unit begins
+a code, as in "3 ST4 mice" or "5 lb-3 mice", the number is counted, and listed to check.
 
 These are the limits that you're likeliest to meet:
 

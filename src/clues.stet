@@ -86,9 +86,7 @@ fn Finder.read(edit self, rest: [Token]) -> Int {
 
   // A number straight before a unit only has a count if that unit begins a code, and then it's
   // marked to be checked. All that a species can add is a hint, such as "a" or "no".
-  claim if rest[0].role is not :species(_) {
-    every clue in @clues[(old @clues).size..] { is_safe_before(clue, rest, result) }
-  }
+  claim rest[0].role is :species(_) or counts_no_measure(old @clues, @clues, rest, result)
 
   if starts_with_name(rest) { return @read_name(rest) }
   match rest[0].role {
@@ -120,6 +118,7 @@ fn Finder.read_name(edit self, rest: [Token]) -> Int {
 
   claim is_one_step(rest, result) and only_adds_quantities(old @clues, @clues)
   claim if has_vague_quantity(rest, result) { ends_by_quoting(@clues, @text, rest, result) }
+  claim counts_no_measure(old @clues, @clues, rest, result)
 
   var size = 1 + size_of_number_in_name(rest[1..])
   while is_suffix(rest, size) { size += 1 }
@@ -176,6 +175,7 @@ const words_after_denial: List<Text> = [
 fn Finder.read_phrase(edit self, rest: [Token]) -> Int {
   claim if rest.size > 0 { is_one_step(rest, result) }
   claim if has_vague_quantity(rest, result) { ends_by_quoting(@clues, @text, rest, result) }
+  claim counts_no_measure(old @clues, @clues, rest, result)
 
   size = phrase_size(rest)
 
@@ -194,12 +194,18 @@ fn Finder.read_quantity(edit self, rest: [Token], size_before_suffix: Int) -> In
   claim if is_one_step(rest, size_before_suffix) { is_one_step(rest, result) }
   claim only_adds_quantities(old @clues, @clues)
   claim if has_vague_quantity(rest, result) { ends_by_quoting(@clues, @text, rest, result) }
+  claim counts_no_measure(old @clues, @clues, rest, result)
 
   var size = size_before_suffix
   while is_suffix(rest, size) and rest[size].word.text != "x" { size += 1 }
   @hint = none
-  quantity = @quantity(rest[..size], value_of(rest[..size]))
-  @clues.push(:quantity(Quantity { ..quantity, is_far: not is_species_near(rest[size..]) }))
+
+  // The suffix of "two-hundred-50 g" brings it up to a unit, so that has no count.
+  count = if end_of_unit(rest, size) is none { value_of(rest[..size]) } else { none }
+
+  // "5 ST-3 mice" is five mice, but it can't be told from "5 lb-3 mice".
+  is_far = in_clause(rest, size)?.role == :measure or not is_species_near(rest[size..])
+  @clues.push(:quantity(Quantity { ..@quantity(rest[..size], count), is_far }))
   size
 }
 
@@ -255,6 +261,7 @@ fn is_of_after_couple(rest: [Token], at: Int) -> Bool {
 // instead. But the "kg-10" of "5 kg-10 kg" is no name, and the whole range is taken.
 fn end_of_unit(rest: [Token], from: Int) -> Int? {
   claim if result is some(end) { is_measure(rest, from, end) }
+  claim if result is none and is_unit_at(rest, from) { has_joined_digits(rest, from) }
 
   var at = from
   while in_clause(rest, at)?.role == :measure {
@@ -380,13 +387,26 @@ spec fn is_measure(rest: [Token], from: Int, end: Int) -> Bool {
     }
 }
 
-// Whether the clue may stand straight before the token at `at`, should that be a unit.
+// Whether at most one clue was added, and that may stand straight before the token at `at`.
+spec fn counts_no_measure(before: [Clue], after: [Clue], rest: [Token], at: Int) -> Bool {
+  after.size == before.size
+    or (after.size == before.size + 1 and is_safe_before(after[before.size], rest, at))
+}
+
 spec fn is_safe_before(clue: Clue, rest: [Token], at: Int) -> Bool {
   :quantity(quantity) = clue else return true
-  is_before_unit = rest.get(at) is some(next) and is_unit_in_clause(next)
-  begins_code =
-    rest.get(at + 1) is some(digits) and digits.is_in_digits() and digits.word.gap is :attached
-  quantity.count is none or not is_before_unit or (begins_code and quantity.is_far)
+  quantity.count is none
+    or not is_unit_at(rest, at)
+    or (has_joined_digits(rest, at) and quantity.is_far)
+}
+
+spec fn is_unit_at(rest: [Token], at: Int) -> Bool {
+  rest.get(at) is some(token) and is_unit_in_clause(token)
+}
+
+// Whether the token at `at` is the start of a code, such as "ST4" or "lb-3".
+spec fn has_joined_digits(rest: [Token], at: Int) -> Bool {
+  rest.get(at + 1) is some(next) and next.is_in_digits() and next.word.gap is :attached
 }
 
 // Whether the token at `at` has no exact value, and stands apart from all that could make it a name

@@ -430,7 +430,9 @@ test "an area is read as its plain unit is, in any note" (before: Picks, at: u8,
 
 test "anywhere but straight after a number, an area's letters and digit are a code" {
   before = each("", "3, ", "3\n", "3 in ", "3 mice ", "several ", "a ", "no ", "5 kg ", "B12 ")
-  for area in areas { expect_read_alike(before, area.upper_ascii(), "B2", " mice") }
+  for area in areas {
+    expect_read_alike(before, area.upper_ascii(), "ST2", " mice")
+  }
 }
 
 test "no other unit and digits make an area" {
@@ -480,15 +482,27 @@ test "a number that ends in joined digits isn't counted before a unit" {
   expect counted("two-hundred-50 g rat bait") == "1 rat, ?two-hundred-50"
 }
 
+// The one difference is that a number just before a code that begins with a unit is always marked.
+fn expect_unit_code_like_b12(before: Str, unit: Str, after: Str) {
+  list = species.parse(pests)
+  var expected = find("{before}B12{after}", list)
+  earlier = find(before, list)
+  if before.ends_with(" ") and earlier.last() is some(:quantity(quantity)) {
+    expected[earlier.size - 1] = :quantity(Quantity { ..quantity, is_far: true })
+  }
+
+  code = "{unit.upper_ascii()}12"
+  expect clues_quoting("{before}{code}{after}", code, "B12") == expected
+}
+
 test "every unit makes a code like B12, even after a number" {
   before = each("", "3 ", "3", "three ", "several ", "3 in ", "no ", "a ", "trap ", "5 kg ")
   after = each(" mice", ", mice", " 2 mice", "b mice", " day mice", " ST4 mice")
-  for unit in unit_words { expect_same_as_b12(before, unit.upper_ascii(), after) }
+  for unit in unit_words { expect_unit_code_like_b12(before, unit, after) }
 }
 
 test "a code is read as B12 would be, in any note" (before: Picks, unit: u8, after: Picks) {
-  letters = pick(unit_words, unit).upper_ascii()
-  expect_same_as_b12("{mix(before)} ", letters, " {mix(after)} mice")
+  expect_unit_code_like_b12("{mix(before)} ", pick(unit_words, unit), " {mix(after)} mice")
 }
 
 // Like the units, the words below are written out again, so that a slip in the code's lists shows.

@@ -3,8 +3,9 @@
 // What matters in a note, in the order that it was written.
 pub type Clue = species(Int) | quantity(Quantity) | sentence_end
 
-// `count` is none if the words, which are in `text`, couldn't be read as a number. `is_far` is
-// for the review, and has no effect on any count.
+// `count` is none if the words, which are in `text`, couldn't be read as a number. `is_far` says
+// that something comes before the next species that the number may be about instead. It's for the
+// review, and has no effect on any count.
 pub data Quantity { text: Text, count: Count?, is_far: Bool = false }
 
 pub type Count = Int where it >= 0
