@@ -432,3 +432,25 @@ test "a number before a code that begins with a unit is counted, and listed" wit
     """
   expect_each_note(rows, expected, common_pests)
 }
+
+fn tally_files(list: Str, export: Str) -> CommandResult {
+  write_file("species", list)
+  write_file("notes", export)
+  run_command("--species species notes --each-note")
+}
+
+test "a list with a second name in brackets, or after a slash, is refused" with scenarios {
+  export = "site,date,note\nMill,2026-04-01,one german cockroach and a mouse\n"
+  with_brackets = """
+    cockroach, cockroaches
+    german cockroach (Blattella germanica), german cockroaches
+    mouse, mice
+    """
+  advice = "has a bracket or a slash. Put commas between names, and # before a comment"
+  with_tool(() => {
+    expect tally_files(with_brackets, export)
+      == refusal(1, "species: line 2: \"german cockroach (Blattella germanica)\" {advice}")
+    expect tally_files("cockroach, cockroaches\nrat, rats\nmouse/mice\n", export)
+      == refusal(1, "species: line 3: \"mouse/mice\" {advice}")
+  })
+}
