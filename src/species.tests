@@ -47,6 +47,37 @@ test "a list that can't be used is refused" {
   expect parse("fruit fly\nfruit-fly") fails :shared_name(2, "fruit-fly", "fruit fly")
 }
 
+// This is empty if the list is accepted.
+fn refusal_of(list: Str) -> Text {
+  _ = parse(list) catch e { return e.message() }
+  ""
+}
+
+test "a bracket or a slash anywhere in any name is refused, but for a slash after its first letter" {
+  name = each("mouse", "c/roach", "B. germanica", "Épeire", "4 spot")
+  first_letter = if name == "4 spot" { 2 } else { 0 }
+  chars = name.chars.map(c => "{c}")
+  for mark in ["(", ")", "[", "]", "/"] {
+    for at in 0..=chars.size {
+      marked = chars[..at].join("") + mark + chars[at..].join("")
+      is_allowed = mark == "/" and at == first_letter + 1 and not name.has('/')
+      for line in [marked, "ant, {marked}", "ant, {marked} , ants # any"] {
+        refusal = refusal_of("rat\n\n{line}\nfly")
+        expect if is_allowed { refusal == "" } else { refusal.starts_with("line 3: \"{marked}\" ") }
+      }
+    }
+  }
+}
+
+test "a full-width bracket or slash is refused too" {
+  expect refusal_of("mouse{each("（", "）", "［", "］", "\u{ff0f}")}mice").starts_with("line 1: ")
+}
+
+test "a comment may hold anything" (comment: Text) {
+  on_one_line = unicode.split_where(comment, words.is_line_break).join("")
+  expect parse("c/roach # (a/b) [c] {on_one_line}\n#{on_one_line}/").names == ["c/roach"]
+}
+
 test "the longest name wins, however it's spaced" {
   between = each(" ", "   ", "-", "\n", " \r\n")
   expect named_in("GERMAN{between}Cockroaches") == "german cockroach"
