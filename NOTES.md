@@ -30,9 +30,6 @@
 - **Should more words be vague?** Those below are all that's known. "A whole lot of mice", "mice in
   large numbers" and "heavy mouse activity" are each one mouse, and aren't listed.
 - **Should a file with both a `note` and a `notes` column be refused?** Here `notes` is ignored.
-- **Can a name on the list have a second one in brackets, or after a slash?** Here that's all one
-  name. So with "german cockroach (Blattella germanica)", a plain "german cockroach" in a note
-  counts as a cockroach. Such a list could be refused.
 
 ## Rules that must always hold
 1. A mention of a longer name, such as german cockroach, is never also counted as a shorter name
@@ -47,6 +44,8 @@
    mm2, cm2, cm3, m2, m3, ft2, ft3, yd2 and yd3 straight after a number, where they're units.
 8. A number straight before a listed unit is never counted as animals. If that unit begins a code,
    the number is never counted without being listed.
+9. No list is accepted if a name has one of `( ) [ ]`, or a slash anywhere but straight after its
+   first letter.
 
 ## Other rules
 Names

@@ -38,7 +38,9 @@ Both files are UTF-8.
 
 - **The species list** has a line for each species: its name, and then its variants and plurals,
   with commas between them. `#` starts a comment. Plurals aren't guessed, so list them for the long
-  names too, or "german roaches" will count as plain "roaches".
+  names too, or "german roaches" will count as plain "roaches". The list is refused if a name has
+  one of `( ) [ ]` or a slash, except for a slash straight after its first letter, as in "c/roach".
+  A comment may hold anything.
 - **The notes** are a CSV file, or `-` for standard input. The first row names the columns `site`,
   `date` (as 2026-04-30) and `note` (or `notes`), in any order. Other columns are ignored.
 

@@ -18,6 +18,7 @@ pub type ListError =
   | no_species
   | too_large
   | bad_name(line: Int, name: Text)
+  | two_in_one(line: Int, name: Text)
   | shared_name(line: Int, name: Text, owner: Text)
 
 pub fn ListError.message(self) -> Text {
@@ -26,6 +27,8 @@ pub fn ListError.message(self) -> Text {
     :too_large => "the list is too large to search"
     :bad_name(line, name) =>
       "line {line}: \"{name}\" isn't a name. Names have letters, and commas go between them"
+    :two_in_one(line, name) => "line {line}: \"{name}\" has a bracket or a slash. "
+      + "Put commas between names, and # before a comment"
     :shared_name(line, name, owner) => "line {line}: \"{name}\" is already a name for {owner}"
   }
 }
@@ -42,6 +45,7 @@ pub fn parse(text: Str) -> SpeciesList {
     names.push(name)
     for variant in variants {
       if not is_name(variant) { fail ListError.bad_name(index + 1, variant) }
+      if may_be_two_names(variant) { fail ListError.two_in_one(index + 1, variant) }
       needle = spell_out(words.split(variant)).text
       if owners.get(needle) is some(owner) and owner != species {
         fail ListError.shared_name(index + 1, variant, names[owner])
@@ -75,6 +79,15 @@ const other_separators = ascii_set(":;|=\t")
 // A list with the wrong separator would otherwise load as a few long names that match nothing.
 fn is_name(name: Str) -> Bool {
   name.chars.any(c => unicode.is_letter(c)) and name.find_in(other_separators) is none
+}
+
+const brackets_and_slash = ascii_set("()[]/")
+
+// As "mouse/mice" and "rat (Rattus)" are, which would match neither. "c/roach" is just one.
+fn may_be_two_names(name: Str) -> Bool {
+  (start, letters) = unicode.split_prefix_where(name, c => not unicode.is_letter(c))
+  after_first_letter = letters[letters.first_chars(1).size..]
+  (start + after_first_letter.trim_prefix("/")).find_in(brackets_and_slash) is not none
 }
 
 // Returns the species that a note's words name, in order. No two of them share a word.
