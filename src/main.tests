@@ -454,3 +454,35 @@ test "a list with a second name in brackets, or after a slash, is refused" with 
       == refusal(1, "species: line 3: \"mouse/mice\" {advice}")
   })
 }
+
+test "a name runs over one line break, but not over a blank line" with scenarios {
+  list = """
+    cockroach, c/roach, c/roaches  # Blattodea (any), UK/AU spelling
+    mouse, mice
+    house mouse, house mice
+    """
+  rows = """
+    Mill,2026-04-01,"Checked the house\n\nMouse seen"
+    Mill,2026-04-02,"2 house\r\nmice"
+    Mill,2026-04-03,"3 c/roaches in the house\r\n \r\nmice too"
+    """
+  expected = """
+    Site       Species      2026-04  Total
+    Mill       cockroach          3      3
+    Mill       mouse              2      2
+    Mill       house mouse        2      2
+    Mill       All species        7      7
+
+    All sites  cockroach          3      3
+    All sites  mouse              2      2
+    All sites  house mouse        2      2
+    All sites  All species        7      7
+
+    Counts in each note (3)
+    line 2  Mill  2026-04-01  1 mouse
+    line 5  Mill  2026-04-02  2 house mouse
+    line 7  Mill  2026-04-03  3 cockroach, 1 mouse
+
+    """
+  expect_each_note(rows, expected, list)
+}
