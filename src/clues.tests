@@ -299,7 +299,7 @@ test "nothing in one sentence changes how another is read" (first: Picks, second
 // A period and a space can be part of "no. 4", and a bare line break part of a name.
 test "whatever words stand on each side of a sentence's end, it ends there" {
   list = species.parse(pests)
-  ending = each("! ", "?", "... ", ".) ", ".\n", ";\r\n", "\n- ")
+  ending = each("! ", "?", "... ", ".) ", ".\n", ";\r\n", "\n- ", "\n\n")
   for last in fragments {
     for first in fragments {
       (one, other) = ("12 checked, {last}", "{first} mice")

@@ -160,3 +160,51 @@ test "a name is that species alone, however it's hyphenated and wrapped" (drawn:
     }
   }
 }
+
+const line_breaks: List<Text> = [
+  "\n",
+  "\r",
+  "\r\n",
+  "\u{b}",
+  "\u{c}",
+  "\u{85}",
+  "\u{2028}",
+  "\u{2029}",
+]
+
+test "no name runs over any blank line, even one that has punctuation there itself" {
+  mark = each("", "-", ".", "&")
+  list = parse("house{mark} mouse\nmouse")
+  for first in line_breaks {
+    for second in line_breaks {
+      for space in ["", " ", "\t \u{a0}\u{3000}"] {
+        if (first, space) == ("\r", "") and second == "\n" { continue }  // CR LF is one break.
+        blank = first + space + second
+        for gap in [mark + blank, blank + mark, "\n{mark}{blank} "] {
+          expect list.find(words.split("house{gap}mouse"))
+            == [Found { first: 1, end: 2, species: 1 }]
+        }
+      }
+    }
+  }
+}
+
+test "a name runs over any one line break, and over a line that isn't blank" {
+  list = parse("house mouse\nB. germanica")
+  for wrap in line_breaks {
+    for note in ["house {wrap} mouse", "house{wrap}*{wrap}mouse", "B.{wrap}germanica"] {
+      expect list.find(words.split(note)).map(found => found.end - found.first) == [2]
+    }
+  }
+}
+
+test "any list's names are found in each paragraph as if it stood alone" (drawn: Names, cut: u8) {
+  names = Set.of(drawn).keys()
+  list = parse(names.map(name => spelled(name)).join("\n"))
+  note = drawn.flat_map(name => name)
+  at = Int(cut) % note.size
+  in_second = slow_find(names, note[at..])
+    .map(found => Found { ..found, first: at + found.first, end: at + found.end })
+  expect list.find(words.split("{spelled(note[..at])}\n\n{spelled(note[at..])}"))
+    == slow_find(names, note[..at]) + in_second
+}
