@@ -23,7 +23,7 @@
   so "3 F mice", "3 Am cockroaches" and "3 day-old mice" each count as one, with no warning.
 - **Is a line break the end of a sentence, or a wrapped line?** Here it's an end, except in a name.
   So "trap" at the end of one line and "4 mice" on the next is four mice. But "bait was black" and
-  then "rat seen" is a black rat, even with a blank line between them. Neither is listed.
+  then "rat seen" is a black rat. Neither is listed.
 - **Should a name be dropped for one that's dropped itself?** Here it is. If "black rat", "rat
   snake" and "snake" are all on the list, "black rat snake" is just a black rat. It could be a snake
   too.
@@ -46,6 +46,8 @@
    the number is never counted without being listed.
 9. No list is accepted if a name has one of `( ) [ ]`, or a slash anywhere but straight after its
    first letter.
+10. A name never runs over a blank line: two line breaks with only white space between them. CR LF
+    is one break.
 
 ## Other rules
 Names

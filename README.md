@@ -49,10 +49,12 @@ a file that can't be read, and 3 if the output was lost, or 141 if that's becaus
 After 1 or 2 there's no table.
 
 ## How a note is counted
-The longest name wins. A quantity, such as 3, "twenty-five", "a dozen" or "no", applies only to the
-nearest species after it in its sentence. A species counts as one if it has no quantity, or one that
-can't be read, such as "several" or "2-3". The 4 of "trap 4", or of a code such as "B4" or "ST4",
-isn't a quantity. NOTES.md has the details.
+The longest name wins. A name may run over one line break, but never over a blank line.
+
+A quantity, such as 3, "twenty-five", "a dozen" or "no", applies only to the nearest species after
+it in its sentence. A species counts as one if it has no quantity, or one that can't be read, such
+as "several" or "2-3". The 4 of "trap 4", or of a code such as "B4" or "ST4", isn't a quantity.
+NOTES.md has the details.
 
 A number straight before one of these units is neither counted nor listed, in any case and with or
 without a space, as in "30g" or "5 LB". "(s)" means both forms.

@@ -355,7 +355,9 @@ spec fn species_named_by(token: Token) -> [Clue] {
   if token.role is :species(species) { [:species(species)] } else { [] }
 }
 
-spec fn follows_sentence(token: Token) -> Bool { token.word.gap is :full_stop | :line_break }
+spec fn follows_sentence(token: Token) -> Bool {
+  token.word.gap is :full_stop | :line_break | :blank_line
+}
 
 spec fn outline_of(token: Token) -> [Clue] {
   if follows_sentence(token) {

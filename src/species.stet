@@ -117,7 +117,7 @@ fn Spelled.words_before(self, offset: Int) -> Int {
 }
 
 // A name can run over a line break, since exports wrap lines. It can only run over other
-// punctuation if it has that itself, as "B. germanica" does.
+// punctuation if it has that itself, as "B. germanica" does. No name has a blank line.
 fn spell_out(phrase: [Word]) -> Spelled {
   var text = " ", starts = List<Int>()
   for word in phrase {
@@ -125,6 +125,7 @@ fn spell_out(phrase: [Word]) -> Spelled {
       :attached | :space | :line_break => {}
       :pause => text.add(", ")
       :abbreviation | :full_stop => text.add(". ")
+      :blank_line => text.add("\n ")
     }
 
     starts.push(text.size)

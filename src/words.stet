@@ -9,6 +9,7 @@ pub type Gap =
   | pause         // a comma, a colon, a bracket, a spaced dash and so on
   | line_break    // with no punctuation but a hyphen, so it may be just a wrapped line
   | full_stop     // . ! ? or a line break with punctuation
+  | blank_line    // with or without punctuation
 
 // A run of letters, a number in digits, or one of the signs # % °. `text` is in lower case, and
 // `start` and `end` are byte offsets in the text that was split.
@@ -16,7 +17,7 @@ pub data Word { text: Text, gap: Gap, start: Int, end: Int }
 
 type Kind = letter | digit | sign
 
-pub fn Gap.ends_sentence(self) -> Bool { self is :line_break | :full_stop }
+pub fn Gap.ends_sentence(self) -> Bool { self is :line_break | :full_stop | :blank_line }
 pub fn Gap.ends_clause(self) -> Bool { self is :pause or @ends_sentence() }
 
 // Gives one spelling to what Unicode can spell in several ways, and drops invisible characters such
@@ -119,6 +120,7 @@ fn continues(kind: Kind, rest: [(Size, Char)]) -> Bool {
 fn gap_of(between: Str) -> Gap {
   if between.is_empty() or is_hyphen(between) { return :attached }
   gaps = between.chars.map(gap_made_by)
+  if gaps.has(:line_break) and has_blank_line(between) { return :blank_line }
   if gaps.has(:full_stop) { return :full_stop }
   if not gaps.has(:line_break) {
     return if gaps.has(:pause) { :pause } else { :space }
@@ -127,6 +129,12 @@ fn gap_of(between: Str) -> Gap {
   // A line may be wrapped at the hyphen of "two-spotted", but the dash of a list starts its line.
   (marks, _) = unicode.split_suffix_where(between, c => c.is_space())
   if is_hyphen(marks) or not gaps.has(:pause) { :line_break } else { :full_stop }
+}
+
+// Whether two line breaks have only white space between them. CR LF is one break.
+fn has_blank_line(between: Str) -> Bool {
+  marks = between.replace("\r\n", "\n").chars.filter(c => is_line_break(c) or not c.is_space())
+  any at in 1..marks.size { is_line_break(marks[at - 1]) and is_line_break(marks[at]) }
 }
 
 fn is_hyphen(text: Str) -> Bool { text is "-" | "‐" | "–" }
