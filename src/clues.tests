@@ -175,6 +175,11 @@ test "a measure isn't a quantity" {
   expect counted("two 5 cm cockroaches") == "2 cockroach"
 }
 
+test "an ordinal in two words isn't a count" {
+  expect counted("twenty first floor mice") == "1 mouse, ?twenty first"
+  expect counted("Three first instar cockroaches") == "3 cockroach"
+}
+
 test "a count isn't lost in the size that follows it" {
   expect counted("twenty two-inch cockroaches") == "1 cockroach, ?twenty two-inch"
   expect counted("a dozen two inch cockroaches") == "1 cockroach, ?a dozen two"
