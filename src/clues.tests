@@ -180,6 +180,36 @@ test "an ordinal in two words isn't a count" {
   expect counted("Three first instar cockroaches") == "3 cockroach"
 }
 
+const tens = "twenty thirty forty fifty sixty seventy eighty Ninety"
+const ordinals = "first second third fourth fifth sixth seventh eighth NINTH"
+
+test "every ordinal in two words is quoted whole, and no other number takes an ordinal" {
+  for ordinal in ordinals.words() {
+    for ten in tens.words() {
+      for phrase in ["{ten} {ordinal}", "two hundred and {ten} {ordinal}"] {
+        expect counted("12 checked, {phrase} floor mice") == "1 mouse, ?{phrase}"
+      }
+    }
+
+    for number in ["20 ", "twenty, ", "twenty tenth ", "twenty - "] {
+      expect counted("{number}{ordinal} instar mice") == "20 mouse"
+    }
+
+    expect counted("twenty one {ordinal} instar mice") == "21 mouse"
+    expect counted("ten {ordinal} instar mice") == "10 mouse"
+  }
+}
+
+test "an ordinal in two words is read as with a hyphen, in any note" (before: Picks, after: Picks) {
+  start = "{mix(before)} {each("", "trap ", "2 or ")}"
+  expect_read_alike(start, "forty third", "forty-third", " {mix(after)} mice")
+}
+
+test "an ordinal may be part of a name" {
+  list = species.parse("first instar roaches")
+  expect counting.sightings(find("twenty first instar roaches", list))[0].count == 20
+}
+
 test "a count isn't lost in the size that follows it" {
   expect counted("twenty two-inch cockroaches") == "1 cockroach, ?twenty two-inch"
   expect counted("a dozen two inch cockroaches") == "1 cockroach, ?a dozen two"

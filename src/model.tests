@@ -28,6 +28,7 @@ pub table Piece | text: Str {
   three         | "3"
   two           | "two"
   twenty        | "Twenty"
+  first         | "first"
   range         | "2-3"
   few           | "few"
   article       | "a"
@@ -211,9 +212,9 @@ fn items_in(words: [Word]) -> List<Item> {
     clause_size = 1
       + (words[at + 1..].find_where(next => not next.is_in_same_clause()) else words.size - at - 1)
     clause = words[at..at + clause_size]
-    place_size = size_of_place(words, at, clause)
+    place_size = size_of_place(words, at, clause).map(size => with_ordinal(words[at..], size))
     range_size = size_of_range(words[at..], place_size)
-    size = range_size else place_size else size_of_phrase(clause)
+    size = with_ordinal(words[at..], range_size else place_size else size_of_phrase(clause))
     text = joined(words[at..at + size]).words().list().join(" ")
     unread = Quantity { at, text, count: none }
     after = clause[min(size, clause.size)..]
@@ -242,6 +243,15 @@ fn items_in(words: [Word]) -> List<Item> {
   }
 
   items
+}
+
+// If the first `size` words end in "twenty", a "first" straight after them goes with them.
+fn with_ordinal(rest: [Word], size: Int) -> Int {
+  has_ordinal = rest[size - 1].lower() == "twenty"
+    and rest.get(size) is some(next)
+    and next.lead == " "
+    and next.lower() == "first"
+  if has_ordinal { size + 1 } else { size }
 }
 
 // How many words from `at` name a trap, if any do.
