@@ -43,7 +43,8 @@ fn add_words(edit tokens: List<Token>, run: [Word], note: Str) {
     } else {
       has_previous = at > 0 and word.gap is :space
       previous: Str = if has_previous { tokens[tokens.size - 1].word.text } else { "" }
-      tokens.push(Token { role: role_of(run, at, previous, note), word })
+      gap: Gap = if is_one_ordinal(previous, word.text) { :attached } else { word.gap }
+      tokens.push(Token { role: role_of(run, at, previous, note), word: Word { ..word, gap } })
     }
   }
 }
@@ -108,6 +109,15 @@ fn word_after(run: [Word], at: Int) -> Str {
 fn is_number(word: Str) -> Bool {
   numbers.is_in_digits(word) or numbers.term_of(word) is some(:small(_) | :tens(_))
 }
+
+// "Twenty first" is read as if it had its hyphen.
+fn is_one_ordinal(previous: Str, word: Str) -> Bool {
+  ordinals.has(word) and numbers.term_of(previous) is some(:tens(_))
+}
+
+const ordinals: List<Text> = [
+  "first", "second", "third", "fourth", "fifth", "sixth", "seventh", "eighth", "ninth",
+]
 
 const places: List<Text> = ["trap", "station", "room", "unit"]
 
