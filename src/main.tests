@@ -486,3 +486,46 @@ test "a name runs over one line break, but not over a blank line" with scenarios
     """
   expect_each_note(rows, expected, list)
 }
+
+test "neither twenty first nor 1/2 a dozen is a count" with scenarios {
+  rows = """
+    Mill,2026-04-01,twenty first floor mice
+    Mill,2026-04-02,Three first instar roaches
+    Mill,2026-04-03,"Thirty second floor, ants"
+    Mill,2026-04-04,1/2 a dozen mice
+    Mill,2026-04-05,half a dozen rats
+    Mill,2026-04-06,4/12 a dozen flies
+    """
+  expected = """
+    Site       Species      2026-04  Total
+    Mill       cockroach          3      3
+    Mill       mouse              2      2
+    Mill       rat                6      6
+    Mill       ant                1      1
+    Mill       fly               12     12
+    Mill       All species       24     24
+
+    All sites  cockroach          3      3
+    All sites  mouse              2      2
+    All sites  rat                6      6
+    All sites  ant                1      1
+    All sites  fly               12     12
+    All sites  All species       24     24
+
+    Quantities that couldn't be read (4)
+    line 2  Mill  2026-04-01  "twenty first": mouse counted as 1
+    line 4  Mill  2026-04-03  "Thirty second": ant counted as 1
+    line 5  Mill  2026-04-04  "1/2 a dozen": mouse counted as 1
+    line 7  Mill  2026-04-06  "4/12": applied to no species
+
+    Counts in each note (6)
+    line 2  Mill  2026-04-01  1 mouse
+    line 3  Mill  2026-04-02  3 cockroach
+    line 4  Mill  2026-04-03  1 ant
+    line 5  Mill  2026-04-04  1 mouse
+    line 6  Mill  2026-04-05  6 rat
+    line 7  Mill  2026-04-06  12 fly
+
+    """
+  expect_each_note(rows, expected, common_pests)
+}
