@@ -117,6 +117,37 @@ test "no number is exact when a fraction's word, or of and a larger number, come
   }
 }
 
+const halves: List<Text> = ["1/2", "½", "1\u{2044}2", "１/２"]
+
+test "1/2 a dozen is read as 1/2 dozen is, in any note" (before: Picks, after: Picks) {
+  start = "{mix(before)} {each("seen", "seen 2", "3 or")}"
+  for half in halves {
+    expect_read_alike("{start} {half} ", "A DOZEN", "dozen", " {mix(after)} mice")
+  }
+}
+
+test "a dozen is twelve after any digits but a half" {
+  for above in 0..=12 {
+    for below in 0..=12 {
+      for digits in [
+        "{above}/{below}",
+        "{above}-{below}",
+        "{above}.{below}",
+        "{above}/{below}/26",
+      ] {
+        expected = if digits == "1/2" { "1 mouse, ?1/2 a dozen" } else { "12 mouse, ?{digits}" }
+        expect counted("{digits} a dozen mice") == expected
+      }
+    }
+  }
+
+  expect counted("½ A DOZEN mice") == "1 mouse, ?½ A DOZEN"
+  expect counted("1 or 1/2 a dozen mice") == "1 mouse, ?1 or 1/2 a dozen"
+  expect counted("¼ a dozen mice") == "12 mouse, ?¼"
+  expect counted("1/2, a dozen mice") == "12 mouse, ?1/2"
+  expect counted("1/2 a mouse") == "1 mouse, ?1/2"
+}
+
 test "a decimal without its zero isn't a whole number in a new sentence" {
   expect counted("{each("", "Used ", "Used (", "Used:", "~", "3 rooms, ")}.5 bag rat bait")
     == "1 rat, ?.5"
