@@ -74,6 +74,8 @@ Quantities
   just an ordinary word.
 - A fraction may be in words: a number and then "quarter", or a plural from "halves" to "tenths". A
   number that goes on with "of" and a larger one, as in "a couple of hundred", can't be read either.
+- "1/2 a dozen" and "½ a dozen" can't be read, like "1/2 dozen". After any other digits, such as
+  the date "4/12", "a dozen" is twelve.
 - One of "twenty" to "ninety", straight before one of "first" to "ninth", can't be read, with or
   without a hyphen, and is quoted whole. "Three first instar roaches" is three.
 - The vague words are several, some, few, many, multiple, numerous, various, countless, plenty,

@@ -303,7 +303,8 @@ fn phrase_size(rest: [Token]) -> Int {
 
   var size = 1
   while in_clause(rest, size) is some(next) {
-    is_half_a = next.role is :term(:article) and rest[size - 1].role is :term(:half)
+    is_half_a = next.role is :term(:article)
+      and (rest[size - 1].role is :term(:half) or is_half_a_dozen_in_digits(rest[size - 1..]))
     if is_half_a or (next.is_quantity() and not next.is_in_digits()) {
       size += 1
     } else if size_of_link(rest, size) is some(link_size) {
@@ -314,6 +315,12 @@ fn phrase_size(rest: [Token]) -> Int {
   }
 
   size
+}
+
+// "1/2 a dozen" is one phrase, but "4/12 a dozen" is a date and then twelve.
+fn is_half_a_dozen_in_digits(rest: [Token]) -> Bool {
+  unicode.nfkc(rest[0].word.text) is "1/2" | "1\u{2044}2"
+    and in_clause(rest, 2)?.role == :term(:scale(12))
 }
 
 // The size of a link at `at`, such as "to 3", "or a dozen" or "of hundred", with its first quantity

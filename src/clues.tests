@@ -117,12 +117,23 @@ test "no number is exact when a fraction's word, or of and a larger number, come
   }
 }
 
+// A number that applies to no species is listed however near one is.
+fn as_listed(clues: [Clue]) -> List<Clue> {
+  List.filled_by(clues.size, at => match clues[at] {
+    :quantity(quantity) if clues.get(at + 1) is not some(:species(_)) =>
+      :quantity(Quantity { ..quantity, is_far: true })
+    else => clues[at]
+  })
+}
+
 const halves: List<Text> = ["1/2", "½", "1\u{2044}2", "１/２"]
 
 test "1/2 a dozen is read as 1/2 dozen is, in any note" (before: Picks, after: Picks) {
   start = "{mix(before)} {each("seen", "seen 2", "3 or")}"
   for half in halves {
-    expect_read_alike("{start} {half} ", "A DOZEN", "dozen", " {mix(after)} mice")
+    with_a = clues_quoting("{start} {half} A DOZEN {mix(after)} mice", "A DOZEN", "dozen")
+    without_a = find("{start} {half} dozen {mix(after)} mice", species.parse(pests))
+    expect as_listed(with_a) == as_listed(without_a)
   }
 }
 
