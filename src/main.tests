@@ -529,3 +529,13 @@ test "neither twenty first nor 1/2 a dozen is a count" with scenarios {
     """
   expect_each_note(rows, expected, common_pests)
 }
+
+test "a file with both a note and a notes column is refused" with scenarios {
+  with_tool(() => {
+    expect tally_files(common_pests, "site,date,Note,Notes\nMill,2026-04-01,Routine visit,3 rats\n")
+      == refusal(
+        1,
+        "notes: the first row has both a \"note\" and a \"notes\" column. Keep just one",
+      )
+  })
+}
