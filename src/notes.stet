@@ -32,8 +32,7 @@ fn read_rows(export: Str) -> List<Note> {
   names: List<Text> = if reader.next() { reader.row.map(unicode.name_key) } else { [] }
   site_at = column(names, "site", reader.line)
   date_at = column(names, "date", reader.line)
-  has_only_notes = names.has("notes") and not names.has("note")
-  text_at = column(names, if has_only_notes { "notes" } else { "note" }, reader.line)
+  text_at = column_of_notes(names, reader.line)
 
   var notes = List<Note>()
   while reader.next() {
@@ -47,6 +46,16 @@ fn read_rows(export: Str) -> List<Note> {
   }
 
   notes
+}
+
+fn column_of_notes(names: [Text], line: Size) -> Size {
+  // The column that's read is the only one that holds notes, so none is dropped.
+  claim if succeeds {
+    result < names.size and every at, name in names { (name is "note" | "notes") == (at == result) }
+  }
+
+  has_only_notes = names.has("notes") and not names.has("note")
+  column(names, if has_only_notes { "notes" } else { "note" }, line)
 }
 
 fn column(names: [Text], name: Str, line: Size) -> Size {

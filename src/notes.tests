@@ -37,6 +37,19 @@ test "a column that's needed can't be there twice" {
   expect parse("{header}\n") fails :bad_csv(csv.ParseError { line: 1, kind: :duplicate_column })
 }
 
+test "a file is read just when it has one column of notes, however that's spelled" {
+  headers: List<Text> = ["note", " NOTE", "notes", "Notes ", "notes 2"]
+  for first in headers {
+    for second in headers {
+      for third in headers {
+        of_notes = [first, second, third].count(header => header != "notes 2")
+        is_read = { parse("{first},site,{second},date,{third}\n").is_empty() } catch _ { false }
+        expect is_read == (of_notes == 1)
+      }
+    }
+  }
+}
+
 test "a time after the date is ignored" {
   cell = each(" 2026-04-30 ", "2026-04-30 23:30 EST", "2026-04-30T23:30:00-05:00")
   expect "{parse_row("Mill,{cell},rat")[0].date}" == "2026-04-30"
