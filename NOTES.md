@@ -29,7 +29,6 @@
   too.
 - **Should more words be vague?** Those below are all that's known. "A whole lot of mice", "mice in
   large numbers" and "heavy mouse activity" are each one mouse, and aren't listed.
-- **Should a file with both a `note` and a `notes` column be refused?** Here `notes` is ignored.
 
 ## Rules that must always hold
 1. A mention of a longer name, such as german cockroach, is never also counted as a shorter name
@@ -48,6 +47,7 @@
    first letter.
 10. A name never runs over a blank line: two line breaks with only white space between them. CR LF
     is one break.
+11. No file is accepted with both a `note` and a `notes` column.
 
 ## Other rules
 Names

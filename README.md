@@ -42,7 +42,8 @@ Both files are UTF-8.
   one of `( ) [ ]` or a slash, except for a slash straight after its first letter, as in "c/roach".
   A comment may hold anything.
 - **The notes** are a CSV file, or `-` for standard input. The first row names the columns `site`,
-  `date` (as 2026-04-30) and `note` (or `notes`), in any order. Other columns are ignored.
+  `date` (as 2026-04-30) and `note` (or `notes`), in any order. A file with both `note` and `notes`
+  is refused. Other columns are ignored.
 
 It exits with 0 if it printed the table, 1 if a file's contents are invalid, 2 for a wrong option or
 a file that can't be read, and 3 if the output was lost, or 141 if that's because a pipe was closed.

@@ -9,6 +9,7 @@ pub data Note { line: Int, site: Text, date: Date, text: Text }
 pub type ExportError =
   | bad_csv(csv.ParseError)
   | no_column(Text)
+  | note_and_notes
   | no_site(line: Int)
   | bad_date(line: Int, cell: Text)
 
@@ -16,6 +17,7 @@ pub fn ExportError.message(self) -> Text {
   match self {
     :bad_csv(e) => e.text()
     :no_column(name) => "the first row has no \"{name}\" column. It needs site, date and note"
+    :note_and_notes => "the first row has both a \"note\" and a \"notes\" column. Keep just one"
     :no_site(line) => "line {line}: the site is blank"
     :bad_date(line, cell) => "line {line}: \"{cell}\" isn't a date such as 2026-04-30"
   }
@@ -54,8 +56,8 @@ fn column_of_notes(names: [Text], line: Size) -> Size {
     result < names.size and every at, name in names { (name is "note" | "notes") == (at == result) }
   }
 
-  has_only_notes = names.has("notes") and not names.has("note")
-  column(names, if has_only_notes { "notes" } else { "note" }, line)
+  if names.has("note") and names.has("notes") { fail ExportError.note_and_notes }
+  column(names, if names.has("notes") { "notes" } else { "note" }, line)
 }
 
 fn column(names: [Text], name: Str, line: Size) -> Size {
