@@ -43,3 +43,14 @@ awk 'BEGIN {
 }' > notes
 "$PROGRAM" --species species notes > out
 expect_total 4
+
+# A range of 200,000 areas, and then 200,000 blank lines in the middle of a name.
+awk 'BEGIN {
+  printf "site,date,note\nMill,2026-04-01,\""
+  for (i = 0; i < 200000; i++) printf "5 m2-"
+  printf "5 m2 mice. 3 german"
+  for (i = 0; i < 200000; i++) printf "\r\n "
+  print "cockroaches\""
+}' > notes
+"$PROGRAM" --species species notes > out
+expect_total 2
