@@ -1,35 +1,5 @@
 # Notes
 
-## Open questions about the spec
-- **Is the 4 of "trap 4, mice droppings" a quantity?** Taken to the letter, the spec makes that four
-  mice, but its own example uses the number to name a trap. Here such a number isn't a quantity.
-- **Which of two quantities before one species counts?** Here it's the nearer one.
-- **What is "several" worth?** Here it's a quantity that can't be read: it's listed, and its species
-  counts as one.
-- **Should a number reach a species that it plainly isn't about?** The spec's rule makes "12 traps,
-  mouse seen" twelve mice, and "mice: 3" one. It's followed, and such numbers are listed to check.
-- **Should "no mice or rats" count a rat?** By the spec it does, since a quantity applies to one
-  species. It's followed, and the "or" is listed as a quantity that couldn't be read.
-- **Does rule 7 cover a code whose letters can be part of a quantity or a name?** Here it doesn't.
-  "X12 mice" is twelve mice, as "x12" is. "3 OR2 mice" and "3 TEN4 mice" are listed as quantities
-  that can't be read. "RAT3 mice" is a rat and three mice.
-- **Is "2 - 3 mice" a range?** Here it isn't, since a spaced or long dash ends a clause, as in
-  "checked 12 - 3 mice". It's three mice, and the 2 is listed to check. Likewise "2 - 3 lb rat bait"
-  is two rats, and "1 200 ants" is 200, each with its first number listed.
-- **Is "no. 3" always a trap's number?** On one line it is, so "12 traps, bait taken: no. 3 mice" is
-  one sentence, and is twelve mice, with the 12 listed to check. Only "trap no. 3" could be taken
-  instead.
-- **Should a number be listed when its unit may be a word about the animals?** By rule 8 it isn't,
-  so "3 F mice", "3 Am cockroaches" and "3 day-old mice" each count as one, with no warning.
-- **Is a line break the end of a sentence, or a wrapped line?** Here it's an end, except in a name.
-  So "trap" at the end of one line and "4 mice" on the next is four mice. But "bait was black" and
-  then "rat seen" is a black rat. Neither is listed.
-- **Should a name be dropped for one that's dropped itself?** Here it is. If "black rat", "rat
-  snake" and "snake" are all on the list, "black rat snake" is just a black rat. It could be a snake
-  too.
-- **Should more words be vague?** Those below are all that's known. "A whole lot of mice", "mice in
-  large numbers" and "heavy mouse activity" are each one mouse, and aren't listed.
-
 ## Rules that must always hold
 1. A mention of a longer name, such as german cockroach, is never also counted as a shorter name
    that it contains.
@@ -40,7 +10,8 @@
 6. Nothing is passed over in silence: a note with no known species is marked, a quantity that can't
    be read is listed, and a row that can't be read stops the run.
 7. A code such as "ST4" or "G12" counts the same as "B12" would in its place. This leaves out
-   mm2, cm2, cm3, m2, m3, ft2, ft3, yd2 and yd3 straight after a number, where they're units.
+   mm2, cm2, cm3, m2, m3, ft2, ft3, yd2 and yd3 straight after a number, where they're units. It
+   also leaves out codes such as X12, RAT3 and OR2, whose letters are part of a quantity or a name.
 8. A number straight before a listed unit is never counted as animals. If that unit begins a code,
    the number is never counted without being listed.
 9. No list is accepted if a name has one of `( ) [ ]`, or a slash anywhere but straight after its
@@ -54,7 +25,11 @@ Names
 - Names match whole words, whatever the case or spacing. A hyphen, a line break, or a line break
   straight after a hyphen, is like a space. A name only runs over other punctuation if it has some
   there itself, as "B. germanica" does.
-- A name that overlaps a longer one in a note isn't counted. Of two as long, the first is.
+- So "bait was black" at the end of one line, and "rat seen" on the next, is a black rat, and isn't
+  listed.
+- A name that overlaps a longer one in a note isn't counted, even if that one is dropped too. Of two
+  as long, the first is. If "black rat", "rat snake" and "snake" are all on the list, "black rat
+  snake" is just a black rat.
 - A quantity word or a unit inside a name, as in "two-spotted mite" or "G roaches", is part of it.
 - The list's lines may end in LF, CR LF, CR or any other line break, such as U+2028.
 - The list is refused if it's empty, if two species share a name, or if a name has no letter or has
@@ -64,14 +39,23 @@ Sentences
 - A sentence ends at `.`, `!`, `?` or a line break, except inside a name, a number such as 2.5 or
   .5, or "no. 4" on one line. Any other abbreviation's period ends one too, and so does the one in
   "empty.5 mice". A clause ends at any other punctuation, such as `,` or `;`.
+- So "trap" at the end of one line, and "4 mice" on the next, is four mice, and isn't listed.
+- On one line, "no. 3" is always a trap's number. So "12 traps, bait taken: no. 3 mice" is one
+  sentence, and is twelve mice, with the 12 listed to check.
+- A spaced or long dash ends a clause, so "2 - 3 mice" isn't a range. It's three mice, and the 2 is
+  listed to check. Likewise "2 - 3 lb rat bait" is two rats, and "1 200 ants" is 200, each with its
+  first number listed.
 
 Quantities
+- Of two quantities before one species, the nearer counts.
+- A number reaches a species even if it plainly isn't about it. "12 traps, mouse seen" is twelve
+  mice, and "mice: 3" is one. Both numbers are listed to check.
 - These are read: digits (1200 or 1,200), English number words, "single", "pair" and "couple" (2),
   "dozen", "half a dozen", "3x" and "x3". "About", "at least" and the like are ignored.
 - These can't be read: vague words such as "several" or "a lot", ranges, fractions, decimals, dates,
   times, powers ("10²", "10^2"), raised or circled digits, a number joined to another word ("100s")
-  and one above 2^63 - 1. Each is listed, even if no species follows. A misspelled number word is
-  just an ordinary word.
+  and one above 2^63 - 1. Each is listed, even if no species follows, and its species counts as one.
+  A misspelled number word is just an ordinary word.
 - A fraction may be in words: a number and then "quarter", or a plural from "halves" to "tenths". A
   number that goes on with "of" and a larger one, as in "a couple of hundred", can't be read either.
 - "1/2 a dozen" and "½ a dozen" can't be read, like "1/2 dozen". After any other digits, such as
@@ -81,17 +65,24 @@ Quantities
 - The vague words are several, some, few, many, multiple, numerous, various, countless, plenty,
   lots, loads, tons, handful, bunch, cluster(s), swarm(s), pairs, tens, dozens, scores, hundreds,
   thousands, millions, billion(s), half, "a lot", "a load", "a ton", "a number" and "number(s) of".
+  No others are, so "a whole lot of mice", "mice in large numbers" and "heavy mouse activity" are
+  each one mouse, and aren't listed.
 - "A" and "an" mean one if a species is next in their clause.
 - "No", "none", "neither" and "nor" mean zero if only these come before the species: sign(s),
   evidence, trace(s), activity, sighting(s), of, from, a, an, any, live, dead, or, new, fresh, more,
   further, other and visible. With other words between, they can't be read. They don't reach past
   their clause. No other negation is understood, so "didn't see mice" is one mouse.
+- "No" applies to one species, like any quantity. So "no mice or rats" counts a rat, and the "or" is
+  listed as unread.
 - If a clause has several of "a", "no" and a trap's number before a species, the last is taken. But
   after a "no" in the sentence, "a" gives way to the others, so "no marks from a mouse" is listed.
-- A number straight after "trap", "station", "room", "unit", "number" or "#" is a name. So are
-  digits after "no" or "no.", or joined to the end of a word ("B12"), even a unit ("ST4"). If a
-  species follows in its clause with no other quantity, as in "trap 4 mice", it's listed as unread.
-  A number in words is taken whole, so "trap twenty five mice" is listed too.
+- A number straight after "trap", "station", "room", "unit", "number" or "#" is a name, and not a
+  quantity, so "trap 4, mice droppings" is one mouse. So are digits after "no" or "no.", or joined
+  to the end of a word ("B12"), even a unit ("ST4"). If a species follows in its clause with no
+  other quantity, as in "trap 4 mice", it's listed as unread. A number in words is taken whole, so
+  "trap twenty five mice" is listed too.
+- "X12 mice" is twelve mice, as "x12" is. "3 OR2 mice" and "3 TEN4 mice" are listed as unread. "RAT3
+  mice" is a rat and three mice.
 - A trap's number or a code that runs on with "to" or "or" and a quantity, as in "station 3 to 7",
   is one quantity that can't be read. But "trap 4 and 3 mice" is three mice.
 - After "the trap", a number is a quantity. So it is with "a", "this", "that", "each", "one" or
@@ -100,7 +91,9 @@ Quantities
   word, as in "zone A".
 - A number before one of README.md's units ("5 cm", "30g", "two weeks", "10 am", "2nd") is ignored.
   That includes "2 1/2 lb", "a couple of lbs", "20 m²" and "20 m^2". A phrase that isn't one number,
-  as in "two or three lb" or "twenty two-inch", is listed as unread.
+  as in "two or three lb", "twenty two-inch" or "two-hundred-50 g", is listed as unread.
+- That's so even if the unit may be a word about the animals. "3 F mice", "3 Am cockroaches" and
+  "3 day-old mice" each count as one, and aren't listed.
 - A hyphen after a unit makes a code ("ST-4"), so "5 kg-3 mice" is five mice, with the 5 listed to
   check. Only a range with a unit at each end, such as "5 kg-10 kg" or "9am-5pm", is a measure.
 - "20 m2" is read and listed as "20 m" is, even in "a couple of m2", "room 20 m2", "5 m2-10 m2" and

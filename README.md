@@ -79,6 +79,11 @@ These are the limits that you're likeliest to meet:
 | The note says | It counts | Listed? | Why |
 |-|-|-|-|
 | 3 M2 mice | one mouse | no | "3 M2" is an area, even if you meant trap M2 |
+| 3 F mice | one mouse | no | "3 F" is a temperature, even if you meant females |
+| 3 day-old mice | one mouse | no | "3 day" is a time |
+| 2 - 3 mice | three mice | the 2, to check | With spaces it isn't a range. Write "2-3" |
+| heavy mouse activity | one mouse | no | "Heavy" isn't known as a quantity |
+| "Checked the house", and "Mouse seen" on the next line | one house mouse | no | A name runs over one line break. End the line with a period |
 
 ## What's proved, and what's tested
 A note is split into words and sentences, its names are found, and each other word is looked up as a
@@ -100,20 +105,27 @@ Proved:
   can't be read, between the same species and sentence ends. This leaves out one that may belong to
   a name or a measure: one that's joined to the word before, digits after a word such as "trap" or
   "no", and one straight before a unit.
+- A number that's read as a quantity straight before a unit has no count, unless digits are joined
+  to that unit, as in "3 ST4" or "5 lb-3". Then it's marked to be checked. This is proved of each
+  step in reading a note, and leaves out "a" and "no". That "m2" is a unit is only tested.
+- The column that the notes are read from is the only one whose heading was read as `note` or
+  `notes`.
 - The notes that are marked are exactly those in which no species was found. The quantities that are
   listed as unread, or to check, are exactly the ones found that belong there, each with the mention
   that it applied to. Each is listed once, in the file's order.
 
 Only tested:
 - Splitting a note, finding its names and knowing its words. The names are compared with a slow
-  search on generated lists. Every unit, vague word, word allowed after "no" and word that stops
-  "trap" from taking a number is tried.
-- Where a quantity starts and ends, what it's worth, which species it stands before and whether
-  it's next to it, and the rules for "a", "no", trap numbers, codes and units. Counts and lists are
-  compared with a separate model on generated notes that mix all of these with nested names and
-  line breaks. Hyphens, "3x", fractions, powers and numbers such as "a dozen" aren't in that model.
-  They have examples, and generated tests of codes, units, ranges and sentence ends.
-- Reading the two files, including that a bad row anywhere stops the run.
+  search on generated lists, and none runs over any kind of blank line. Every unit, vague word, word
+  allowed after "no" and word that stops "trap" from taking a number is tried.
+- Where a quantity starts and ends, what it's worth, which species it stands before and whether it's
+  next to it, and the rules for "a", "no", trap numbers, codes and units. Counts and lists are
+  compared with a separate model on generated notes that mix all of these with nested names, areas,
+  ordinals, line breaks and blank lines. Hyphens, "3x", fractions, powers and numbers such as "a
+  dozen" aren't in that model. They have examples, and generated tests of codes, units, ranges and
+  sentence ends.
+- Reading the two files, including that a bad row anywhere stops the run, and that a bracket or a
+  slash in a name does.
 - Printing the table and the lists. Both are compared with the model, and the table with itself
   after the notes are shuffled.
 
