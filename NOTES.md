@@ -1,12 +1,18 @@
 # Notes
 
+## Open questions
+- Should "2 mice trap no. 4", "2 mice trap four" and "2 mice trap (4)" be listed as notes where a
+  group may hide animals? The rule names only digits, a code or "#", straight after the phrase and
+  in its clause. So with `* trap` in a group, all three leave the main table and aren't listed.
+
 ## Rules that must always hold
 1. A mention of a longer name, such as german cockroach, is never also counted as a shorter name
    that it contains.
 2. A quantity applies to at most one species: the nearest one after it in the same sentence.
 3. A species with no quantity before it counts as one.
-4. A site's total equals the sum of the counts from that site's notes.
-5. Reordering the notes never changes any total.
+4. A site's total equals the sum of the counts from that site's notes. With `--groups`, that's so of
+   each table and the mentions in it.
+5. Reordering the notes, or the groups file's phrases, never changes any total.
 6. Nothing is passed over in silence: a note with no known species is marked, a quantity that can't
    be read is listed, and a row that can't be read stops the run.
 7. A code such as "ST4" or "G12" counts the same as "B12" would in its place. This leaves out
@@ -19,6 +25,10 @@
 10. A name never runs over a blank line: two line breaks with only white space between them. CR LF
     is one break.
 11. No file is accepted with both a `note` and a `notes` column.
+12. Every mention is in exactly one table. For each site, month and species, the tables add up to
+    the count that's printed without `--groups`.
+13. A group never changes which names and quantities are found, or which species a quantity applies
+    to. Without `--groups` there's one table, and no list mentions a group.
 
 ## Other rules
 Names
@@ -112,3 +122,34 @@ Rows and the table
   sorted, and species are in the list's order. A site has a row for each species that its notes
   mention.
 - The lists give a note by the line of the file that it starts on, in the file's order.
+
+The groups file
+- Lines may end as the species list's do. A title runs up to the line's first colon. Titles that
+  differ only in case, spacing or invisible characters are one group.
+- A phrase may be repeated in its own group, and a spare comma is ignored. `* trap` and `trap *` are
+  different phrases.
+- The space beside the `*` may be left out, or be a hyphen. Any other punctuation in a phrase is
+  refused, even an apostrophe or a spaced dash.
+- A file that isn't UTF-8 exits with 1, as the other files do.
+
+Which group
+- A phrase matches if its words stand straight beside the name, all in its clause, and none is part
+  of a name that's counted. A name that was dropped for a longer one doesn't stop it.
+- One that follows the name beats one that comes before it, and then the one with the most words
+  wins. A mention that none matches stays in the main table.
+- A line break ends a clause, so a phrase never runs over one, though the name itself may.
+- Letters and digits are separate words, so `* trap` matches "mouse trap4". But the unit of "20 m2"
+  isn't the word "m".
+- Two mentions may share a phrase's words, as with `* on` and `on *` in "ants on mice".
+- Every table has all the sites and months, with the same dashes, and its own column widths. A site
+  has a row for each species with a mention in that table, even one that counts as zero.
+
+Notes where a group may hide animals
+- A note is listed, once, if digits, a code or "#" come straight after a grouped name and its
+  phrase, in the same clause. A code is any letters with digits joined on, as in "B4", "ST-4" and
+  "x3".
+- It's also listed if a grouped mention's quantity is a number that was read, and a word that isn't
+  in the phrase stands between that number and the name. "A", "an" and "no" aren't numbers, but
+  "zero", "single" and "a dozen" are.
+- The "x" of "3x" is part of its number, and the "of" of "a pair of" isn't. So "3x mouse traps"
+  isn't listed, and "a pair of mouse traps" is.
