@@ -128,8 +128,8 @@ The groups file
   differ only in case, spacing or invisible characters are one group.
 - A phrase may be repeated in its own group, and a spare comma is ignored. `* trap` and `trap *` are
   different phrases.
-- The space beside the `*` may be left out, or be a hyphen. Any other punctuation in a phrase is
-  refused, even an apostrophe or a spaced dash.
+- The space beside the `*` may be left out. A hyphen in a phrase is a space, and any other
+  punctuation is refused, even an apostrophe.
 - A file that isn't UTF-8 exits with 1, as the other files do.
 
 Which group

@@ -1,6 +1,7 @@
 // The species list, and the search for its names in a note.
 import unicode
 import extra/multi_search
+import ./list_file
 import ./longest { Mention }
 import ./words { Word }
 
@@ -36,10 +37,8 @@ pub fn ListError.message(self) -> Text {
 // Each line holds a species' name and then its variants, with commas between them.
 pub fn parse(text: Str) -> SpeciesList {
   var names = List<Text>(), owners = Map<Text, Int>()
-
-  // `lines` only splits at LF, and any other line break would make one species of two.
-  for index, line in unicode.split_where(text.replace("\r\n", "\n"), words.is_line_break) {
-    variants = names_on(line)
+  for index, line in list_file.lines(text) {
+    variants = list_file.items(line)
     name = variants.first() else continue
     species = names.size
     names.push(name)
@@ -60,18 +59,6 @@ pub fn parse(text: Str) -> SpeciesList {
   searcher = multi_search.compile(needles.map(n => n.bytes), :overlapping, ignore_case: false)
     else fail ListError.too_large
   SpeciesList { names, searcher, species_of_needle: owners.values() }
-}
-
-fn names_on(line: Str) -> List<Text> {
-  normal = words.normalize(line)
-  (before_comment, _) = normal.cut('#')
-  var names = List<Text>()
-  for part in before_comment.split(',') {
-    name = unicode.trim(part)
-    if not name.is_empty() { names.push(name) }
-  }
-
-  names
 }
 
 const other_separators = ascii_set(":;|=\t")

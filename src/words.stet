@@ -80,6 +80,11 @@ pub fn split(text: Str) -> List<Word> {
 
 pub fn Word.is_in_letters(self) -> Bool { @text.chars.first() is some(c) and kind_of(c) == :letter }
 
+// Whether there's nothing but words of letters, white space and hyphens.
+pub fn has_only_letters(text: Str) -> Bool {
+  text.chars.all(c => kind_of(c) == :letter or c.is_space() or is_hyphen("{c}"))
+}
+
 // The "10" of "2-10" or of "2,10", as a word of its own. A decimal such as "2.5" is never cut.
 pub fn Word.after_first_digit(self) -> Word? {
   (at, mark) = try unicode.char_indices(@text).get(1)
