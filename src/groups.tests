@@ -1,8 +1,11 @@
+import ./species
+import ./tokens
+
 // Each phrase in its plainest spelling, after its group's title.
 fn phrases_in(file: Str) -> List<Text> {
   groups = parse(file)
   groups.group_of.map((phrase, group) => match phrase.side {
-    :before => "{groups.titles[group]}: {phrase.words.join(" ")} *"
+    :before => "{groups.titles[group]}: {phrase.words.reversed().join(" ")} *"
     :after => "{groups.titles[group]}: * {phrase.words.join(" ")}"
   })
 }
@@ -66,4 +69,75 @@ test "no digit or punctuation but a hyphen is accepted anywhere in a phrase" {
 
 test "a file with no groups is refused" {
   expect parse(each("", "\n \n", "# Signs: * droppings\n")) fails :no_groups
+}
+
+const pests = """
+  mouse, mice
+  rat, rats
+  black rat
+  rat snake
+  nest beetle
+  """
+
+const signs_and_kit = """
+  Signs: * droppings, * bait taken, signs of *, * nest, lots of signs of *
+  Kit: * trap, * bait, * bait taken away again, for *, of *
+  """
+
+// The title of each mention's group, or a dash if it has none.
+fn titles_in(note: Str, file: Str = signs_and_kit) -> Text {
+  groups = parse(file)
+  all_tokens = tokens.of(words.normalize(note), species.parse(pests))
+  var titles = List<Text>()
+  for at, token in all_tokens {
+    if token.role is not :species(_) { continue }
+    titles.push(groups.find(all_tokens, at).map(found => groups.titles[found.group]) else "-")
+  }
+
+  titles.join(" ")
+}
+
+test "a phrase matches whole words, whatever the case or spacing" {
+  between = each(" ", " \t ", "-", "–", "\u{a0}")
+  expect titles_in("Black{between}Rat{between}BAIT{between}taken") == "Signs"
+  expect titles_in("SIGNS{between}of{between}mice") == "Signs"
+  expect titles_in("mouse{between}trapped, therefor{between}mice") == "- -"
+}
+
+test "a phrase stands straight beside the name, on its own side" {
+  expect titles_in("rat and mouse droppings") == "- Signs"
+  expect titles_in(each("signs of 2 rats", "rat's nest", "trap mice for", "rat old bait")) == "-"
+}
+
+test "all of a phrase is in the name's clause" {
+  mark = each(", ", ": ", " (", " - ", "/", ". ", "\n", "-\n", "\n\n")
+  expect titles_in("for{mark}mice{mark}trap") == "-"
+  expect titles_in("rat bait{mark}taken") == "Kit"
+  expect titles_in("signs{mark}of rats") == "Kit"
+  expect titles_in("seen{mark}for rats{mark}rat trap{mark}seen") == "Kit Kit"
+}
+
+test "a name that runs over a line break has a phrase at either end" {
+  expect titles_in("for black\nrat, black\nrat droppings") == "Kit Signs"
+}
+
+test "no word of a phrase is part of a name that's counted" {
+  expect titles_in("mouse nest beetle, mouse nest") == "- - Signs"
+  expect titles_in("nest beetle mouse", "Kit: nest *, beetle *, * mouse") == "- -"
+  expect titles_in("black rat snake", "Prey: * snake") == "Prey"
+}
+
+test "a phrase after the name wins, and then the longest" {
+  expect titles_in("lots of signs of mouse trap") == "Kit"
+  expect titles_in("for mouse droppings") == "Signs"
+  expect titles_in("rat bait, rat bait taken away, rat bait taken away again") == "Kit Signs Kit"
+}
+
+test "two mentions may share a phrase's words" {
+  expect titles_in("rats on mice", "Above: * on\nBelow: on *") == "Above Below"
+}
+
+test "the letters of a code are a word, but those of an area aren't" {
+  expect titles_in("mouse trap4") == "Kit"
+  expect titles_in("20 m rats, 20 m2 rats", "Far: m *") == "Far -"
 }

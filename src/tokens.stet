@@ -13,7 +13,7 @@ pub type Role =
   | plain
 
 // A word, or all the words of a species' name or of a unit such as "m2". `word` has the first one's
-// text and gap.
+// gap, and for a name, just the first one's text.
 pub data Token { role: Role, word: Word }
 
 // Names are found first, so the "two" of "two-spotted mite" is never a quantity.
@@ -35,7 +35,9 @@ pub fn of(note: Str, list: SpeciesList) -> List<Token> {
 fn add_words(edit tokens: List<Token>, run: [Word], note: Str) {
   for at, word in run {
     if is_power_of_unit(tokens, run[at..]) {
-      tokens[tokens.size - 1].word.end = word.start + 1
+      edit unit = tokens[tokens.size - 1].word
+      unit.text.add(word.text.first_bytes(1))
+      unit.end = word.start + 1
 
       // The range "5 m2-10 m2" was split with "2-10" as one word.
       rest = word.after_first_digit() else continue
