@@ -6,9 +6,14 @@ import ./species { SpeciesList }
 import ./tokens { Token }
 import ./words
 
-pub fn find(note: Str, list: SpeciesList) -> List<Clue> {
+// A note's clues, and the tokens that they were read from. Both have the same species, in order.
+pub data Findings { tokens: List<Token>, clues: List<Clue> }
+
+pub fn find(note: Str, list: SpeciesList) -> Findings {
   text = tokens.without_powers(words.normalize(note))
-  among(tokens.of(text, list), text)
+  all_tokens = tokens.of(text, list)
+  found = among(all_tokens, text)
+  Findings { tokens: all_tokens, clues: found }
 }
 
 fn among(all_tokens: [Token], text: Str) -> List<Clue> {

@@ -9,10 +9,12 @@ const pests = """
   two-spotted mite, two-spotted mites
   """
 
+fn clues_in(note: Str, list: SpeciesList) -> List<Clue> { find(note, list).clues }
+
 // Gives each count, and then each quantity that couldn't be read, as in "2 mouse, ?several".
 fn counted(note: Str) -> Text {
   list = species.parse(pests)
-  clues = find(note, list)
+  clues = clues_in(note, list)
   counts = counting.sightings(clues).map(seen => "{seen.count} {list.names[seen.species]}")
   unread = clues.filter_map(clue => {
     if clue is :quantity(quantity) and quantity.count is none { "?{quantity.text}" } else { none }
@@ -132,7 +134,7 @@ test "1/2 a dozen is read as 1/2 dozen is, in any note" (before: Picks, after: P
   start = "{mix(before)} {each("seen", "seen 2", "3 or")}"
   for half in halves {
     with_a = clues_quoting("{start} {half} A DOZEN {mix(after)} mice", "A DOZEN", "dozen")
-    without_a = find("{start} {half} dozen {mix(after)} mice", species.parse(pests))
+    without_a = clues_in("{start} {half} dozen {mix(after)} mice", species.parse(pests))
     expect as_listed(with_a) == as_listed(without_a)
   }
 }
@@ -249,7 +251,7 @@ test "an ordinal in two words is read as with a hyphen, in any note" (before: Pi
 
 test "an ordinal may be part of a name" {
   list = species.parse("first instar roaches")
-  expect counting.sightings(find("twenty first instar roaches", list))[0].count == 20
+  expect counting.sightings(clues_in("twenty first instar roaches", list))[0].count == 20
 }
 
 test "a count isn't lost in the size that follows it" {
@@ -368,8 +370,8 @@ test "nothing in one sentence changes how another is read" (first: Picks, second
   one = "{mix(first)} seen"
   other = "{mix(second)} mice"
   for ending in [". ", "! ", "\n"] {
-    expect find("{one}{ending}{other}", list)
-      == find(one, list) + [:sentence_end] + find(other, list)
+    expect clues_in("{one}{ending}{other}", list)
+      == clues_in(one, list) + [:sentence_end] + clues_in(other, list)
   }
 }
 
@@ -380,8 +382,8 @@ test "whatever words stand on each side of a sentence's end, it ends there" {
   for last in fragments {
     for first in fragments {
       (one, other) = ("12 checked, {last}", "{first} mice")
-      expect find("{one}{ending}{other}", list)
-        == find(one, list) + [:sentence_end] + find(other, list)
+      expect clues_in("{one}{ending}{other}", list)
+        == clues_in(one, list) + [:sentence_end] + clues_in(other, list)
     }
   }
 }
@@ -408,7 +410,7 @@ test "a number before any unit is neither counted nor listed" {
   list = species.parse(pests)
   for unit in units {
     for spelling in [unit, unit.upper_ascii()] + powers_of(unit) {
-      expect find("Used {number}{spelling} rat bait", list) == find("Used rat bait", list)
+      expect clues_in("Used {number}{spelling} rat bait", list) == clues_in("Used rat bait", list)
     }
   }
 }
@@ -430,7 +432,7 @@ test "a couple of any unit is neither counted nor listed" {
 }
 
 fn sightings_in(note: Str) -> List<(Int, Int)> {
-  counting.sightings(find(note, species.parse(pests))).map(seen => (seen.species, seen.count))
+  counting.sightings(clues_in(note, species.parse(pests))).map(seen => (seen.species, seen.count))
 }
 
 test "the size of a measure changes no count, in any note" (before: Picks, unit: u8, after: Picks) {
@@ -450,7 +452,7 @@ const areas: List<Text> = ["mm2", "cm2", "cm3", "m2", "m3", "ft2", "ft3", "yd2",
 
 // Everything that the counts and the lists are made from, with `word` quoted as `other`.
 fn clues_quoting(note: Str, word: Str, other: Str) -> List<Clue> {
-  find(note, species.parse(pests)).map(clue => match clue {
+  clues_in(note, species.parse(pests)).map(clue => match clue {
     :quantity(quantity) =>
       :quantity(Quantity { ..quantity, text: quantity.text.replace(word, other) })
     else => clue
@@ -459,7 +461,7 @@ fn clues_quoting(note: Str, word: Str, other: Str) -> List<Clue> {
 
 fn expect_read_alike(before: Str, word: Str, other: Str, after: Str) {
   expect (before, clues_quoting("{before}{word}{after}", word, other), after)
-    == (before, find("{before}{other}{after}", species.parse(pests)), after)
+    == (before, clues_in("{before}{other}{after}", species.parse(pests)), after)
 }
 
 test "after any number, an area or a volume is read as its plain unit is" {
@@ -523,7 +525,7 @@ test "no other unit and digits make an area" {
 
 test "an area's letters and digit may be part of a name" {
   list = species.parse("M2 mice\nM rats\nrats")
-  expect counting.sightings(find("3 M2 mice, 4 M2 rats", list))
+  expect counting.sightings(clues_in("3 M2 mice, 4 M2 rats", list))
       .map(seen => (seen.species, seen.count))
     == [(0, 3), (2, 1)]
 }
@@ -534,7 +536,7 @@ fn expect_same_as_b12(before: Str, letters: Str, after: Str) {
 
 // Whether each quantity that has a count is marked to be checked.
 fn marks_in(note: Str) -> List<(Text, Bool)> {
-  find(note, species.parse(pests)).filter_map(clue => {
+  clues_in(note, species.parse(pests)).filter_map(clue => {
     if clue is :quantity(quantity) and quantity.count is not none {
       (quantity.text, quantity.is_far)
     } else {
@@ -562,8 +564,8 @@ test "a number that ends in joined digits isn't counted before a unit" {
 // The one difference is that a number just before a code that begins with a unit is always marked.
 fn expect_unit_code_like_b12(before: Str, unit: Str, after: Str) {
   list = species.parse(pests)
-  var expected = find("{before}B12{after}", list)
-  earlier = find(before, list)
+  var expected = clues_in("{before}B12{after}", list)
+  earlier = clues_in(before, list)
   if before.ends_with(" ") and earlier.last() is some(:quantity(quantity)) {
     expected[earlier.size - 1] = :quantity(Quantity { ..quantity, is_far: true })
   }
@@ -710,7 +712,8 @@ test "a trap's number is a name, whatever the place or the species before it is 
 
   for name in ["A. aegypti", "one-spotted mite", "the usual"] {
     list = species.parse("{name}\nrats")
-    expect counting.sightings(find("{name} {rest} rats", list)).map(seen => seen.count) == [1, 1]
+    expect counting.sightings(clues_in("{name} {rest} rats", list)).map(seen => seen.count)
+      == [1, 1]
   }
 }
 

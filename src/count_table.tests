@@ -1,5 +1,6 @@
 // Compares the printed table with a slow model that's written from the spec's words.
 import random
+import ./groups { Groups }
 import ./model { Draft }
 import ./notes
 import ./species
@@ -29,7 +30,7 @@ fn printed_table(samples: [Sample]) -> Text {
   }
 
   list = species.parse(model.pests)
-  format(season.count(notes.parse(export), list), list.names)
+  format(season.count(notes.parse(export), list, Groups()), list.names, [])
 }
 
 data ReadSample { site: Site, month: Month, counts: List<(Text, Int)> }

@@ -10,8 +10,9 @@ pub data Quantity { text: Text, count: Count?, is_far: Bool = false }
 
 pub type Count = Int where it >= 0
 
-// One mention of a species. `at` and `quantity_at` are positions in the clues.
-pub data Sighting { species: Int, count: Count, at: Size, quantity_at: Size? }
+// One mention of a species. `at` and `quantity_at` are positions in the clues. `group` is none
+// if it's in the main table.
+pub data Sighting { species: Int, count: Count, at: Size, quantity_at: Size?, group: Size? = none }
 
 pub fn sightings(clues: [Clue]) -> List<Sighting> {
   // Each mention of a species is counted exactly once, and nothing else is.

@@ -41,9 +41,12 @@ pub fn FileError.message(self) -> Text {
   }
 }
 
+// With no groups, every mention stays in the main table.
+pub fn Groups.new() -> Groups { Groups {} }
+
 // Each line holds a title, a colon, and phrases with commas between them.
 pub fn parse(text: Str) -> Groups {
-  var groups = Groups {}, group_of_title = Map<Text, Size>()
+  var groups = Groups(), group_of_title = Map<Text, Size>()
   for index, line in list_file.lines(text) {
     if unicode.trim(line).is_empty() { continue }
     (start, some(rest)) = line.cut(':') else fail FileError.no_title(index + 1)

@@ -1,8 +1,9 @@
-// pest-tally --species FILE NOTES
+// pest-tally --species FILE [--groups FILE] NOTES
 import cli
 import io
 import system
 import ./count_table
+import ./groups { Groups }
 import ./notes
 import ./review
 import ./season
@@ -11,12 +12,16 @@ import ./species
 // Counts the species in trap inspection notes, by site and by month.
 data Options {
   species: cli.File,  // the species list: on each line, a name and its variants, between commas
+  // phrases that move mentions to tables of their own: on each line, as in "Signs: * droppings"
+  groups: cli.File?,
   // a CSV file with the columns site, date and note, or - for standard input
   notes: cli.FileOrDash,
   each_note: Bool,  // also print what each note counted
 }
 
-Options is cli.Cli { species as "-s --species FILE", notes as "NOTES" }
+Options is cli.Cli {
+  species as "-s --species FILE", groups as "--groups FILE", notes as "NOTES"
+}
 
 type Failure { exit_code: u8, message: Text }
 
@@ -36,17 +41,24 @@ fn invalid(file_name: Str, problem: Str) -> Failure {
   Failure { exit_code: bad_input, message: "{file_name}: {problem}" }
 }
 
+fn read_groups(file: cli.File) -> Groups {
+  text = read_text(file.path(), file.text())
+  groups.parse(text) catch e { fail invalid(file.text(), e.message()) }
+}
+
 fn run(options: Options) {
   list_name = options.species.text()
   list_text = read_text(options.species.path(), list_name)
   list = species.parse(list_text) catch e { fail invalid(list_name, e.message()) }
+  all_groups = if options.groups is some(file) { read_groups(file) } else { Groups() }
 
   notes_name = if options.notes.file() is none { "standard input" } else { options.notes.text() }
   export = read_text(options.notes.path(), notes_name)
   all_notes = notes.parse(export) catch e { fail invalid(notes_name, e.message()) }
 
-  counted = season.count(all_notes, list)
-  var output = count_table.format(counted, list.names) + review.format(counted, list.names)
+  counted = season.count(all_notes, list, all_groups)
+  var output =
+    count_table.format(counted, list.names, all_groups.titles) + review.format(counted, list.names)
   if options.each_note { output += review.format_each_note(counted, list.names) }
   io.with_stdout(add => add(output)) catch e {
     fail Failure { exit_code: lost_output, message: "the output is incomplete: {e.text()}" }

@@ -539,3 +539,110 @@ test "a file with both a note and a notes column is refused" with scenarios {
       )
   })
 }
+
+const grouped_pests = """
+  cockroach, cockroaches, roach, roaches
+  german cockroach, german cockroaches, german roach, german roaches
+  mouse, mice
+  rat, rats
+  ant, ants
+  nest beetle, nest beetles
+  """
+
+const signs_and_equipment = """
+  Signs: * droppings, * bait taken, signs of *
+  Equipment: * trap, * traps, * bait, for *
+  """
+
+fn tally_groups(file: Str, rows: Str, flag: Str = "") -> CommandResult {
+  write_file("species", grouped_pests)
+  write_file("groups", file)
+  write_file("notes", "site,date,note\n{rows}\n")
+  run_command("--species species --groups groups notes {flag}")
+}
+
+test "each group has a table, with all the sites and months" with scenarios {
+  rows = """
+    Cafe,2026-04-02,Replaced 6 mouse traps. 2 mice in trap 4
+    Cafe,2026-05-06,"20 mouse droppings behind fryer, 3 german roaches on monitor"
+    Mill,2026-05-11,Treated perimeter for ants
+    Mill,2026-05-18,Door seal fixed
+    """
+  expected = """
+    Site       Species           2026-04  2026-05  Total
+    Cafe       german cockroach        0        3      3
+    Cafe       mouse                   2        0      2
+    Cafe       All species             2        3      5
+
+    Mill       All species             -        0      0
+
+    All sites  german cockroach        0        3      3
+    All sites  mouse                   2        0      2
+    All sites  All species             2        3      5
+
+    Signs
+    Site       Species      2026-04  2026-05  Total
+    Cafe       mouse              0       20     20
+    Cafe       All species        0       20     20
+
+    Mill       All species        -        0      0
+
+    All sites  mouse              0       20     20
+    All sites  All species        0       20     20
+
+    Equipment
+    Site       Species      2026-04  2026-05  Total
+    Cafe       mouse              6        0      6
+    Cafe       All species        6        0      6
+
+    Mill       ant                -        1      1
+    Mill       All species        -        1      1
+
+    All sites  mouse              6        0      6
+    All sites  ant                0        1      1
+    All sites  All species        6        1      7
+
+    Notes that mention no known species (1)
+    line 5  Mill  2026-05-18  "Door seal fixed"
+
+    """
+  with_tool(() => {
+    expect tally_groups(signs_and_equipment, rows) == CommandResult { stdout: expected }
+  })
+}
+
+test "a groups file that can't be used stops the run, and the message gives its line"
+    with scenarios {
+  row = "Mill,2026-04-01,Rat bait taken"
+  with_tool(() => {
+    expect tally_groups(
+      "Signs: * droppings, * bait taken\n# Ours\nEquipment: * trap, * Bait-Taken\n",
+      row,
+    ) == refusal(1, "groups: line 3: \"* Bait-Taken\" is already in Signs")
+    expect tally_groups("Signs: * droppings\nEquipment: * bait, mouse traps\n", row) == refusal(
+      1,
+      "groups: line 2: \"mouse traps\" isn't a phrase. "
+        + "Phrases have words of letters and one *, first or last, and commas go between them",
+    )
+    expect tally_groups("\n* droppings", row) == refusal(
+      1,
+      "groups: line 2: there's no title. Start with one and a colon, as in \"Signs:\"",
+    )
+    expect tally_groups("Signs:", row)
+      == refusal(1, "groups: line 1: there's no phrase after the title")
+    expect tally_groups("# None yet", row) == refusal(1, "groups: the file has no groups")
+    write_file("latin", [u8(0xe9)])
+    expect run_command("-s species --groups latin notes")
+      == refusal(1, "latin: the text isn't UTF-8")
+    expect run_command("-s species --groups missing notes")
+      == refusal(2, "missing: no such file or folder")
+  })
+}
+
+test "a title can't send escapes to the terminal" with scenarios {
+  with_tool(() => {
+    printed =
+      tally_groups("Kit\u{1b}[2J: * trap", "Mill,2026-04-01,few rat trap", "--each-note").stdout
+    expect printed.contains("\nKit\u{fffd}[2J\n") and not printed.contains("\u{1b}")
+  })
+}

@@ -1,9 +1,10 @@
+import ./groups { Groups }
 import ./notes
 import ./species
 
 fn review(rows: [Str]) -> Text {
   list = species.parse("mouse, mice\nrat, rats")
-  format(season.count(notes.parse("site,date,note\n{rows.join("\n")}"), list), list.names)
+  format(season.count(notes.parse("site,date,note\n{rows.join("\n")}"), list, Groups()), list.names)
 }
 
 test "clear notes need no review" {

@@ -1,6 +1,8 @@
 // Applies the counting rules to each of a season's notes.
 import ./clues
 import ./counting { Clue, Sighting }
+import ./grouping
+import ./groups { Groups }
 import ./notes { Note }
 import ./species { SpeciesList }
 
@@ -12,20 +14,20 @@ pub type CountedNote {
   // A note has no sightings exactly when it mentions no species.
   claim @sightings.is_empty() == every clue in @clues { clue is not :species(_) }
 
-pub fn count(take all_notes: List<Note>, list: SpeciesList) -> List<CountedNote> {
+pub fn count(take all_notes: List<Note>, list: SpeciesList, groups: Groups) -> List<CountedNote> {
   // No note is lost, repeated or moved, and each is counted from its own text alone.
   claim result.size == (old all_notes).size
   claim every at, counted in result {
     counted.note == (old all_notes)[at]
-      and counted.clues == clues.find(counted.note.text, list)
-      and counted.sightings == counting.sightings(counted.clues)
+      and counted.clues == clues.find(counted.note.text, list).clues
+      and counted.sightings == grouping.sightings(clues.find(counted.note.text, list), groups)
   }
 
   var counted = List<CountedNote>()
   for note in take all_notes {
-    found = clues.find(note.text, list)
-    sightings = counting.sightings(found)
-    counted.push(CountedNote { note, clues: found, sightings })
+    findings = clues.find(note.text, list)
+    sightings = grouping.sightings(findings, groups)
+    counted.push(CountedNote { note, clues: findings.clues, sightings })
   }
 
   counted

@@ -41,7 +41,7 @@ fn expect_modeled_lists(texts: [Text], list: SpeciesList) {
     text: texts[at],
   })
 
-  counted = count(all_notes, list)
+  counted = count(all_notes, list, Groups())
   printed = review.format(counted, list.names) + review.format_each_note(counted, list.names)
   lines = printed.lines().filter(line => not line.is_empty())
 

@@ -5,8 +5,9 @@ import ./counting { Sighting }
 // What one note adds. `site` is the key that all of a site's spellings share.
 pub data Visit { site: Text, month: YearMonth, sightings: List<Sighting> }
 
-// One number in the table. A field that's none stands for all sites, all months or all species.
-pub data Cell { site: Text?, month: YearMonth?, species: Int? }
+// One number in a group's table, or in the main table if `group` is none. Any other field that's
+// none stands for all sites, all months or all species.
+pub data Cell { group: Size? = none, site: Text?, month: YearMonth?, species: Int? }
 
 // An i128 has room for as many of the largest count as can fit in memory.
 pub type Tally { totals: Map<Cell, i128> }
@@ -14,7 +15,7 @@ pub type Tally { totals: Map<Cell, i128> }
 pub fn Tally.total(self, cell: Cell) -> i128 { @totals.get(cell) else 0 }
 
 pub fn of(visits: [Visit]) -> Tally {
-  // Every number in the table is the sum of the counts that belong in it.
+  // Every number in every table is the sum of the counts that belong in it.
   claim every cell: Cell {
     result.total(cell) == visits.sum(visit => share(visit, cell))
   }
@@ -37,10 +38,11 @@ pub fn of(visits: [Visit]) -> Tally {
 }
 
 fn Tally.add_to_months(edit self, site: Text?, month: YearMonth, sighting: Sighting) {
-  @add(Cell { site, month, species: sighting.species }, sighting.count)
-  @add(Cell { site, month, species: none }, sighting.count)
-  @add(Cell { site, month: none, species: sighting.species }, sighting.count)
-  @add(Cell { site, month: none, species: none }, sighting.count)
+  group = sighting.group
+  @add(Cell { group, site, month, species: sighting.species }, sighting.count)
+  @add(Cell { group, site, month, species: none }, sighting.count)
+  @add(Cell { group, site, month: none, species: sighting.species }, sighting.count)
+  @add(Cell { group, site, month: none, species: none }, sighting.count)
 }
 
 fn Tally.add(edit self, cell: Cell, count: Int) { @totals[cell] = @total(cell) + count }
@@ -54,15 +56,16 @@ spec fn count_in(visit: Visit, sighting: Sighting, cell: Cell) -> Int {
 }
 
 spec fn belongs(visit: Visit, sighting: Sighting, cell: Cell) -> Bool {
-  (cell.site is none or cell.site == visit.site)
+  cell.group == sighting.group
+    and (cell.site is none or cell.site == visit.site)
     and (cell.month is none or cell.month == visit.month)
     and (cell.species is none or cell.species == sighting.species)
 }
 
-pub proof fn site_total_is_the_sum_of_its_notes(visits: [Visit], site: Text) {
-  claim of(visits).total(Cell { site, month: none, species: none })
+pub proof fn site_total_is_the_sum_of_its_notes(visits: [Visit], site: Text, group: Size?) {
+  claim of(visits).total(Cell { group, site, month: none, species: none })
     == visits.sum(visit => if visit.site == site {
-      visit.sightings.sum(seen => seen.count)
+      visit.sightings.sum(seen => if seen.group == group { seen.count } else { 0 })
     } else {
       0
     })
