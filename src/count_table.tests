@@ -30,7 +30,10 @@ fn printed_table(samples: [Sample]) -> Text {
   }
 
   list = species.parse(model.pests)
-  format(season.count(notes.parse(export), list, Groups()), list.names, [])
+  format(season.count(notes.parse(export), list, Groups()), Labels {
+    species: list.names,
+    groups: [],
+  })
 }
 
 data ReadSample { site: Site, month: Month, counts: List<(Text, Int)> }

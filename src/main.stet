@@ -6,7 +6,7 @@ import ./count_table
 import ./groups { Groups }
 import ./notes
 import ./review
-import ./season
+import ./season { Labels }
 import ./species
 
 // Counts the species in trap inspection notes, by site and by month.
@@ -57,9 +57,9 @@ fn run(options: Options) {
   all_notes = notes.parse(export) catch e { fail invalid(notes_name, e.message()) }
 
   counted = season.count(all_notes, list, all_groups)
-  var output =
-    count_table.format(counted, list.names, all_groups.titles) + review.format(counted, list.names)
-  if options.each_note { output += review.format_each_note(counted, list.names) }
+  labels = Labels { species: list.names, groups: all_groups.titles }
+  var output = count_table.format(counted, labels) + review.format(counted, labels)
+  if options.each_note { output += review.format_each_note(counted, labels) }
   io.with_stdout(add => add(output)) catch e {
     fail Failure { exit_code: lost_output, message: "the output is incomplete: {e.text()}" }
   }

@@ -646,3 +646,161 @@ test "a title can't send escapes to the terminal" with scenarios {
     expect printed.contains("\nKit\u{fffd}[2J\n") and not printed.contains("\u{1b}")
   })
 }
+
+test "a phrase after the name wins, then the longest, and the lists give its title" with scenarios {
+  rows = """
+    Mill,2026-04-01,Rat bait taken
+    Mill,2026-04-02,Rat bait replaced
+    Mill,2026-04-03,Checked for mouse droppings
+    Mill,2026-04-04,Signs of mouse traps being moved
+    Mill,2026-04-05,2 GERMAN ROACH-TRAPS
+    Mill,2026-04-06,Signs of rats
+    """
+  expected = """
+    Site       Species      2026-04  Total
+    Mill       All species        0      0
+
+    All sites  All species        0      0
+
+    Signs
+    Site       Species      2026-04  Total
+    Mill       mouse              1      1
+    Mill       rat                2      2
+    Mill       All species        3      3
+
+    All sites  mouse              1      1
+    All sites  rat                2      2
+    All sites  All species        3      3
+
+    Equipment
+    Site       Species           2026-04  Total
+    Mill       german cockroach        2      2
+    Mill       mouse                   1      1
+    Mill       rat                     1      1
+    Mill       All species             4      4
+
+    All sites  german cockroach        2      2
+    All sites  mouse                   1      1
+    All sites  rat                     1      1
+    All sites  All species             4      4
+
+    Counts in each note (6)
+    line 2  Mill  2026-04-01  1 rat (Signs)
+    line 3  Mill  2026-04-02  1 rat (Equipment)
+    line 4  Mill  2026-04-03  1 mouse (Signs)
+    line 5  Mill  2026-04-04  1 mouse (Equipment)
+    line 6  Mill  2026-04-05  2 german cockroach (Equipment)
+    line 7  Mill  2026-04-06  1 rat (Signs)
+
+    """
+  with_tool(() => {
+    expect tally_groups(signs_and_equipment, rows, "--each-note")
+      == CommandResult { stdout: expected }
+  })
+}
+
+test "a phrase only matches beside the name, in its clause and outside other names" with scenarios {
+  rows = """
+    Mill,2026-04-01,"2 mice, trap reset"
+    Mill,2026-04-02,Mouse trapped
+    Mill,2026-04-03,"3 rats\nBait replaced"
+    Mill,2026-04-04,Signs of 2 rats
+    Mill,2026-04-05,rat and mouse droppings
+    Mill,2026-04-06,1 mouse nest beetle too
+    Mill,2026-04-07,"Rat bait, taken away"
+    """
+  expected = """
+    Site       Species      2026-04  Total
+    Mill       mouse              4      4
+    Mill       rat                6      6
+    Mill       nest beetle        1      1
+    Mill       All species       11     11
+
+    All sites  mouse              4      4
+    All sites  rat                6      6
+    All sites  nest beetle        1      1
+    All sites  All species       11     11
+
+    Signs
+    Site       Species      2026-04  Total
+    Mill       mouse              1      1
+    Mill       All species        1      1
+
+    All sites  mouse              1      1
+    All sites  All species        1      1
+
+    Equipment
+    Site       Species      2026-04  Total
+    Mill       rat                1      1
+    Mill       All species        1      1
+
+    All sites  rat                1      1
+    All sites  All species        1      1
+
+    Counts in each note (7)
+    line 2  Mill  2026-04-01  2 mouse
+    line 3  Mill  2026-04-02  1 mouse
+    line 4  Mill  2026-04-03  3 rat
+    line 6  Mill  2026-04-04  2 rat
+    line 7  Mill  2026-04-05  1 rat, 1 mouse (Signs)
+    line 8  Mill  2026-04-06  1 mouse, 1 nest beetle
+    line 9  Mill  2026-04-07  1 rat (Equipment)
+
+    """
+  with_tool(() => {
+    expect tally_groups("{signs_and_equipment}\nSigns: * nest", rows, "--each-note")
+      == CommandResult { stdout: expected }
+  })
+}
+
+test "groups come in the file's order, even if nothing matched" with scenarios {
+  file = """
+    # For the audit
+    Found dead: dead *  # any species
+
+    Nests: * nest
+    FOUND DEAD: * carcasses, Dead *
+    """
+  rows = """
+    Cafe,2026-04-02,3 dead rats and a rat
+    Mill,2026-05-02,Two mouse carcasses
+    """
+  expected = """
+    Site       Species      2026-04  2026-05  Total
+    Cafe       rat                1        -      1
+    Cafe       All species        1        -      1
+
+    Mill       All species        -        0      0
+
+    All sites  rat                1        0      1
+    All sites  All species        1        0      1
+
+    Found dead
+    Site       Species      2026-04  2026-05  Total
+    Cafe       rat                3        -      3
+    Cafe       All species        3        -      3
+
+    Mill       mouse              -        2      2
+    Mill       All species        -        2      2
+
+    All sites  mouse              0        2      2
+    All sites  rat                3        0      3
+    All sites  All species        3        2      5
+
+    Nests
+    Site       Species      2026-04  2026-05  Total
+    Cafe       All species        0        -      0
+
+    Mill       All species        -        0      0
+
+    All sites  All species        0        0      0
+
+    Counts in each note (2)
+    line 2  Cafe  2026-04-02  3 rat (Found dead), 1 rat
+    line 3  Mill  2026-05-02  2 mouse (Found dead)
+
+    """
+  with_tool(() => {
+    expect tally_groups(file, rows, "--each-note") == CommandResult { stdout: expected }
+  })
+}

@@ -1,7 +1,7 @@
 // Lists what the supervisor should look at by hand.
 import unicode
 import ./counting { Quantity, Sighting }
-import ./season { CountedNote }
+import ./season { CountedNote, Labels }
 
 // The quantity that is clue `at` of note `note_at`, with the sighting that it applied to.
 data Entry { note_at: Size, at: Size, quantity: Quantity, sighting: Sighting? }
@@ -9,10 +9,10 @@ data Entry { note_at: Size, at: Size, quantity: Quantity, sighting: Sighting? }
 type Reason = unread | doubtful
 
 // Each list has a heading, and is left out if it's empty.
-pub fn format(notes: [CountedNote], species_names: [Text]) -> Text {
+pub fn format(notes: [CountedNote], labels: Labels) -> Text {
   no_species = without_species(notes).map(at => row(notes[at], quote(notes[at].note.text)))
-  unread = listed(notes, :unread).map(entry => entry.row(notes, species_names))
-  doubtful = listed(notes, :doubtful).map(entry => entry.row(notes, species_names))
+  unread = listed(notes, :unread).map(entry => entry.row(notes, labels))
+  doubtful = listed(notes, :doubtful).map(entry => entry.row(notes, labels))
 
   section("Notes that mention no known species", no_species)
     + section("Quantities that couldn't be read", unread)
@@ -20,9 +20,9 @@ pub fn format(notes: [CountedNote], species_names: [Text]) -> Text {
 }
 
 // Shows where the table's totals come from.
-pub fn format_each_note(notes: [CountedNote], species_names: [Text]) -> Text {
+pub fn format_each_note(notes: [CountedNote], labels: Labels) -> Text {
   section("Counts in each note", notes.map(counted => {
-    counts = counted.sightings.map(seen => "{seen.count} {species_names[seen.species]}")
+    counts = counted.sightings.map(seen => "{seen.count} {label(seen, labels)}")
     row(counted, if counts.is_empty() { "no known species" } else { counts.join(", ") })
   }))
 }
@@ -135,13 +135,19 @@ spec fn is_before(entry: Entry, note_at: Int, at: Int) -> Bool {
   entry.note_at < note_at or (entry.note_at == note_at and entry.at < at)
 }
 
-fn Entry.row(self, notes: [CountedNote], species_names: [Text]) -> List<Text> {
-  row(notes[@note_at], "{quote(@quantity.text)}: {effect(@sighting, species_names)}")
+fn Entry.row(self, notes: [CountedNote], labels: Labels) -> List<Text> {
+  row(notes[@note_at], "{quote(@quantity.text)}: {effect(@sighting, labels)}")
 }
 
-fn effect(sighting: Sighting?, species_names: [Text]) -> Text {
+fn effect(sighting: Sighting?, labels: Labels) -> Text {
   seen = sighting else return "applied to no species"
-  "{species_names[seen.species]} counted as {seen.count}"
+  "{label(seen, labels)} counted as {seen.count}"
+}
+
+// As in "mouse" or "mouse (Signs)".
+fn label(seen: Sighting, labels: Labels) -> Text {
+  name = labels.species[seen.species]
+  if seen.group is some(group) { "{name} ({labels.groups[group]})" } else { name }
 }
 
 fn quote(text: Str) -> Text { "\"{unicode.words(text).list().join(" ")}\"" }

@@ -4,7 +4,10 @@ import ./species
 
 fn review(rows: [Str]) -> Text {
   list = species.parse("mouse, mice\nrat, rats")
-  format(season.count(notes.parse("site,date,note\n{rows.join("\n")}"), list, Groups()), list.names)
+  format(season.count(notes.parse("site,date,note\n{rows.join("\n")}"), list, Groups()), Labels {
+    species: list.names,
+    groups: [],
+  })
 }
 
 test "clear notes need no review" {

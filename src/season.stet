@@ -14,6 +14,9 @@ pub type CountedNote {
   // A note has no sightings exactly when it mentions no species.
   claim @sightings.is_empty() == every clue in @clues { clue is not :species(_) }
 
+// What the species and the groups are called, each by its position.
+pub data Labels { species: [Text], groups: [Text] }
+
 pub fn count(take all_notes: List<Note>, list: SpeciesList, groups: Groups) -> List<CountedNote> {
   // No note is lost, repeated or moved, and each is counted from its own text alone.
   claim result.size == (old all_notes).size

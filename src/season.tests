@@ -42,7 +42,8 @@ fn expect_modeled_lists(texts: [Text], list: SpeciesList) {
   })
 
   counted = count(all_notes, list, Groups())
-  printed = review.format(counted, list.names) + review.format_each_note(counted, list.names)
+  labels = Labels { species: list.names, groups: [] }
+  printed = review.format(counted, labels) + review.format_each_note(counted, labels)
   lines = printed.lines().filter(line => not line.is_empty())
 
   // The notes are on both sides so that a failure shows them.
