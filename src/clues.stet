@@ -210,7 +210,10 @@ fn Finder.read_quantity(edit self, rest: [Token], size_before_suffix: Int) -> In
 
   // "5 ST-3 mice" is five mice, but it can't be told from "5 lb-3 mice".
   is_far = in_clause(rest, size)?.role == :measure or not is_species_near(rest[size..])
-  @clues.push(:quantity(Quantity { ..@quantity(rest[..size], count), is_far }))
+
+  // The only suffix that can be left is the "x" of "3x", which belongs to the number.
+  number_end = rest[if is_suffix(rest, size) { size } else { size - 1 }].word.end
+  @clues.push(:quantity(Quantity { ..@quantity(rest[..size], count), is_far, number_end }))
   size
 }
 

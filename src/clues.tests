@@ -9,7 +9,13 @@ const pests = """
   two-spotted mite, two-spotted mites
   """
 
-fn clues_in(note: Str, list: SpeciesList) -> List<Clue> { find(note, list).clues }
+// Leaves out where each number is, so that the clues of different notes can be compared.
+fn clues_in(note: Str, list: SpeciesList) -> List<Clue> {
+  find(note, list).clues.map(clue => match clue {
+    :quantity(quantity) => :quantity(Quantity { ..quantity, number_end: none })
+    else => clue
+  })
+}
 
 // Gives each count, and then each quantity that couldn't be read, as in "2 mouse, ?several".
 fn counted(note: Str) -> Text {

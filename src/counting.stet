@@ -5,14 +5,23 @@ pub type Clue = species(Int) | quantity(Quantity) | sentence_end
 
 // `count` is none if the words, which are in `text`, couldn't be read as a number. `is_far` says
 // that something comes before the next species that the number may be about instead. It's for the
-// review, and has no effect on any count.
-pub data Quantity { text: Text, count: Count?, is_far: Bool = false }
+// review, and has no effect on any count. Nor has `number_end`, which is the byte offset in the
+// note where a number ends. It's none for a quantity that isn't a number, such as "a" or "no".
+pub data Quantity { text: Text, count: Count?, is_far: Bool = false, number_end: Int? = none }
 
 pub type Count = Int where it >= 0
 
 // One mention of a species. `at` and `quantity_at` are positions in the clues. `group` is none
-// if it's in the main table.
-pub data Sighting { species: Int, count: Count, at: Size, quantity_at: Size?, group: Size? = none }
+// if it's in the main table. `may_hide_animals` is for the review, and says that its group is in
+// doubt.
+pub data Sighting {
+  species: Int,
+  count: Count,
+  at: Size,
+  quantity_at: Size?,
+  group: Size? = none,
+  may_hide_animals: Bool = false,
+}
 
 pub fn sightings(clues: [Clue]) -> List<Sighting> {
   // Each mention of a species is counted exactly once, and nothing else is.

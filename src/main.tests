@@ -804,3 +804,122 @@ test "groups come in the file's order, even if nothing matched" with scenarios {
     expect tally_groups(file, rows, "--each-note") == CommandResult { stdout: expected }
   })
 }
+
+test "a mention takes its count to its group, and the lists keep their entries" with scenarios {
+  rows = """
+    Mill,2026-04-01,6 mouse traps had mice
+    Mill,2026-04-02,several mouse droppings
+    Mill,2026-04-03,No signs of rats
+    Mill,2026-04-04,Used 5 lb rat bait
+    Mill,2026-04-05,"12 traps, mouse droppings seen"
+    """
+  expected = """
+    Site       Species      2026-04  Total
+    Mill       mouse              1      1
+    Mill       All species        1      1
+
+    All sites  mouse              1      1
+    All sites  All species        1      1
+
+    Signs
+    Site       Species      2026-04  Total
+    Mill       mouse             13     13
+    Mill       rat                0      0
+    Mill       All species       13     13
+
+    All sites  mouse             13     13
+    All sites  rat                0      0
+    All sites  All species       13     13
+
+    Equipment
+    Site       Species      2026-04  Total
+    Mill       mouse              6      6
+    Mill       rat                1      1
+    Mill       All species        7      7
+
+    All sites  mouse              6      6
+    All sites  rat                1      1
+    All sites  All species        7      7
+
+    Quantities that couldn't be read (1)
+    line 3  Mill  2026-04-02  "several": mouse (Signs) counted as 1
+
+    Numbers to check, which weren't next to a species (1)
+    line 6  Mill  2026-04-05  "12": mouse (Signs) counted as 12
+
+    Notes to check, where a group may hide animals (1)
+    line 6  Mill  2026-04-05  "12 traps, mouse droppings seen"
+
+    Counts in each note (5)
+    line 2  Mill  2026-04-01  6 mouse (Equipment), 1 mouse
+    line 3  Mill  2026-04-02  1 mouse (Signs)
+    line 4  Mill  2026-04-03  0 rat (Signs)
+    line 5  Mill  2026-04-04  1 rat (Equipment)
+    line 6  Mill  2026-04-05  12 mouse (Signs)
+
+    """
+  with_tool(() => {
+    expect tally_groups(signs_and_equipment, rows, "--each-note")
+      == CommandResult { stdout: expected }
+  })
+}
+
+test "a note is listed once if a group may hide its animals" with scenarios {
+  rows = """
+    Mill,2026-04-01,2 mice trap 4
+    Mill,2026-04-02,Caught 2 in mouse trap
+    Mill,2026-04-03,rat trap #7 and mouse trap B4
+    Mill,2026-04-04,Set a new mouse trap
+    Mill,2026-04-05,"Set 3 mouse traps, 4 rats seen"
+    Mill,2026-04-06,2 signs of rats
+    Mill,2026-04-07,3 large rats
+    """
+  expected = """
+    Site       Species      2026-04  Total
+    Mill       rat                7      7
+    Mill       All species        7      7
+
+    All sites  rat                7      7
+    All sites  All species        7      7
+
+    Signs
+    Site       Species      2026-04  Total
+    Mill       rat                2      2
+    Mill       All species        2      2
+
+    All sites  rat                2      2
+    All sites  All species        2      2
+
+    Equipment
+    Site       Species      2026-04  Total
+    Mill       mouse              9      9
+    Mill       rat                1      1
+    Mill       All species       10     10
+
+    All sites  mouse              9      9
+    All sites  rat                1      1
+    All sites  All species       10     10
+
+    Quantities that couldn't be read (1)
+    line 4  Mill  2026-04-03  "#7": mouse (Equipment) counted as 1
+
+    Notes to check, where a group may hide animals (3)
+    line 2  Mill  2026-04-01  "2 mice trap 4"
+    line 3  Mill  2026-04-02  "Caught 2 in mouse trap"
+    line 4  Mill  2026-04-03  "rat trap #7 and mouse trap B4"
+
+    Counts in each note (7)
+    line 2  Mill  2026-04-01  2 mouse (Equipment)
+    line 3  Mill  2026-04-02  2 mouse (Equipment)
+    line 4  Mill  2026-04-03  1 rat (Equipment), 1 mouse (Equipment)
+    line 5  Mill  2026-04-04  1 mouse (Equipment)
+    line 6  Mill  2026-04-05  3 mouse (Equipment), 4 rat
+    line 7  Mill  2026-04-06  2 rat (Signs)
+    line 8  Mill  2026-04-07  3 rat
+
+    """
+  with_tool(() => {
+    expect tally_groups(signs_and_equipment, rows, "--each-note")
+      == CommandResult { stdout: expected }
+  })
+}

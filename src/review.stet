@@ -13,10 +13,12 @@ pub fn format(notes: [CountedNote], labels: Labels) -> Text {
   no_species = without_species(notes).map(at => row(notes[at], quote(notes[at].note.text)))
   unread = listed(notes, :unread).map(entry => entry.row(notes, labels))
   doubtful = listed(notes, :doubtful).map(entry => entry.row(notes, labels))
+  may_hide = with_doubtful_group(notes).map(at => row(notes[at], quote(notes[at].note.text)))
 
   section("Notes that mention no known species", no_species)
     + section("Quantities that couldn't be read", unread)
     + section("Numbers to check, which weren't next to a species", doubtful)
+    + section("Notes to check, where a group may hide animals", may_hide)
 }
 
 // Shows where the table's totals come from.
@@ -39,6 +41,26 @@ fn without_species(notes: [CountedNote]) -> List<Size> {
   var marked = List<Size>()
   for at, counted in notes {
     if counted.sightings.is_empty() { marked.push(at) }
+  }
+
+  marked
+}
+
+// Returns positions in `notes`.
+fn with_doubtful_group(notes: [CountedNote]) -> List<Size> {
+  // Exactly the notes with a mention whose group is in doubt are listed, each once and in order.
+  claim every at in result { at < notes.size }
+  claim every at, counted in notes {
+    result.has(at) == any seen in counted.sightings { seen.may_hide_animals }
+  }
+
+  claim every i in 0..result.size {
+    every j in 0..i { result[j] < result[i] }
+  }
+
+  var marked = List<Size>()
+  for at, counted in notes {
+    if counted.sightings.any(seen => seen.may_hide_animals) { marked.push(at) }
   }
 
   marked
