@@ -63,27 +63,74 @@ pub fn written(draft: Draft) -> Text {
   draft.map(((pieces, mark)) => pieces.map(piece => piece.text).join(" ") + mark.text).join("")
 }
 
-// Each mention's species and count, and what the note adds to two of the lists.
+// These are made of the pieces' words, and run into each other, into names and into quantities.
+pub table Pattern | text: Str {
+  trap            | "* trap"
+  seen            | "* seen"
+  seen_trap       | "* seen trap"
+  sign            | "* sign"
+  sign_of         | "* sign of"
+  black           | "* black"
+  two             | "* two"
+  after_of        | "of *"
+  after_sign_of   | "sign of *"
+  after_the       | "the *"
+  after_the_trap  | "the trap *"
+  after_two_seen  | "two seen *"
+  after_german    | "german *"
+  after_no        | "no *"
+}
+
+pub table Group | title: Str {
+  signs         | "Signs"
+  kit           | "Kit"
+  dead          | "Found dead"
+}
+
+pub type Phrases = Map<Pattern, Group>
+
+pub const all_phrases: Phrases =
+  Map.of(Pattern.all, pattern => (pattern, Group.all[Int(pattern) % Group.all.size]))
+
+// The lines of a groups file, one for each phrase.
+pub fn lines_of(phrases: Phrases) -> List<Text> {
+  phrases.map((pattern, group) => "{group.title}: {pattern.text}")
+}
+
+pub data Count { species: Text, group: Group?, count: Int }
+
+// The species as the lists give it.
+pub fn Count.label(self) -> Text {
+  if @group is some(group) { "{@species} ({group.title})" } else { @species }
+}
+
+// Each mention's count, and what the note adds to three of the lists.
 pub data Reading {
-  counts: List<(Text, Int)> = [],
+  counts: List<Count> = [],
+  may_hide_animals: Bool = false,
   unread: List<Text> = [],
   doubtful: List<Text> = [],
 }
 
-pub fn read(note: Str) -> Reading {
-  items = items_in(with_areas(with_names(words_in(note))))
+pub fn read(note: Str, phrases: Phrases) -> Reading {
+  words = with_areas(with_names(words_in(note)))
+  items = items_in(words)
   has_species = items.any(item => item is :species(_))
   var reading = Reading {}
   for at, item in items {
-    if item is :species(name) {
-      reading.counts.push((name, quantity_of(items, at)?.count else 1))
+    if item is :species(word_at) {
+      reading.counts.push(count_of(words, word_at, quantity_of(items, at), phrases))
+      if best_match(words, word_at, phrases) is some(found)
+          and found.may_hide_animals(words, quantity_of(items, at)) {
+        reading.may_hide_animals = true
+      }
     }
 
     quantity = item.quantity() else continue
     target = next_species(items, at)
     is_applied = target is some((to, _)) and quantity_of(items, to) == quantity
-    effect = if is_applied and target is some((_, name)) {
-      "{name} counted as {quantity.count else 1}"
+    effect = if is_applied and target is some((_, word_at)) {
+      "{count_of(words, word_at, quantity, phrases).label()} counted as {quantity.count else 1}"
     } else {
       "applied to no species"
     }
@@ -99,6 +146,46 @@ pub fn read(note: Str) -> Reading {
   }
 
   reading
+}
+
+fn count_of(words: [Word], at: Int, quantity: Quantity?, phrases: Phrases) -> Count {
+  Count {
+    species: words[at].species else panic("there's a name at `at`"),
+    group: best_match(words, at, phrases)?.group,
+    count: quantity?.count else 1,
+  }
+}
+
+// The words from `first` up to `end` are a name and its phrase.
+data Match { group: Group, first: Int, end: Int, is_after_name: Bool }
+
+// Lays each phrase over the note, with its star on the name at `at`.
+fn best_match(words: [Word], at: Int, phrases: Phrases) -> Match? {
+  var matches = List<Match>()
+  for pattern, group in phrases {
+    parts = pattern.text.words().list()
+    first = at - (parts.find("*") else panic("every pattern has a star"))
+    end = first + parts.size
+    if first >= 0
+        and end <= words.size
+        and words[first + 1..end].all(word => word.is_in_same_clause())
+        and every i, part in parts { part == "*" or part == words[first + i].lower() } {
+      matches.push(Match { group, first, end, is_after_name: first == at })
+    }
+  }
+
+  matches.max_by(found => (found.is_after_name, found.end - found.first))
+}
+
+fn Match.may_hide_animals(self, words: [Word], quantity: Quantity?) -> Bool {
+  has_place = words.get(@end) is some(next)
+    and next.is_in_same_clause()
+    and (next.is_in_digits() or next.is_code())
+  has_place
+    or (quantity is some(number)
+      and number.count is not none
+      and number.text.lower_ascii() is not "a" | "no"
+      and number.at + number.text.words().count() < @first)
 }
 
 // `lead` is the text between this word and the one before. A whole name is one Word.
@@ -186,7 +273,7 @@ fn joined(words: [Word]) -> Text {
 data Quantity { at: Int, text: Text, count: Int?, is_far: Bool = false }
 
 type Item =
-  | species(Text)
+  | species(Int)  // where its name is among the words
   | number(Quantity)
   | place(Quantity)  // a trap's number, or a code
   | article(Quantity)
@@ -220,8 +307,8 @@ fn items_in(words: [Word]) -> List<Item> {
     after = clause[min(size, clause.size)..]
     at += size
 
-    if word.species is some(name) {
-      items.push(:species(name))
+    if word.species is not none {
+      items.push(:species(unread.at))
     } else if range_size is not none {
       items.push(:number(unread))
     } else if place_size is not none {
@@ -330,9 +417,9 @@ fn is_far(rest_of_clause: [Word]) -> Bool {
   }) > 2
 }
 
-fn next_species(items: [Item], from: Int) -> (Int, Text)? {
+fn next_species(items: [Item], from: Int) -> (Int, Int)? {
   for at in from..items.size {
-    if items[at] is :species(name) { return (at, name) }
+    if items[at] is :species(word_at) { return (at, word_at) }
   }
 
   none

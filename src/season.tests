@@ -1,6 +1,6 @@
 // Compares what's counted and listed in mixed notes with the model's reading of them.
 import time { Date }
-import ./model { Draft, Mark, Piece }
+import ./model { Draft, Mark, Phrases, Piece }
 import ./review
 import ./species
 
@@ -9,31 +9,36 @@ fn section(heading: Str, rows: [Text]) -> List<Text> {
   if rows.is_empty() { [] } else { ["{heading} ({rows.size})"] + rows }
 }
 
-fn modeled_lists(all_notes: [Note]) -> List<Text> {
+fn modeled_lists(all_notes: [Note], phrases: Phrases) -> List<Text> {
   var marked = List<Text>()
   var unread = List<Text>()
   var doubtful = List<Text>()
+  var may_hide = List<Text>()
   var each_note = List<Text>()
   for note in all_notes {
-    reading = model.read(note.text)
+    reading = model.read(note.text, phrases)
     start = "line {note.line} {note.site} {note.date}"
     for detail in reading.unread { unread.push("{start} {detail}") }
     for detail in reading.doubtful { doubtful.push("{start} {detail}") }
+    quoted = "{start} \"{note.text.words().list().join(" ")}\""
+    if reading.may_hide_animals { may_hide.push(quoted) }
     if reading.counts.is_empty() {
-      marked.push("{start} \"{note.text.words().list().join(" ")}\"")
+      marked.push(quoted)
       each_note.push("{start} no known species")
     } else {
-      each_note.push("{start} {reading.counts.map(((name, n)) => "{n} {name}").join(", ")}")
+      counts = reading.counts.map(mention => "{mention.count} {mention.label()}")
+      each_note.push("{start} {counts.join(", ")}")
     }
   }
 
   section("Notes that mention no known species", marked)
     + section("Quantities that couldn't be read", unread)
     + section("Numbers to check, which weren't next to a species", doubtful)
+    + section("Notes to check, where a group may hide animals", may_hide)
     + section("Counts in each note", each_note)
 }
 
-fn expect_modeled_lists(texts: [Text], list: SpeciesList) {
+fn expect_modeled_lists(texts: [Text], list: SpeciesList, phrases: Phrases = Map()) {
   all_notes = List.filled_by(texts.size, at => Note {
     line: at + 2,
     site: "Site {at % 3}",
@@ -41,14 +46,20 @@ fn expect_modeled_lists(texts: [Text], list: SpeciesList) {
     text: texts[at],
   })
 
-  counted = count(all_notes, list, Groups())
-  labels = Labels { species: list.names, groups: [] }
+  all_groups = if phrases.is_empty() {
+    Groups()
+  } else {
+    groups.parse(model.lines_of(phrases).join("\n"))
+  }
+
+  counted = count(all_notes, list, all_groups)
+  labels = Labels { species: list.names, groups: all_groups.titles }
   printed = review.format(counted, labels) + review.format_each_note(counted, labels)
   lines = printed.lines().filter(line => not line.is_empty())
 
   // The notes are on both sides so that a failure shows them.
   expect (texts, lines.map(line => line.words().list().join(" ")))
-    == (texts, modeled_lists(all_notes))
+    == (texts, modeled_lists(all_notes, phrases))
 }
 
 type Drafts = List<Draft> where it.size <= 6
@@ -73,5 +84,31 @@ test "any two pieces, with any mark between them, match the model" {
   for first in Piece.all {
     start = "{opening}{first.text}{mark.text}"
     expect_modeled_lists(Piece.all.map(second => "{start}{second.text} rat"), list)
+  }
+}
+
+test "any season's lists match the model, with any groups" (drafts: Drafts, some_phrases: Phrases) {
+  texts = drafts.map(draft => model.written(draft))
+  for phrases in [some_phrases, model.all_phrases] {
+    expect_modeled_lists(texts, species.parse(model.pests), phrases)
+  }
+}
+
+test "any two pieces on either side of a species are grouped as the model says" {
+  list = species.parse(model.pests)
+  (start, end) =
+    each(("", " rat"), ("3 ", " mice"), ("", " rat trap"), ("the rat ", ""), ("3 rat seen ", ""))
+  for first in Piece.all {
+    texts = Piece.all.map(second => "{start}{first.text} {second.text}{end}")
+    expect_modeled_lists(texts, list, model.all_phrases)
+  }
+}
+
+test "any mark in or beside a phrase is read as the model says" {
+  note = "two seen sign of black rat seen trap 3".words().list()
+  mark = each(Mark.all)
+  texts = List.filled_by(note.size, at => note[..at].join(" ") + mark.text + note[at..].join(" "))
+  for pattern, group in model.all_phrases {
+    expect_modeled_lists(texts, species.parse(model.pests), Map.of_pairs([(pattern, group)]))
   }
 }
