@@ -54,3 +54,39 @@ awk 'BEGIN {
 }' > notes
 "$PROGRAM" --species species notes > out
 expect_total 2
+
+# The totals of the main table and of each group's, with spaces between them.
+expect_totals() {
+  totals=$(awk '/^All sites +All species/ { printf "%s%s", gap, $NF; gap = " " }' out)
+  [ "$totals" = "$1" ] || { echo "expected the totals $1, but got '$totals'"; exit 1; }
+}
+
+# Besides the phrases that match, there are 17,576 on each side of the name that don't.
+awk 'BEGIN {
+  print "Signs: * droppings, signs of *\nEquipment: * trap, * traps"
+  for (i = 0; i < 17576; i++) {
+    word = sprintf("z%c%c%c", 97 + i % 26, 97 + int(i / 26) % 26, 97 + int(i / 676))
+    print "Other: * trap " word ", " word " *"
+  }
+}' > groups
+
+awk 'BEGIN {
+  print "site,date,note"
+  for (i = 0; i < 200000; i++) {
+    printf "Site %d,2026-%02d-15,", i % 997, i % 12 + 1
+    print "\"two german cockroaches trap 4, 3 mouse droppings, one cockroach near sink\""
+  }
+}' > notes
+"$PROGRAM" --species species --groups groups notes > out
+expect_totals '200000 600000 400000 0'
+grep -qx 'Notes to check, where a group may hide animals (200000)' out
+
+# One clause with 400,000 grouped mentions.
+awk 'BEGIN {
+  printf "site,date,note\nMill,2026-04-01,"
+  for (i = 0; i < 200000; i++) printf "3 old mouse traps had signs of mice "
+  print ""
+}' > notes
+"$PROGRAM" --species species --groups groups notes > out
+expect_totals '0 200000 600000 0'
+grep -qx 'Notes to check, where a group may hide animals (1)' out
