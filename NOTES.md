@@ -1,9 +1,9 @@
 # Notes
 
 ## Open questions
-- Should "2 mice trap no. 4", "2 mice trap four" and "2 mice trap (4)" be listed as notes where a
-  group may hide animals? The rule names only digits, a code or "#", straight after the phrase and
-  in its clause. So with `* trap` in a group, all three leave the main table and aren't listed.
+- Should "2 mice trap no. 4" and "2 mice trap four" be listed as notes where a group may hide
+  animals? The rule names only digits, a code or "#" straight after the phrase. So with `* trap` in
+  a group, both leave the main table and aren't on any list.
 
 ## Rules that must always hold
 1. A mention of a longer name, such as german cockroach, is never also counted as a shorter name

@@ -34,7 +34,7 @@ Build it with `stet build -o tmp/pest-tally`, and try it on the sample season:
 A dash means that the site has no notes for that month. `--each-note` adds what every note counted.
 
 ## Input
-Both files are UTF-8.
+All the files are UTF-8.
 
 - **The species list** has a line for each species: its name, and then its variants and plurals,
   with commas between them. `#` starts a comment. Plurals aren't guessed, so list them for the long
@@ -44,6 +44,11 @@ Both files are UTF-8.
 - **The notes** are a CSV file, or `-` for standard input. The first row names the columns `site`,
   `date` (as 2026-04-30) and `note` (or `notes`), in any order. A file with both `note` and `notes`
   is refused. Other columns are ignored.
+- **The groups file** is optional. Each line has a title, a colon, and phrases with commas between
+  them, and `#` starts a comment. A phrase is one or more words of letters with one `*`, first or
+  last, which stands for any species' name. Lines with the same title, in any case, are one group.
+  The file is refused if a line has no title or no phrase, if a phrase has any other form or is in
+  two groups, or if there are no groups.
 
 It exits with 0 if it printed the table, 1 if a file's contents are invalid, 2 for a wrong option or
 a file that can't be read, and 3 if the output was lost, or 141 if that's because a pipe was closed.
@@ -84,6 +89,75 @@ These are the limits that you're likeliest to meet:
 | 2 - 3 mice | three mice | the 2, to check | With spaces it isn't a range. Write "2-3" |
 | heavy mouse activity | one mouse | no | "Heavy" isn't known as a quantity |
 | "Checked the house", and "Mouse seen" on the next line | one house mouse | no | A name runs over one line break. End the line with a period |
+
+## Keeping signs and equipment out of the counts
+By those rules, "Replaced 6 mouse traps" is six mice. `--groups FILE` moves such mentions to tables
+of their own. sample/groups.txt is a file to start from, with lines like these:
+
+    Signs: * droppings, * bait taken, signs of *
+    Equipment: * trap, * traps, * bait, for *
+
+The notes in sample/service_notes.csv come to 34 without it. With it:
+
+    $ tmp/pest-tally --species sample/species.txt --groups sample/groups.txt sample/service_notes.csv
+    Site       Species           2026-06  Total
+    Old Mill   german cockroach        3      3
+    Old Mill   mouse                   2      2
+    Old Mill   All species             5      5
+
+    All sites  german cockroach        3      3
+    All sites  mouse                   2      2
+    All sites  All species             5      5
+
+    Signs
+    Site       Species      2026-06  Total
+    Old Mill   mouse             20     20
+    Old Mill   All species       20     20
+
+    All sites  mouse             20     20
+    All sites  All species       20     20
+
+    Equipment
+    Site       Species      2026-06  Total
+    Old Mill   mouse              8      8
+    Old Mill   rat                1      1
+    Old Mill   All species        9      9
+
+    All sites  mouse              8      8
+    All sites  rat                1      1
+    All sites  All species        9      9
+
+    Notes to check, where a group may hide animals (1)
+    line 5  Old Mill  2026-06-22  "Caught 2 in mouse trap"
+
+Names and quantities are found just as without groups, and a mention takes its count with it, so the
+tables add up to the one that's printed without the option. The lists give a grouped mention with its
+title, as in "20 mouse (Signs)".
+
+A phrase matches if its words stand straight beside the name, all in its clause, and none is part of
+another name. Case and spacing don't matter, and a hyphen is like a space. If several match, one
+that follows the name beats one before it, and then the one with the most words wins. A mention that
+none matches stays in the main table.
+
+A group can take real animals out of the main table. So a note is listed to check if digits, a code
+or "#" come straight after a grouped name and its phrase, as in "2 mice trap 4". It's listed too if a
+word that isn't in the phrase stands between the name and its number, as in "Caught 2 in mouse trap".
+
+These are the limits that you're likeliest to meet, with the two lines above as the file:
+
+| The note says | It counts | Listed? | Why |
+|-|-|-|-|
+| rat and mouse droppings | one rat, and one mouse in Signs | no | A phrase only moves the name that it's beside |
+| droppings from mice | one mouse | no | Only the file's phrases are known. Add `droppings from *` |
+| one mouse dropping | one mouse | no | Plurals aren't guessed. List both forms |
+| signs of 2 rats | two rats | no | The 2 stands between the phrase and the name |
+| rat's droppings | one rat | no | So does the "s" |
+| "mouse", and "traps" on the next line | one mouse | no | A line break ends a clause |
+| 3 rats bait replaced | three rats in Equipment | no | With no comma, "rats bait" is a phrase |
+| mouse trap had one in it | one mouse in Equipment | the "one", to check | The catch has no name of its own |
+| mouse trap full | one mouse in Equipment | no | Nor has this one |
+| 2 mice trap four, or trap no. 4 | two mice in Equipment | no | Only digits, a code or "#" get it listed |
+| set 6 new mouse traps | six mice in Equipment | yes | It can't be told from "Caught 2 in mouse trap" |
 
 ## What's proved, and what's tested
 A note is split into words and sentences, its names are found, and each other word is looked up as a

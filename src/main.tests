@@ -923,3 +923,49 @@ test "a note is listed once if a group may hide its animals" with scenarios {
       == CommandResult { stdout: expected }
   })
 }
+
+const sample_species: [u8] = embed "../sample/species.txt"
+const sample_groups: [u8] = embed "../sample/groups.txt"
+const sample_notes: [u8] = embed "../sample/service_notes.csv"
+
+test "the sample's groups print what README.md shows" with scenarios {
+  expected = """
+    Site       Species           2026-06  Total
+    Old Mill   german cockroach        3      3
+    Old Mill   mouse                   2      2
+    Old Mill   All species             5      5
+
+    All sites  german cockroach        3      3
+    All sites  mouse                   2      2
+    All sites  All species             5      5
+
+    Signs
+    Site       Species      2026-06  Total
+    Old Mill   mouse             20     20
+    Old Mill   All species       20     20
+
+    All sites  mouse             20     20
+    All sites  All species       20     20
+
+    Equipment
+    Site       Species      2026-06  Total
+    Old Mill   mouse              8      8
+    Old Mill   rat                1      1
+    Old Mill   All species        9      9
+
+    All sites  mouse              8      8
+    All sites  rat                1      1
+    All sites  All species        9      9
+
+    Notes to check, where a group may hide animals (1)
+    line 5  Old Mill  2026-06-22  "Caught 2 in mouse trap"
+
+    """
+  with_tool(() => {
+    write_file("species", sample_species)
+    write_file("groups", sample_groups)
+    write_file("notes", sample_notes)
+    expect run_command("--species species --groups groups notes")
+      == CommandResult { stdout: expected }
+  })
+}
