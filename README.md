@@ -174,7 +174,14 @@ Proved:
   counts as the nearest such quantity, or as one if there's none or it can't be read.
 - Every note that was read from the file is counted once, from its own text.
 - Given each note's site, month and counts, every total is the sum of the counts that belong in it.
-  So a site's total is the sum of its notes' counts, and reordering the notes changes no total.
+  So a site's total in each table is the sum of its notes' counts in that table, and reordering the
+  notes changes no total.
+- Groups never add or lose a mention, or change its species or its count, and each mention is in
+  exactly one table. For each site, month and species, the tables' totals add up to the one without
+  groups.
+- Given the phrases that were read from the groups file, a mention is moved exactly when one stands
+  straight beside its name, in its clause and outside any name that's counted. It goes to the group
+  of the best: one after the name, and then the longest.
 - A word that's known to be vague, such as "several" or "2-3", is always quoted by a quantity that
   can't be read, between the same species and sentence ends. This leaves out one that may belong to
   a name or a measure: one that's joined to the word before, digits after a word such as "trap" or
@@ -187,6 +194,9 @@ Proved:
 - The notes that are marked are exactly those in which no species was found. The quantities that are
   listed as unread, or to check, are exactly the ones found that belong there, each with the mention
   that it applied to. Each is listed once, in the file's order.
+- The notes where a group may hide animals are exactly those with a mention that was found to be in
+  doubt, once each and in the file's order. Only a grouped mention can be. Deciding which are is
+  only tested.
 
 Only tested:
 - Splitting a note, finding its names and knowing its words. The names are compared with a slow
@@ -198,11 +208,14 @@ Only tested:
   ordinals, line breaks and blank lines. Hyphens, "3x", fractions, powers and numbers such as "a
   dozen" aren't in that model. They have examples, and generated tests of codes, units, ranges and
   sentence ends.
-- Reading the two files, including that a bad row anywhere stops the run, and that a bracket or a
-  slash in a name does.
-- Printing the table and the lists. Both are compared with the model, and the table with itself
-  after the notes are shuffled.
+- Which grouped mentions are in doubt. That's compared with the model, on generated notes and
+  phrases. "#", hyphens and "3x" have examples.
+- Reading the three files, including that a bad row anywhere stops the run, and that a bracket or a
+  slash in a name does, or a bad or shared phrase.
+- Printing the tables and the lists. Both are compared with the model, with and without groups. The
+  printed tables are added up, and compared with themselves after the notes and the phrases are
+  shuffled.
 
 Indexes and overflow are checked at run time where they aren't proved.
 
-The notes are held in memory. 200,000 of them take about a second and 230 MB.
+The notes are held in memory. 200,000 of them take about a second and 260 MB.

@@ -6,13 +6,18 @@ import ./species { SpeciesList }
 import ./tokens { Token }
 import ./words
 
-// A note's clues, and the tokens that they were read from. Both have the same species, in order.
-pub data Findings { tokens: List<Token>, clues: List<Clue> }
+// A note's clues, and the tokens that they were read from.
+pub type Findings { pub readonly tokens: List<Token>, pub readonly clues: List<Clue> }
+  // Both have the same species, in the same order.
+  claim species_among(@clues) == @tokens.flat_map(token => species_named_by(token))
+  claim @clues.count(clue => clue is :species(_))
+    == @tokens.count(token => token.role is :species(_))
 
 pub fn find(note: Str, list: SpeciesList) -> Findings {
   text = tokens.without_powers(words.normalize(note))
   all_tokens = tokens.of(text, list)
   found = among(all_tokens, text)
+  proof one_clue_for_each_name(all_tokens)
   Findings { tokens: all_tokens, clues: found }
 }
 
@@ -479,4 +484,11 @@ proof fn only_the_first_matters(all_tokens: [Token], at: Int, size: Int) {
     == all_tokens[..at].flat_map(token => outline_of(token)) + outline_of(all_tokens[at])
 
   if size > 1 { only_the_first_matters(all_tokens, at, size - 1) }
+}
+
+proof fn one_clue_for_each_name(all_tokens: [Token]) {
+  claim all_tokens.flat_map(token => species_named_by(token)).size
+    == all_tokens.count(token => token.role is :species(_))
+
+  if all_tokens.size > 0 { one_clue_for_each_name(all_tokens[..all_tokens.size - 1]) }
 }

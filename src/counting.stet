@@ -35,6 +35,7 @@ pub fn sightings(clues: [Clue]) -> List<Sighting> {
     }
   }
 
+  claim result.size == clues.count(clue => clue is :species(_))
   claim every i in 0..result.size {
     every j in 0..i { result[j].at < result[i].at }
   }
@@ -72,6 +73,10 @@ pub fn sightings(clues: [Clue]) -> List<Sighting> {
   }
 
   found
+}
+
+pub spec fn without_group(seen: Sighting) -> Sighting {
+  Sighting { ..seen, group: none, may_hide_animals: false }
 }
 
 // Whether there's a quantity at `from`, and no species or end of a sentence between it and `to`.

@@ -8,11 +8,19 @@ import ./tokens { Token }
 pub fn sightings(findings: Findings, groups: Groups) -> List<Sighting> {
   // No mention is lost or added, and each keeps the species and the count that it has without
   // groups.
-  claim result.map(seen => without_group(seen)) == counting.sightings(findings.clues)
+  claim result.map(seen => counting.without_group(seen)) == counting.sightings(findings.clues)
 
   // Each is in the main table or in that of one of the groups.
   claim every seen in result {
     if seen.group is some(group) { group < groups.titles.size }
+  }
+
+  // The phrase beside a mention's own name decides which.
+  claim every at, token in findings.tokens {
+    if token.role is :species(_) {
+      result.get(names_in(findings.tokens[..at])) is some(seen)
+        and seen.group == groups.find(findings.tokens, at)?.group
+    }
   }
 
   // Only a group can put a mention in doubt.
@@ -20,25 +28,35 @@ pub fn sightings(findings: Findings, groups: Groups) -> List<Sighting> {
     if seen.may_hide_animals { seen.group is not none }
   }
 
-  var found = counting.sightings(findings.clues), mentions = 0
+  plain = counting.sightings(findings.clues)
+  var grouped = List<Sighting>()
   for at, token in findings.tokens {
-    if token.role is not :species(_) { continue }
-    mentions += 1
-    phrase = groups.find(findings.tokens, at) else continue
-
-    // These are the tokens on each side of the name and its phrase.
-    (before, after) = match phrase.side {
-      :before => (findings.tokens[..at - phrase.size], findings.tokens[at + 1..])
-      :after => (findings.tokens[..at], findings.tokens[at + 1 + phrase.size..])
+    invariant grouped.size == names_in(findings.tokens[..at])
+    invariant every i, seen in grouped {
+      i < plain.size and counting.without_group(seen) == plain[i]
     }
 
-    edit seen = found[mentions - 1]
-    seen.group = phrase.group
-    seen.may_hide_animals =
-      starts_with_place(after) or is_apart_from_number(seen, findings.clues, before)
+    if token.role is :species(_) {
+      grouped.push(with_group(plain[grouped.size], findings, at, groups))
+    }
   }
 
-  found
+  prove plain.size == names_in(findings.tokens)
+  grouped
+}
+
+// `at` is the token of the mention's name.
+fn with_group(seen: Sighting, findings: Findings, at: Size, groups: Groups) -> Sighting {
+  phrase = groups.find(findings.tokens, at) else return seen
+
+  // These are the tokens on each side of the name and its phrase.
+  (before, after) = match phrase.side {
+    :before => (findings.tokens[..at - phrase.size], findings.tokens[at + 1..])
+    :after => (findings.tokens[..at], findings.tokens[at + 1 + phrase.size..])
+  }
+
+  may_hide_animals = starts_with_place(after) or is_apart_from_number(seen, findings.clues, before)
+  Sighting { ..seen, group: phrase.group, may_hide_animals }
 }
 
 // As the end of "2 mice trap 4", "mouse trap B4" or "rat trap #7" does, which may say where the
@@ -63,6 +81,4 @@ fn is_apart_from_number(seen: Sighting, all_clues: [Clue], before: [Token]) -> B
     and token.word.start >= end
 }
 
-spec fn without_group(seen: Sighting) -> Sighting {
-  Sighting { ..seen, group: none, may_hide_animals: false }
-}
+spec fn names_in(note: [Token]) -> Int { note.count(token => token.role is :species(_)) }

@@ -105,10 +105,27 @@ pub fn Groups.find(self, note: [Token], at: Size) -> Match? {
 }
 
 fn Groups.longest_match(self, note: [Token], at: Size, side: Side) -> Match? {
+  require at < note.size
+
+  claim if result is some(found) { found.side == side and is_match(self, found, note, at) }
+  claim is_longest(self, result, note, at, side, @most_words)
+
   var phrase = Phrase { side, words: [] }, longest: Match? = none
-  for size in 1..=@most_words {
+  for size in 1..@most_words + 1 {
+    // `phrase` is the words so far, and no other of its size fits.
+    invariant phrase.side == side and phrase.words.size == size - 1 and fits(phrase, note, at)
+    invariant if longest is some(found) { found.side == side and is_match(self, found, note, at) }
+    invariant is_longest(self, longest, note, at, side, size - 1)
+
     token = token_beside(note, at, side, size) else break
     phrase.words.push(token.word.text)
+    prove fits(phrase, note, at)
+    prove every other, _ in @group_of {
+      if other.side == side and other.words.size == size and fits(other, note, at) {
+        other == phrase
+      }
+    }
+
     if @group_of.get(phrase) is some(group) { longest = Match { group, side, size } }
   }
 
@@ -153,6 +170,23 @@ spec fn is_match(groups: Groups, found: Match, note: [Token], at: Int) -> Bool {
       and group == found.group
       and phrase.side == found.side
       and phrase.words.size == found.size
+  }
+}
+
+// Whether `longest` is as long as any phrase on that side that fits, of those with at most `limit`
+// words.
+spec fn is_longest(
+  groups: Groups,
+  longest: Match?,
+  note: [Token],
+  at: Int,
+  side: Side,
+  limit: Int,
+) -> Bool {
+  every phrase, _ in groups.group_of {
+    if phrase.side == side and phrase.words.size <= limit and fits(phrase, note, at) {
+      longest is some(found) and found.size >= phrase.words.size
+    }
   }
 }
 

@@ -76,3 +76,78 @@ pub proof fn order_changes_no_total(visits: [Visit], reordered: [Visit], cell: C
 
   claim of(visits).total(cell) == of(reordered).total(cell)
 }
+
+// For each site, month and species, the main table and the groups' add up to the count without
+// groups.
+pub proof fn tables_add_up(grouped: [Visit], plain: [Visit], group_count: Size, cell: Cell) {
+  require cell.group is none, is_grouping_of(grouped, plain, group_count)
+
+  claim of(grouped).total(cell) + in_groups(of(grouped), group_count, cell) == of(plain).total(cell)
+
+  visits_add_up(grouped, plain, group_count, cell)
+  totals_are_sums(of(grouped), grouped, group_count, cell)
+}
+
+spec fn is_grouping_of(grouped: [Visit], plain: [Visit], group_count: Int) -> Bool {
+  grouped.size == plain.size and every at, visit in grouped {
+    visit.site == plain[at].site
+      and visit.month == plain[at].month
+      and visit.sightings.map(seen => counting.without_group(seen)) == plain[at].sightings
+      and every seen in visit.sightings {
+        if seen.group is some(group) { group < group_count }
+      }
+  }
+}
+
+// The sum of the cell in the first `group_count` groups' tables.
+spec fn in_groups(tally: Tally, group_count: Size, cell: Cell) -> Int {
+  if group_count == 0 { return 0 }
+  in_groups(tally, group_count - 1, cell) + tally.total(Cell { ..cell, group: group_count - 1 })
+}
+
+proof fn totals_are_sums(tally: Tally, visits: [Visit], group_count: Size, cell: Cell) {
+  require every other: Cell {
+    tally.total(other) == visits.sum(visit => share(visit, other))
+  }
+
+  claim in_groups(tally, group_count, cell)
+    == visits.sum(visit => grouped_share(visit, group_count, cell))
+
+  if group_count > 0 {
+    totals_are_sums(tally, visits, group_count - 1, cell)
+    one_more_group(visits, group_count - 1, cell)
+  }
+}
+
+proof fn one_more_group(visits: [Visit], group: Size, cell: Cell) {
+  claim visits.sum(visit => grouped_share(visit, group + 1, cell))
+    == visits.sum(visit => grouped_share(visit, group, cell))
+      + visits.sum(visit => share(visit, Cell { ..cell, group }))
+
+  if visits.last() is some(visit) {
+    one_more_group(visits[..visits.size - 1], group, cell)
+    prove grouped_share(visit, group + 1, cell)
+      == grouped_share(visit, group, cell) + share(visit, Cell { ..cell, group })
+  }
+}
+
+proof fn visits_add_up(grouped: [Visit], plain: [Visit], group_count: Size, cell: Cell) {
+  require cell.group is none, is_grouping_of(grouped, plain, group_count)
+
+  claim grouped.sum(visit => share(visit, cell))
+      + grouped.sum(visit => grouped_share(visit, group_count, cell))
+    == plain.sum(visit => share(visit, cell))
+}
+
+spec fn grouped_share(visit: Visit, group_count: Int, cell: Cell) -> Int {
+  visit.sightings.sum(seen => grouped_count(visit, seen, group_count, cell))
+}
+
+// What a mention adds to the cell in the first `group_count` groups' tables.
+spec fn grouped_count(visit: Visit, seen: Sighting, group_count: Int, cell: Cell) -> Int {
+  if seen.group is some(group) and group < group_count {
+    count_in(visit, seen, Cell { ..cell, group })
+  } else {
+    0
+  }
+}
