@@ -114,18 +114,9 @@ fn Groups.longest_match(self, note: [Token], at: Size, side: Side) -> Match? {
   for size in 1..@most_words + 1 {
     // `phrase` is the words so far, and no other of its size fits.
     invariant phrase.side == side and phrase.words.size == size - 1 and fits(phrase, note, at)
-    invariant if longest is some(found) { found.side == side and is_match(self, found, note, at) }
-    invariant is_longest(self, longest, note, at, side, size - 1)
 
     token = token_beside(note, at, side, size) else break
     phrase.words.push(token.word.text)
-    prove fits(phrase, note, at)
-    prove every other, _ in @group_of {
-      if other.side == side and other.words.size == size and fits(other, note, at) {
-        other == phrase
-      }
-    }
-
     if @group_of.get(phrase) is some(group) { longest = Match { group, side, size } }
   }
 

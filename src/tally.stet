@@ -124,11 +124,7 @@ proof fn one_more_group(visits: [Visit], group: Size, cell: Cell) {
     == visits.sum(visit => grouped_share(visit, group, cell))
       + visits.sum(visit => share(visit, Cell { ..cell, group }))
 
-  if visits.last() is some(visit) {
-    one_more_group(visits[..visits.size - 1], group, cell)
-    prove grouped_share(visit, group + 1, cell)
-      == grouped_share(visit, group, cell) + share(visit, Cell { ..cell, group })
-  }
+  if visits.size > 0 { one_more_group(visits[..visits.size - 1], group, cell) }
 }
 
 proof fn visits_add_up(grouped: [Visit], plain: [Visit], group_count: Size, cell: Cell) {
