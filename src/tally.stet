@@ -45,7 +45,7 @@ fn Tally.add_to_months(edit self, site: Text?, month: YearMonth, sighting: Sight
   @add(Cell { group, site, month: none, species: none }, sighting.count)
 }
 
-fn Tally.add(edit self, cell: Cell, count: Int) { @totals[cell] = @total(cell) + count }
+fn Tally.add(edit self, cell: Cell, count: Int) { @totals.get_or_insert(cell, 0) += count }
 
 spec fn share(visit: Visit, cell: Cell) -> Int {
   visit.sightings.sum(seen => count_in(visit, seen, cell))
