@@ -131,8 +131,8 @@ The notes in sample/service_notes.csv come to 34 without it. With it:
     line 5  Old Mill  2026-06-22  "Caught 2 in mouse trap"
 
 Names and quantities are found just as without groups, and a mention takes its count with it, so the
-tables add up to the one that's printed without the option. The lists give a grouped mention with its
-title, as in "20 mouse (Signs)".
+tables add up to the one that's printed without the option. The lists give a grouped mention with
+its title, as in "20 mouse (Signs)".
 
 A phrase matches if its words stand straight beside the name, all in its clause, and none is part of
 another name. Case and spacing don't matter, and a hyphen is like a space. If several match, one
@@ -140,8 +140,9 @@ that follows the name beats one before it, and then the one with the most words 
 none matches stays in the main table.
 
 A group can take real animals out of the main table. So a note is listed to check if digits, a code
-or "#" come straight after a grouped name and its phrase, as in "2 mice trap 4". It's listed too if a
-word that isn't in the phrase stands between the name and its number, as in "Caught 2 in mouse trap".
+or "#" come straight after a grouped name and its phrase, as in "2 mice trap 4". It's listed too if
+a word that isn't in the phrase stands between the name and its number, as in "Caught 2 in mouse
+trap".
 
 These are the limits that you're likeliest to meet, with the two lines above as the file:
 
@@ -177,8 +178,8 @@ Proved:
   So a site's total in each table is the sum of its notes' counts in that table, and reordering the
   notes changes no total.
 - Groups never add or lose a mention, or change its species or its count, and each mention is in
-  exactly one table. For each site, month and species, the tables' totals add up to the one without
-  groups.
+  exactly one table. Given each note's site, month and counts, the tables' totals add up to the one
+  without groups, for each site, month and species.
 - Given the phrases that were read from the groups file, a mention is moved exactly when one stands
   straight beside its name, in its clause and outside any name that's counted. It goes to the group
   of the best: one after the name, and then the longest.
