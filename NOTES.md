@@ -1,9 +1,9 @@
 # Notes
 
 ## Open questions
-- Should "2 mice trap no. 4" and "2 mice trap four" be listed as notes where a group may hide
-  animals? The rule names only digits, a code or "#" straight after the phrase. So with `* trap` in
-  a group, both leave the main table and aren't on any list.
+- Should a label that's also a quantity word be refused, or keep that meaning too? A label is read as
+  "trap" wherever it stands. So with `--labels lot`, "a lot of mice" is one mouse and isn't listed,
+  and with `--labels no`, "no mice" is one mouse.
 
 ## Rules that must always hold
 1. A mention of a longer name, such as german cockroach, is never also counted as a shorter name
@@ -29,6 +29,7 @@
     the count that's printed without `--groups`.
 13. A group never changes which names and quantities are found, or which species a quantity applies
     to. Without `--groups` there's one table, and no list mentions a group.
+14. Without `--labels`, no word is read as a label. The order of the labels changes no answer.
 
 ## Other rules
 Names
@@ -113,6 +114,21 @@ Quantities
   more than two words came between it and its species. "ST4" and "5kg" are two words each. It's
   also listed if it's straight before a code whose letters are a unit, as in "3 ST4 mice".
 
+Labels
+- A label is one word of letters, and matches whole words in any case. Spaces around it, invisible
+  characters, a spare comma and a repeat are ignored. A hyphen or an apostrophe in one is refused.
+  The message quotes every label that's refused, in sorted order.
+- A note is counted and listed as it would be with "trap" in each label's place, even if the label
+  is a word that the tool knows, such as "lot", "dead" or "the". But the lists quote the note's own
+  words, and a group's phrases match those.
+- Names are found from the note's own words, and a label inside one is part of it (rules 1 and 3).
+  So with `--labels drain`, "drain fly" is still a drain fly.
+- A label that's also a unit still keeps a number straight before it from being counted (rule 8).
+  With `--labels yard`, "5 yard rat run" is one rat, and "5 yard 3 rats" is read as "yard 3 rats".
+  After a place's number or one that can't be read, as in "room 4 yard 3" or "4/12 yard 3", it's
+  just a label.
+- The unit of "20 m2" isn't the label "m". A unit's power is dropped first, so "m²" is.
+
 Rows and the table
 - The file is refused if a column that's needed is there twice. Other columns may share a name.
 - A row with a blank site, a bad date or the wrong number of cells stops the run. An empty line or a
@@ -147,7 +163,7 @@ Which group
 Notes where a group may hide animals
 - A note is listed, once, if digits, a code or "#" come straight after a grouped name and its
   phrase, in the same clause. A code is any letters with digits joined on, as in "B4", "ST-4" and
-  "x3".
+  "x3". So "2 mice trap no. 4" and "2 mice trap four" aren't listed.
 - It's also listed if a grouped mention's quantity is a number that was read, and a word that isn't
   in the phrase stands between that number and the name. "A", "an" and "no" aren't numbers, but
   "zero", "single" and "a dozen" are.
