@@ -1,0 +1,39 @@
+// A site's own words for its numbered places, such as "apt" and "bay".
+import unicode
+import ./words
+
+// `labels` are in lower case, as `words.split` gives them.
+pub type SiteLabels { labels: Set<Text> = Set() }
+
+pub type ValueError = no_labels | bad_labels(List<Text>)
+
+pub fn ValueError.message(self) -> Text {
+  problem = match self {
+    :no_labels => "there's no label"
+    :bad_labels(spellings) => "can't use {spellings.map(bad => "\"{bad}\"").join(" or ")}"
+  }
+
+  "{problem}. A label is one word of letters, and commas go between them"
+}
+
+pub fn SiteLabels.new() -> SiteLabels { SiteLabels {} }
+
+// `value` has labels with commas between them.
+pub fn parse(value: Str) -> SiteLabels {
+  var labels = Set<Text>(), refused = Set<Text>()
+  for spelling in value.split(',') {
+    normal = words.normalize(spelling)
+    label = unicode.trim(normal)
+    match words.split(label) {
+      _ if label.is_empty() => {}
+      [word] if word.is_in_letters() and word.end - word.start == label.size =>
+        labels.add(word.text)
+      else => refused.add(unicode.trim(spelling))
+    }
+  }
+
+  // Sorted, so that not even the message depends on the labels' order.
+  if not refused.is_empty() { fail ValueError.bad_labels(refused.keys().sorted()) }
+  if labels.is_empty() { fail ValueError.no_labels }
+  SiteLabels { labels }
+}
