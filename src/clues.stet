@@ -2,6 +2,7 @@
 import unicode
 import ./counting { Clue, Count, Quantity }
 import ./numbers
+import ./site_labels { SiteLabels }
 import ./species { SpeciesList }
 import ./tokens { Token }
 import ./words
@@ -13,9 +14,9 @@ pub type Findings { pub readonly tokens: List<Token>, pub readonly clues: List<C
   claim @clues.count(clue => clue is :species(_))
     == @tokens.count(token => token.role is :species(_))
 
-pub fn find(note: Str, list: SpeciesList) -> Findings {
+pub fn find(note: Str, list: SpeciesList, labels: SiteLabels) -> Findings {
   text = tokens.without_powers(words.normalize(note))
-  all_tokens = tokens.of(text, list)
+  all_tokens = tokens.of(text, list, labels)
   found = among(all_tokens, text)
   proof one_clue_for_each_name(all_tokens)
   Findings { tokens: all_tokens, clues: found }

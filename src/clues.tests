@@ -1,4 +1,5 @@
 import ./counting
+import ./site_labels
 import ./species
 
 const pests = """
@@ -10,17 +11,17 @@ const pests = """
   """
 
 // Leaves out where each number is, so that the clues of different notes can be compared.
-fn clues_in(note: Str, list: SpeciesList) -> List<Clue> {
-  find(note, list).clues.map(clue => match clue {
+fn clues_in(note: Str, list: SpeciesList, labels: SiteLabels = SiteLabels()) -> List<Clue> {
+  find(note, list, labels).clues.map(clue => match clue {
     :quantity(quantity) => :quantity(Quantity { ..quantity, number_end: none })
     else => clue
   })
 }
 
 // Gives each count, and then each quantity that couldn't be read, as in "2 mouse, ?several".
-fn counted(note: Str) -> Text {
+fn counted(note: Str, labels: SiteLabels = SiteLabels()) -> Text {
   list = species.parse(pests)
-  clues = clues_in(note, list)
+  clues = clues_in(note, list, labels)
   counts = counting.sightings(clues).map(seen => "{seen.count} {list.names[seen.species]}")
   unread = clues.filter_map(clue => {
     if clue is :quantity(quantity) and quantity.count is none { "?{quantity.text}" } else { none }
@@ -458,7 +459,11 @@ const areas: List<Text> = ["mm2", "cm2", "cm3", "m2", "m3", "ft2", "ft3", "yd2",
 
 // Everything that the counts and the lists are made from, with `word` quoted as `other`.
 fn clues_quoting(note: Str, word: Str, other: Str) -> List<Clue> {
-  clues_in(note, species.parse(pests)).map(clue => match clue {
+  quoting(clues_in(note, species.parse(pests)), word, other)
+}
+
+fn quoting(clues: [Clue], word: Str, other: Str) -> List<Clue> {
+  clues.map(clue => match clue {
     :quantity(quantity) =>
       :quantity(Quantity { ..quantity, text: quantity.text.replace(word, other) })
     else => clue
@@ -726,4 +731,62 @@ test "a trap's number is a name, whatever the place or the species before it is 
 test "a code that could be the end of a quantity is listed, and its digits aren't counted" {
   code = each("OR12", "TO12", "AND12", "TEN12", "FEW12")
   expect counted("3 {code} mice") == "1 mouse, ?3 {code}"
+}
+
+test "a site's label names a place, and is quoted as it was written" {
+  labels = site_labels.parse("board,apt,bay,étage")
+  expect counted("Apt 12, mice in kitchen", labels) == "1 mouse"
+  expect counted("Glue board 7 had mice", labels) == "1 mouse, ?board 7"
+  expect counted("ÉTAGE two rats", labels) == "1 rat, ?ÉTAGE two"
+  expect counted("In the bay 3 mice", labels) == "3 mouse"
+  expect counted("bay a trap 3 mice", labels) == "1 mouse, ?trap 3"
+  expect counted("Apt. 12 mice", labels) == "12 mouse"
+}
+
+test "a label only matches a whole word" {
+  expect counted("{each("cupboard", "boards", "boardroom")} 2 mice", site_labels.parse("board"))
+    == "2 mouse"
+}
+
+test "a label that's in a name is part of it" {
+  labels = site_labels.parse("german,spotted,mice,b")
+  expect counted("3 german cockroaches, 2 B. germanica, two-spotted mite", labels)
+    == "3 german cockroach, 2 german cockroach, 1 two-spotted mite"
+  expect counted("mice 4 rats, german 4 rats", labels) == "1 mouse, 4 rat, 1 rat, ?german 4"
+}
+
+// The label is written in capitals, which `mix` has none of, and everywhere that the note has it.
+fn expect_read_as_trap(note: Str, label: Str) {
+  var own = "", with_trap = "", at = 0
+  for word in words.split(note).filter(word => word.text == label) {
+    own.add(note[at..word.start] + label.upper_ascii())
+    with_trap.add(note[at..word.start] + "TRAP")
+    at = word.end
+  }
+
+  list = species.parse(pests)
+  found = clues_in(own + note[at..], list, site_labels.parse(label))
+  expect (note, quoting(found, label.upper_ascii(), "TRAP"))
+    == (note, clues_in(with_trap + note[at..], list))
+}
+
+// All but the first have a rule of their own when they aren't labels.
+const label_words: List<Text> = """
+  bay station twenty hundred few half a and or to of no number lot x the one dead first quarters
+  """.words()
+  .map(word => "{word}")
+
+test "any label is read as trap would be, in any note" (before: Picks, after: Picks) {
+  for label in label_words {
+    expect_read_as_trap("{mix(before)}{label} {mix(after)} mice", label)
+  }
+}
+
+test "any label is read as trap would be, whatever stands beside it" {
+  label = each(label_words)
+  for before in ["", "3 ", "3", "3 in ", "no ", "a ", "the ", "twenty ", "room ", "a couple "] {
+    for after in ["", " 4", "4", "-4", ". 4", " four", " 4 to 7", " of", " a trap 4", " 4,"] {
+      expect_read_as_trap("{before}{label}{after} mice", label)
+    }
+  }
 }

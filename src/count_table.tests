@@ -3,6 +3,7 @@ import random
 import ./groups { Groups }
 import ./model { Count, Draft, Group, Phrases }
 import ./notes
+import ./site_labels { SiteLabels }
 import ./species
 
 const names: List<Text> = model.pests.lines().map(line => "{line.cut(',').0}")
@@ -33,7 +34,7 @@ fn printed_table(samples: [Sample], file: [Text] = []) -> Text {
   list = species.parse(model.pests)
   all_groups = if file.is_empty() { Groups() } else { groups.parse(file.join("\n")) }
   labels = Labels { species: list.names, groups: all_groups.titles }
-  format(season.count(notes.parse(export), list, all_groups), labels)
+  format(season.count(notes.parse(export), list, SiteLabels(), all_groups), labels)
 }
 
 data ReadSample { site: Site, month: Month, counts: List<Count> }

@@ -1,11 +1,12 @@
 import ./groups
+import ./site_labels { SiteLabels }
 import ./species
 
 const pests = "mouse, mice\nrat, rats\nblack rat\n4 spot beetle"
 const file = "Signs: * droppings, signs of *, pair of *\nKit: * trap, * bait station"
 
 fn may_hide(note: Str) -> Bool {
-  findings = clues.find(note, species.parse(pests))
+  findings = clues.find(note, species.parse(pests), SiteLabels())
   sightings(findings, groups.parse(file)).any(seen => seen.may_hide_animals)
 }
 

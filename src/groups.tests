@@ -1,3 +1,4 @@
+import ./site_labels { SiteLabels }
 import ./species
 import ./tokens
 
@@ -85,9 +86,9 @@ const signs_and_kit = """
   """
 
 // The title of each mention's group, or a dash if it has none.
-fn titles_in(note: Str, file: Str = signs_and_kit) -> Text {
+fn titles_in(note: Str, file: Str = signs_and_kit, labels: SiteLabels = SiteLabels()) -> Text {
   groups = parse(file)
-  all_tokens = tokens.of(words.normalize(note), species.parse(pests))
+  all_tokens = tokens.of(words.normalize(note), species.parse(pests), labels)
   var titles = List<Text>()
   for at, token in all_tokens {
     if token.role is not :species(_) { continue }
@@ -102,6 +103,12 @@ test "a phrase matches whole words, whatever the case or spacing" {
   expect titles_in("Black{between}Rat{between}BAIT{between}taken") == "Signs"
   expect titles_in("SIGNS{between}of{between}mice") == "Signs"
   expect titles_in("mouse{between}trapped, therefor{between}mice") == "- -"
+}
+
+test "a phrase matches a label's own word" {
+  labels = site_labels.parse("board,bait,signs")
+  expect titles_in("mouse board, mouse trap, rat bait taken, signs of mice", labels: labels)
+    == "- Kit Signs Signs"
 }
 
 test "a phrase stands straight beside the name, on its own side" {

@@ -7,6 +7,7 @@ import ./groups { Groups }
 import ./notes
 import ./review
 import ./season { Labels }
+import ./site_labels { SiteLabels }
 import ./species
 
 // Counts the species in trap inspection notes, by site and by month.
@@ -56,7 +57,7 @@ fn run(options: Options) {
   export = read_text(options.notes.path(), notes_name)
   all_notes = notes.parse(export) catch e { fail invalid(notes_name, e.message()) }
 
-  counted = season.count(all_notes, list, all_groups)
+  counted = season.count(all_notes, list, SiteLabels(), all_groups)
   labels = Labels { species: list.names, groups: all_groups.titles }
   var output = count_table.format(counted, labels) + review.format(counted, labels)
   if options.each_note { output += review.format_each_note(counted, labels) }

@@ -1,13 +1,13 @@
 import ./groups { Groups }
 import ./notes
+import ./site_labels { SiteLabels }
 import ./species
 
 fn review(rows: [Str]) -> Text {
   list = species.parse("mouse, mice\nrat, rats")
-  format(season.count(notes.parse("site,date,note\n{rows.join("\n")}"), list, Groups()), Labels {
-    species: list.names,
-    groups: [],
-  })
+  all_notes = notes.parse("site,date,note\n{rows.join("\n")}")
+  counted = season.count(all_notes, list, SiteLabels(), Groups())
+  format(counted, Labels { species: list.names, groups: [] })
 }
 
 test "clear notes need no review" {

@@ -4,6 +4,7 @@ import ./counting { Clue, Sighting }
 import ./grouping
 import ./groups { Groups }
 import ./notes { Note }
+import ./site_labels { SiteLabels }
 import ./species { SpeciesList }
 
 pub type CountedNote {
@@ -17,18 +18,24 @@ pub type CountedNote {
 // What the species and the groups are called, each by its position.
 pub data Labels { species: [Text], groups: [Text] }
 
-pub fn count(take all_notes: List<Note>, list: SpeciesList, groups: Groups) -> List<CountedNote> {
+pub fn count(
+  take all_notes: List<Note>,
+  list: SpeciesList,
+  labels: SiteLabels,
+  groups: Groups,
+) -> List<CountedNote> {
   // No note is lost, repeated or moved, and each is counted from its own text alone.
   claim result.size == (old all_notes).size
   claim every at, counted in result {
     counted.note == (old all_notes)[at]
-      and counted.clues == clues.find(counted.note.text, list).clues
-      and counted.sightings == grouping.sightings(clues.find(counted.note.text, list), groups)
+      and counted.clues == clues.find(counted.note.text, list, labels).clues
+      and counted.sightings
+        == grouping.sightings(clues.find(counted.note.text, list, labels), groups)
   }
 
   var counted = List<CountedNote>()
   for note in take all_notes {
-    findings = clues.find(note.text, list)
+    findings = clues.find(note.text, list, labels)
     sightings = grouping.sightings(findings, groups)
     counted.push(CountedNote { note, clues: findings.clues, sightings })
   }

@@ -52,7 +52,7 @@ fn expect_modeled_lists(texts: [Text], list: SpeciesList, phrases: Phrases = Map
     groups.parse(model.lines_of(phrases).join("\n"))
   }
 
-  counted = count(all_notes, list, all_groups)
+  counted = count(all_notes, list, SiteLabels(), all_groups)
   labels = Labels { species: list.names, groups: all_groups.titles }
   printed = review.format(counted, labels) + review.format_each_note(counted, labels)
   lines = printed.lines().filter(line => not line.is_empty())

@@ -1,6 +1,6 @@
 // A site's own words for its numbered places, such as "apt" and "bay".
 import unicode
-import ./words
+import ./words { Word }
 
 // `labels` are in lower case, as `words.split` gives them.
 pub type SiteLabels { labels: Set<Text> = Set() }
@@ -36,4 +36,15 @@ pub fn parse(value: Str) -> SiteLabels {
   if not refused.is_empty() { fail ValueError.bad_labels(refused.keys().sorted()) }
   if labels.is_empty() { fail ValueError.no_labels }
   SiteLabels { labels }
+}
+
+// Puts "trap" in the place of each label, so that every rule for reading a note takes it for that.
+pub fn SiteLabels.read_as_traps(self, edit note: [Word]) {
+  for at in 0..note.size {
+    if not @labels.has(note[at].text) { continue }
+    note[at].label = replace(edit note[at].text, "trap")
+
+    // The period of "no. 4" ends nothing, but that of "trap. 4" does.
+    if note.get(at + 1)?.gap == :abbreviation { note[at + 1].gap = :full_stop }
+  }
 }

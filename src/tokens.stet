@@ -1,6 +1,7 @@
 // Says what part each word of a note plays.
 import unicode
 import ./numbers { Term }
+import ./site_labels { SiteLabels }
 import ./species { SpeciesList }
 import ./words { Gap, Word }
 
@@ -16,11 +17,15 @@ pub type Role =
 // gap, and for a name, just the first one's text.
 pub data Token { role: Role, word: Word }
 
-// Names are found first, so the "two" of "two-spotted mite" is never a quantity.
-pub fn of(note: Str, list: SpeciesList) -> List<Token> {
-  all_words = words.split(note)
+// Names are found first, so the "two" of "two-spotted mite" is never a quantity, and the "drain" of
+// "drain fly" never a label.
+pub fn of(note: Str, list: SpeciesList, labels: SiteLabels) -> List<Token> {
+  var all_words = words.split(note)
+  names = list.find(all_words)
+  labels.read_as_traps(edit all_words)
+
   var tokens = List<Token>(), at = 0
-  for found in list.find(all_words) {
+  for found in names {
     add_words(edit tokens, all_words[at..found.first], note)
     name = Word { ..all_words[found.first], end: all_words[found.end - 1].end }
     tokens.push(Token { role: :species(found.species), word: name })

@@ -12,8 +12,9 @@ pub type Gap =
   | blank_line    // with or without punctuation
 
 // A run of letters, a number in digits, or one of the signs # % °. `text` is in lower case, and
-// `start` and `end` are byte offsets in the text that was split.
-pub data Word { text: Text, gap: Gap, start: Int, end: Int }
+// `start` and `end` are byte offsets in the text that was split. If the word is one of a site's
+// labels, `text` is what it's read as, and `label` is what it says.
+pub data Word { text: Text, gap: Gap, start: Int, end: Int, label: Text? = none }
 
 type Kind = letter | digit | sign
 
@@ -76,6 +77,10 @@ pub fn split(text: Str) -> List<Word> {
   }
 
   words
+}
+
+pub fn Word.own_text(self) -> Str {
+  if @label is some(label) { label } else { @text }
 }
 
 pub fn Word.is_in_letters(self) -> Bool { @text.chars.first() is some(c) and kind_of(c) == :letter }
