@@ -115,7 +115,7 @@ fn Finder.read(edit self, rest: [Token]) -> Int {
     // gets them listed.
     :plain if rest[0].word.text == "or" and @sentence_has_denial and @hint is none =>
       @hint = @quantity(rest[..1], none)
-    :term(:and_word) | :label | :measure | :plain => {}
+    :term(:and_word) | :label | :measure | :measure_or_label | :plain => {}
     :term(_) => return @read_phrase(rest)
   }
 
@@ -195,7 +195,11 @@ fn Finder.read_phrase(edit self, rest: [Token]) -> Int {
     size == 1 or (value_of(rest[..size]) is not none and not has_hyphenated_end(rest, size))
   is_longer = is_fraction_of_number(rest, size) or is_of_after_couple(rest, size)
   unit_at = if is_longer { size + 1 } else { size }
-  if is_one_number and end_of_unit(rest, unit_at) is some(end) { return end }
+  if is_one_number and end_of_unit(rest, unit_at) is some(end) {
+    // A label may still take the number after it, as in "5 yard 3 mice".
+    return if rest[end - 1].role is :measure_or_label { end - 1 } else { end }
+  }
+
   @read_quantity(rest, size)
 }
 
@@ -215,7 +219,7 @@ fn Finder.read_quantity(edit self, rest: [Token], size_before_suffix: Int) -> In
   count = if end_of_unit(rest, size) is none { value_of(rest[..size]) } else { none }
 
   // "5 ST-3 mice" is five mice, but it can't be told from "5 lb-3 mice".
-  is_far = in_clause(rest, size)?.role == :measure or not is_species_near(rest[size..])
+  is_far = in_clause(rest, size)?.is_unit() == true or not is_species_near(rest[size..])
 
   // The only suffix that can be left is the "x" of "3x", which belongs to the number.
   number_end = rest[if is_suffix(rest, size) { size } else { size - 1 }].word.end
@@ -278,11 +282,14 @@ fn end_of_unit(rest: [Token], from: Int) -> Int? {
   claim if result is none and is_unit_at(rest, from) { has_joined_digits(rest, from) }
 
   var at = from
-  while in_clause(rest, at)?.role == :measure {
+  while in_clause(rest, at)?.is_unit() == true {
     // What has been passed so far is the start of a range.
     invariant at == from or is_measure(rest, from, at)
 
-    if not starts_with_name(rest[at..]) { return at + 1 }
+    is_code = starts_with_name(rest[at..])
+      and rest[at + 1].is_in_digits()
+      and rest[at + 1].word.gap is :attached
+    if not is_code { return at + 1 }
     has_hyphen = rest[at].word.end < rest[at + 1].word.start
     if not has_hyphen { break }
     at += 2
@@ -295,7 +302,7 @@ fn end_of_unit(rest: [Token], from: Int) -> Int? {
 fn starts_with_name(rest: [Token]) -> Bool {
   [first, next, ..] = rest else return false
   match first.role {
-    :label => not next.word.gap.ends_clause()
+    :label | :measure_or_label => not next.word.gap.ends_clause()
       and (next.is_in_digits() or next.role is :term(:small(_) | :tens(_)))
     :denial if first.word.text == "no" => next.is_in_digits() and not next.word.gap.ends_clause()
     :plain | :measure | :denial | :term(:article | :and_word) =>
@@ -397,7 +404,8 @@ spec fn is_one_step(rest: [Token], size: Int) -> Bool {
 }
 
 spec fn is_unit_in_clause(token: Token) -> Bool {
-  token.role is :measure and token.word.gap is :attached | :space | :abbreviation
+  token.role is :measure | :measure_or_label
+    and token.word.gap is :attached | :space | :abbreviation
 }
 
 // Whether these tokens are a unit, or the rest of a range, as "kg-10 kg" is.
@@ -406,7 +414,8 @@ spec fn is_measure(rest: [Token], from: Int, end: Int) -> Bool {
     and is_unit_in_clause(rest[from])
     and every token in rest[from..end] {
       not follows_sentence(token)
-        and (token.role is :measure or (token.role is :term(_) and token.word.gap is :attached))
+        and (token.role is :measure | :measure_or_label
+          or (token.role is :term(_) and token.word.gap is :attached))
     }
 }
 
@@ -439,7 +448,8 @@ spec fn is_vague_quantity(all_tokens: [Token], at: Int) -> Bool {
   token = all_tokens.get(at) else return false
   token.role is :term(:vague)
     and token.word.gap is not :attached
-    and not (token.is_in_digits() and all_tokens.get(at - 1)?.role is some(:label | :denial))
+    and not (token.is_in_digits()
+      and all_tokens.get(at - 1)?.role is some(:label | :measure_or_label | :denial))
     and not (all_tokens.get(at + 1) is some(next) and is_unit_in_clause(next))
     and not words_after_denial.has(token.word.text)
 }

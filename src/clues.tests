@@ -790,3 +790,41 @@ test "any label is read as trap would be, whatever stands beside it" {
     }
   }
 }
+
+test "a number before a unit isn't counted, even if that unit is a label" {
+  list = species.parse(pests)
+  labels = site_labels.parse(unit_words.join(","))
+  number = each("5", "5 ", "5-", "one ", "twenty-five ", "two dozen ", "couple of ", "5 m-10 ")
+  for unit in unit_words + areas + powers_of("yard") {
+    expect clues_in("Used {number}{unit} rat bait", list, labels) == clues_in("Used rat bait", list)
+  }
+
+  expect counted("two-hundred-50 g rat bait", labels) == "1 rat, ?two-hundred-50"
+}
+
+test "a number before a code that begins with a unit is marked, even if that unit is a label" {
+  list = species.parse(pests)
+  ending = each("4", "-4")
+  for unit in unit_words {
+    expect clues_in("3 {unit}{ending} mice", list, site_labels.parse(unit))[0]
+      == :quantity(Quantity { text: "3", count: 3, is_far: true })
+  }
+}
+
+test "a label that's a unit still takes the number after it" {
+  labels = site_labels.parse("yard")
+  expect counted("{each("", "building 2 ", "5 yard-10 ")}yard 3 mice", labels) == "1 mouse, ?yard 3"
+  expect counted("2 yard{each(" ", "-")}three, rats", labels) == "1 rat"
+}
+
+test "a label that's a unit is read as trap would be, except after a number that has a value" {
+  before = each("", "3, ", "3 in ", "the ", "no ", "room 4 ", "B12 ", "4/12 ", "2 1/2 ", "half ")
+  for after in ["", " 4", "4", "-4", " four", " 4 to 7", " 4,"] {
+    expect_read_as_trap("{before}yard{after} mice", "yard")
+  }
+}
+
+test "the number between two such labels is the first one's name, unless it's a quantity" {
+  expect_read_as_trap("yard 2 yard 3 mice", "yard")
+  expect counted("the yard 2 yard 3 mice", site_labels.parse("yard")) == "1 mouse, ?yard 3"
+}

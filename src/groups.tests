@@ -109,6 +109,7 @@ test "a phrase matches a label's own word" {
   labels = site_labels.parse("board,bait,signs")
   expect titles_in("mouse board, mouse trap, rat bait taken, signs of mice", labels: labels)
     == "- Kit Signs Signs"
+  expect titles_in("5 m rats, 5 m2 rats", "Kit: m *", site_labels.parse("m")) == "Kit -"
 }
 
 test "a phrase stands straight beside the name, on its own side" {

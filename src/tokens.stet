@@ -8,9 +8,10 @@ import ./words { Gap, Word }
 pub type Role =
   | species(Int)
   | term(Term)
-  | label    // A number after it is a name, as in "trap 4".
-  | measure  // A number before it isn't a count, as in "5 mm" and "2nd".
-  | denial   // As in "no mice".
+  | label             // A number after it is a name, as in "trap 4".
+  | measure           // A number before it isn't a count, as in "5 mm" and "2nd".
+  | measure_or_label  // A label that's a unit too, as "yard" may be. It's both.
+  | denial            // As in "no mice".
   | plain
 
 // A word, or all the words of a species' name or of a unit such as "m2". `word` has the first one's
@@ -40,9 +41,10 @@ pub fn of(note: Str, list: SpeciesList, labels: SiteLabels) -> List<Token> {
 fn add_words(edit tokens: List<Token>, run: [Word], note: Str) {
   for at, word in run {
     if is_power_of_unit(tokens, run[at..]) {
-      edit unit = tokens[tokens.size - 1].word
-      unit.text.add(word.text.first_bytes(1))
-      unit.end = word.start + 1
+      edit unit = tokens[tokens.size - 1]
+      text = unit.word.own_text() + word.text.first_bytes(1)
+      area = Word { text, gap: unit.word.gap, start: unit.word.start, end: word.start + 1 }
+      unit = Token { role: :measure, word: area }
 
       // The range "5 m2-10 m2" was split with "2-10" as one word.
       rest = word.after_first_digit() else continue
@@ -51,20 +53,33 @@ fn add_words(edit tokens: List<Token>, run: [Word], note: Str) {
       has_previous = at > 0 and word.gap is :space
       previous: Str = if has_previous { tokens[tokens.size - 1].word.text } else { "" }
       gap: Gap = if is_one_ordinal(previous, word.text) { :attached } else { word.gap }
-      tokens.push(Token { role: role_of(run, at, previous, note), word: Word { ..word, gap } })
+      var role = role_of(run, at, previous, note)
+      if is_label_and_unit(tokens, word) {
+        role = if role is :label { :measure_or_label } else { :measure }
+      }
+
+      tokens.push(Token { role, word: Word { ..word, gap } })
     }
   }
+}
+
+// A number before a unit is never counted, so the "yard" of "5 yard" is a unit even if it's a
+// label. That of "4/12 yard 3" needn't be, since what's before it has no value.
+fn is_label_and_unit(before: [Token], word: Word) -> Bool {
+  word.label is some(label)
+    and measures.has(label)
+    and before.last()?.role is not some(:term(:vague | :half))
 }
 
 // Whether `rest` starts with the 2 of "20 m2". That of "20 m25", "20 m2a" or "20 m-2" is in a code.
 fn is_power_of_unit(before: [Token], rest: [Word]) -> Bool {
   [.., unit] = before else return false
   digits = rest[0]
-  if unit.role is not :measure or unit.word.end != digits.start { return false }
+  if unit.role is :species(_) or unit.word.end != digits.start { return false }
   is_digit_alone = digits.text.size == 1
     and not (rest.get(1) is some(next) and next.start == digits.end and next.is_in_letters())
   (is_digit_alone or digits.after_first_digit() is not none)
-    and areas.has(unit.word.text + digits.text.first_bytes(1))
+    and areas.has(unit.word.own_text() + digits.text.first_bytes(1))
     and not unit.word.gap.ends_clause()
     and ends_with_number(before[..before.size - 1])
 }
@@ -192,6 +207,8 @@ pub fn without_powers(note: Str) -> Text {
 pub fn Token.term(self) -> Term? {
   if @role is :term(term) { term } else { none }
 }
+
+pub fn Token.is_unit(self) -> Bool { @role is :measure | :measure_or_label }
 
 pub fn Token.is_in_digits(self) -> Bool { @role is :term(_) and numbers.is_in_digits(@word.text) }
 
