@@ -117,7 +117,8 @@ Quantities
 Labels
 - A label is one word of letters, and matches whole words in any case. Spaces around it, invisible
   characters, a spare comma and a repeat are ignored. A hyphen or an apostrophe in one is refused.
-  The message quotes every label that's refused, in sorted order.
+  The message quotes every label that's refused, in sorted order. If `--labels` is given more than
+  once, its values are joined into one.
 - A note is counted and listed as it would be with "trap" in each label's place, even if the label
   is a word that the tool knows, such as "lot", "dead" or "the". But the lists quote the note's own
   words, and a group's phrases match those.

@@ -1,4 +1,4 @@
-// pest-tally --species FILE [--groups FILE] NOTES
+// pest-tally --species FILE [--groups FILE] [--labels WORDS] NOTES
 import cli
 import io
 import system
@@ -15,18 +15,23 @@ data Options {
   species: cli.File,  // the species list: on each line, a name and its variants, between commas
   // phrases that move mentions to tables of their own: on each line, as in "Signs: * droppings"
   groups: cli.File?,
+  labels: List<Text>,  // more words like "trap" for numbered places, between commas, as in apt,bay
   // a CSV file with the columns site, date and note, or - for standard input
   notes: cli.FileOrDash,
   each_note: Bool,  // also print what each note counted
 }
 
 Options is cli.Cli {
-  species as "-s --species FILE", groups as "--groups FILE", notes as "NOTES"
+  species as "-s --species FILE",
+  groups as "--groups FILE",
+  labels as "--labels WORDS",
+  notes as "NOTES"
 }
 
 type Failure { exit_code: u8, message: Text }
 
 const bad_input: u8 = 1
+const wrong_option: u8 = 2
 const unreadable_input: u8 = 2
 const lost_output: u8 = 3
 
@@ -47,7 +52,16 @@ fn read_groups(file: cli.File) -> Groups {
   groups.parse(text) catch e { fail invalid(file.text(), e.message()) }
 }
 
+// `values` has one for each use of the option.
+fn read_labels(values: [Text]) -> SiteLabels {
+  if values.is_empty() { return SiteLabels() }
+  site_labels.parse(values.join(",")) catch e {
+    fail Failure { exit_code: wrong_option, message: "--labels: {e.message()}" }
+  }
+}
+
 fn run(options: Options) {
+  place_labels = read_labels(options.labels)
   list_name = options.species.text()
   list_text = read_text(options.species.path(), list_name)
   list = species.parse(list_text) catch e { fail invalid(list_name, e.message()) }
@@ -57,7 +71,7 @@ fn run(options: Options) {
   export = read_text(options.notes.path(), notes_name)
   all_notes = notes.parse(export) catch e { fail invalid(notes_name, e.message()) }
 
-  counted = season.count(all_notes, list, SiteLabels(), all_groups)
+  counted = season.count(all_notes, list, place_labels, all_groups)
   labels = Labels { species: list.names, groups: all_groups.titles }
   var output = count_table.format(counted, labels) + review.format(counted, labels)
   if options.each_note { output += review.format_each_note(counted, labels) }

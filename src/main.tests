@@ -969,3 +969,249 @@ test "the sample's groups print what README.md shows" with scenarios {
       == CommandResult { stdout: expected }
   })
 }
+
+const labeled_pests = """
+  cockroach, cockroaches, roach, roaches
+  german cockroach, german roach, german roaches
+  mouse, mice
+  rat, rats
+  fly, flies
+  """
+
+const rows_with_places = """
+  Harbor Flats,2026-04-10,Glue board 7 had roaches
+  Old Mill,2026-04-11,"Apt 12, roaches in kitchen"
+  Harbor Flats,2026-04-12,Monitor 5: 12 german roaches
+  Old Mill,2026-05-13,Bay 3 mice
+  """
+
+fn tally_labels(options: Str, rows: Str = rows_with_places) -> CommandResult {
+  write_file("species", labeled_pests)
+  write_file("notes", "site,date,note\n{rows}\n")
+  run_command("--species species {options} notes --each-note")
+}
+
+test "a number after a label names a place" with scenarios {
+  expected = """
+    Site          Species           2026-04  2026-05  Total
+    Harbor Flats  cockroach               1        -      1
+    Harbor Flats  german cockroach       12        -     12
+    Harbor Flats  All species            13        -     13
+
+    Old Mill      cockroach               1        0      1
+    Old Mill      mouse                   0        3      3
+    Old Mill      All species             1        3      4
+
+    All sites     cockroach               2        0      2
+    All sites     german cockroach       12        0     12
+    All sites     mouse                   0        3      3
+    All sites     All species            14        3     17
+
+    Quantities that couldn't be read (1)
+    line 2  Harbor Flats  2026-04-10  "board 7": cockroach counted as 1
+
+    Counts in each note (4)
+    line 2  Harbor Flats  2026-04-10  1 cockroach
+    line 3  Old Mill      2026-04-11  1 cockroach
+    line 4  Harbor Flats  2026-04-12  12 german cockroach
+    line 5  Old Mill      2026-05-13  3 mouse
+
+    """
+  with_tool(() => {
+    expect tally_labels("--labels board,monitor,apt") == CommandResult { stdout: expected }
+  })
+}
+
+test "without --labels, a site's own words take no number" with scenarios {
+  expected = """
+    Site          Species           2026-04  2026-05  Total
+    Harbor Flats  cockroach               7        -      7
+    Harbor Flats  german cockroach       12        -     12
+    Harbor Flats  All species            19        -     19
+
+    Old Mill      cockroach              12        0     12
+    Old Mill      mouse                   0        3      3
+    Old Mill      All species            12        3     15
+
+    All sites     cockroach              19        0     19
+    All sites     german cockroach       12        0     12
+    All sites     mouse                   0        3      3
+    All sites     All species            31        3     34
+
+    Numbers to check, which weren't next to a species (2)
+    line 3  Old Mill      2026-04-11  "12": cockroach counted as 12
+    line 4  Harbor Flats  2026-04-12  "5": applied to no species
+
+    Counts in each note (4)
+    line 2  Harbor Flats  2026-04-10  7 cockroach
+    line 3  Old Mill      2026-04-11  12 cockroach
+    line 4  Harbor Flats  2026-04-12  12 german cockroach
+    line 5  Old Mill      2026-05-13  3 mouse
+
+    """
+  with_tool(() => {
+    expect tally_labels("") == CommandResult { stdout: expected }
+  })
+}
+
+test "labels match whole words in any case, and the four known words stay" with scenarios {
+  rows = """
+    Harbor Flats,2026-04-10,"BAY twenty five, rats seen"
+    Old Mill,2026-04-11,Both bays 3 mice
+    Harbor Flats,2026-04-12,Under cupboard 2 mice
+    Old Mill,2026-05-13,"Trap 4, mice"
+    Harbor Flats,2026-05-14,"Station 9, rats"
+    Old Mill,2026-05-15,board 6 flies
+    """
+  expected = """
+    Site          Species      2026-04  2026-05  Total
+    Harbor Flats  mouse              2        0      2
+    Harbor Flats  rat                1        1      2
+    Harbor Flats  All species        3        1      4
+
+    Old Mill      mouse              3        1      4
+    Old Mill      fly                0        1      1
+    Old Mill      All species        3        2      5
+
+    All sites     mouse              5        1      6
+    All sites     rat                1        1      2
+    All sites     fly                0        1      1
+    All sites     All species        6        3      9
+
+    Quantities that couldn't be read (1)
+    line 7  Old Mill  2026-05-15  "board 6": fly counted as 1
+
+    Counts in each note (6)
+    line 2  Harbor Flats  2026-04-10  1 rat
+    line 3  Old Mill      2026-04-11  3 mouse
+    line 4  Harbor Flats  2026-04-12  2 mouse
+    line 5  Old Mill      2026-05-13  1 mouse
+    line 6  Harbor Flats  2026-05-14  1 rat
+    line 7  Old Mill      2026-05-15  1 fly
+
+    """
+  with_tool(() => {
+    expect tally_labels("--labels ' Bay , BOARD,,bay,trap'", rows)
+      == CommandResult { stdout: expected }
+  })
+}
+
+test "a label follows the rules for trap" with scenarios {
+  rows = """
+    Harbor Flats,2026-04-10,In the bay 3 mice
+    Old Mill,2026-04-11,On each board 2 flies
+    Harbor Flats,2026-04-12,Bay 3 to 7 mice
+    Old Mill,2026-05-13,2 in bay 3 were rats
+    Harbor Flats,2026-05-14,Apt. 12 roaches
+    Old Mill,2026-05-15,Bay 4 clear
+    """
+  expected = """
+    Site          Species      2026-04  2026-05  Total
+    Harbor Flats  cockroach          0       12     12
+    Harbor Flats  mouse              4        0      4
+    Harbor Flats  All species        4       12     16
+
+    Old Mill      rat                0        2      2
+    Old Mill      fly                2        0      2
+    Old Mill      All species        2        2      4
+
+    All sites     cockroach          0       12     12
+    All sites     mouse              4        0      4
+    All sites     rat                0        2      2
+    All sites     fly                2        0      2
+    All sites     All species        6       14     20
+
+    Notes that mention no known species (1)
+    line 7  Old Mill  2026-05-15  "Bay 4 clear"
+
+    Quantities that couldn't be read (1)
+    line 4  Harbor Flats  2026-04-12  "Bay 3 to 7": mouse counted as 1
+
+    Numbers to check, which weren't next to a species (1)
+    line 5  Old Mill  2026-05-13  "2": rat counted as 2
+
+    Counts in each note (6)
+    line 2  Harbor Flats  2026-04-10  3 mouse
+    line 3  Old Mill      2026-04-11  2 fly
+    line 4  Harbor Flats  2026-04-12  1 mouse
+    line 5  Old Mill      2026-05-13  2 rat
+    line 6  Harbor Flats  2026-05-14  12 cockroach
+    line 7  Old Mill      2026-05-15  no known species
+
+    """
+  with_tool(() => {
+    expect tally_labels("--labels apt,bay,board", rows) == CommandResult { stdout: expected }
+  })
+}
+
+test "a group's phrases match a label's own word" with scenarios {
+  rows = """
+    Harbor Flats,2026-04-10,Mouse monitor 5 had roaches
+    Old Mill,2026-04-11,Replaced 3 mouse board covers
+    Harbor Flats,2026-04-12,2 mice trap no. 4
+    Old Mill,2026-05-13,2 rats trap four
+    """
+  expected = """
+    Site          Species      2026-04  2026-05  Total
+    Harbor Flats  cockroach          1        -      1
+    Harbor Flats  All species        1        -      1
+
+    Old Mill      mouse              3        0      3
+    Old Mill      All species        3        0      3
+
+    All sites     cockroach          1        0      1
+    All sites     mouse              3        0      3
+    All sites     All species        4        0      4
+
+    Equipment
+    Site          Species      2026-04  2026-05  Total
+    Harbor Flats  mouse              3        -      3
+    Harbor Flats  All species        3        -      3
+
+    Old Mill      rat                0        2      2
+    Old Mill      All species        0        2      2
+
+    All sites     mouse              3        0      3
+    All sites     rat                0        2      2
+    All sites     All species        3        2      5
+
+    Quantities that couldn't be read (1)
+    line 2  Harbor Flats  2026-04-10  "monitor 5": cockroach counted as 1
+
+    Notes to check, where a group may hide animals (1)
+    line 2  Harbor Flats  2026-04-10  "Mouse monitor 5 had roaches"
+
+    Counts in each note (4)
+    line 2  Harbor Flats  2026-04-10  1 mouse (Equipment), 1 cockroach
+    line 3  Old Mill      2026-04-11  3 mouse
+    line 4  Harbor Flats  2026-04-12  2 mouse (Equipment)
+    line 5  Old Mill      2026-05-13  2 rat (Equipment)
+
+    """
+  with_tool(() => {
+    write_file("groups", "Equipment: * trap, * monitor\n")
+    expect tally_labels("--groups groups --labels monitor,board", rows)
+      == CommandResult { stdout: expected }
+  })
+}
+
+test "the labels may come in any order, and in several options" with scenarios {
+  options = each("--labels apt,monitor,board", "--labels monitor --labels apt,board")
+  with_tool(() => {
+    expect tally_labels(options) == tally_labels("--labels board,monitor,apt")
+  })
+}
+
+test "a bad label, or none, stops the run before any file is read" with scenarios {
+  advice = "A label is one word of letters, and commas go between them"
+  with_tool(() => {
+    expect tally_labels("--labels 'apt,glue board'")
+      == refusal(2, "--labels: can't use \"glue board\". {advice}")
+    expect tally_labels("--labels bay2,apt") == refusal(2, "--labels: can't use \"bay2\". {advice}")
+    expect tally_labels("--labels bay2,apt.", "not a row")
+      == refusal(2, "--labels: can't use \"apt.\" or \"bay2\". {advice}")
+    for value in ["' , '", "''"] {
+      expect tally_labels("--labels {value}") == refusal(2, "--labels: there's no label. {advice}")
+    }
+  })
+}
