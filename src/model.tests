@@ -97,6 +97,9 @@ pub fn lines_of(phrases: Phrases) -> List<Text> {
   phrases.map((pattern, group) => "{group.title}: {pattern.text}")
 }
 
+// These are the pieces' words too, so a label may be in a name or a phrase, or have its own rules.
+pub type Label = seen | trap | black | german | rat | two | few | a | no | of | sign | the | g
+
 pub data Count { species: Text, group: Group?, count: Int }
 
 // The species as the lists give it.
@@ -112,8 +115,8 @@ pub data Reading {
   doubtful: List<Text> = [],
 }
 
-pub fn read(note: Str, phrases: Phrases) -> Reading {
-  words = with_areas(with_names(words_in(note)))
+pub fn read(note: Str, phrases: Phrases, labels: [Label] = []) -> Reading {
+  words = with_areas(with_labels(with_names(words_in(note)), labels))
   items = items_in(words)
   has_species = items.any(item => item is :species(_))
   var reading = Reading {}
@@ -169,7 +172,7 @@ fn best_match(words: [Word], at: Int, phrases: Phrases) -> Match? {
     if first >= 0
         and end <= words.size
         and words[first + 1..end].all(word => word.is_in_same_clause())
-        and every i, part in parts { part == "*" or part == words[first + i].lower() } {
+        and every i, part in parts { part == "*" or part == words[first + i].own() } {
       matches.push(Match { group, first, end, is_after_name: first == at })
     }
   }
@@ -189,10 +192,20 @@ fn Match.may_hide_animals(self, words: [Word], quantity: Quantity?) -> Bool {
 }
 
 // `lead` is the text between this word and the one before. A whole name is one Word.
-data Word { lead: Text, text: Text, species: Text? = none, is_area: Bool = false }
+data Word {
+  lead: Text,
+  text: Text,
+  species: Text? = none,
+  is_area: Bool = false,
+  is_label: Bool = false,
+}
+
+fn Word.own(self) -> Text {
+  if @species is none { @text.lower_ascii() } else { "" }
+}
 
 fn Word.lower(self) -> Text {
-  if @species is none { @text.lower_ascii() } else { "" }
+  if @is_label { "trap" } else { @own() }
 }
 
 fn Word.is_in_same_clause(self) -> Bool { @lead is "" | " " }
@@ -256,6 +269,10 @@ fn with_names(words: [Word]) -> List<Word> {
   merged
 }
 
+fn with_labels(words: [Word], labels: [Label]) -> List<Word> {
+  words.map(word => Word { ..word, is_label: labels.any(label => label.name == word.own()) })
+}
+
 // "m2" is a unit straight after a number, and a code anywhere else.
 fn with_areas(words: [Word]) -> List<Word> {
   List.filled_by(words.size, at => {
@@ -317,6 +334,9 @@ fn items_in(words: [Word]) -> List<Item> {
       count = value_of(text)
       is_one_number = size == 1 or count is not none
       if text == "5kg" or (is_one_number and after.first()?.is_unit() == true) { continue }
+
+      // A number is never counted before a unit, even one that's a label.
+      if count is not none and after.first()?.own() == "g" { continue }
       items.push(:number(Quantity { ..unread, count, is_far: is_far(after) }))
     } else if word.lower() == "a" {
       items.push(:article(Quantity { ..unread, count: 1 }))

@@ -1,7 +1,8 @@
 // Compares what's counted and listed in mixed notes with the model's reading of them.
 import time { Date }
-import ./model { Draft, Mark, Phrases, Piece }
+import ./model { Draft, Label, Mark, Phrases, Piece }
 import ./review
+import ./site_labels
 import ./species
 
 // A list's lines, with single spaces.
@@ -9,14 +10,14 @@ fn section(heading: Str, rows: [Text]) -> List<Text> {
   if rows.is_empty() { [] } else { ["{heading} ({rows.size})"] + rows }
 }
 
-fn modeled_lists(all_notes: [Note], phrases: Phrases) -> List<Text> {
+fn modeled_lists(all_notes: [Note], phrases: Phrases, places: [Label]) -> List<Text> {
   var marked = List<Text>()
   var unread = List<Text>()
   var doubtful = List<Text>()
   var may_hide = List<Text>()
   var each_note = List<Text>()
   for note in all_notes {
-    reading = model.read(note.text, phrases)
+    reading = model.read(note.text, phrases, places)
     start = "line {note.line} {note.site} {note.date}"
     for detail in reading.unread { unread.push("{start} {detail}") }
     for detail in reading.doubtful { doubtful.push("{start} {detail}") }
@@ -38,7 +39,12 @@ fn modeled_lists(all_notes: [Note], phrases: Phrases) -> List<Text> {
     + section("Counts in each note", each_note)
 }
 
-fn expect_modeled_lists(texts: [Text], list: SpeciesList, phrases: Phrases = Map()) {
+fn expect_modeled_lists(
+  texts: [Text],
+  list: SpeciesList,
+  phrases: Phrases = Map(),
+  places: [Label] = [],
+) {
   all_notes = List.filled_by(texts.size, at => Note {
     line: at + 2,
     site: "Site {at % 3}",
@@ -52,14 +58,16 @@ fn expect_modeled_lists(texts: [Text], list: SpeciesList, phrases: Phrases = Map
     groups.parse(model.lines_of(phrases).join("\n"))
   }
 
-  counted = count(all_notes, list, SiteLabels(), all_groups)
+  value = places.map(label => label.name).join(",")
+  place_labels = if places.is_empty() { SiteLabels() } else { site_labels.parse(value) }
+  counted = count(all_notes, list, place_labels, all_groups)
   labels = Labels { species: list.names, groups: all_groups.titles }
   printed = review.format(counted, labels) + review.format_each_note(counted, labels)
   lines = printed.lines().filter(line => not line.is_empty())
 
   // The notes are on both sides so that a failure shows them.
   expect (texts, lines.map(line => line.words().list().join(" ")))
-    == (texts, modeled_lists(all_notes, phrases))
+    == (texts, modeled_lists(all_notes, phrases, places))
 }
 
 type Drafts = List<Draft> where it.size <= 6
@@ -110,5 +118,23 @@ test "any mark in or beside a phrase is read as the model says" {
   texts = List.filled_by(note.size, at => note[..at].join(" ") + mark.text + note[at..].join(" "))
   for pattern, group in model.all_phrases {
     expect_modeled_lists(texts, species.parse(model.pests), Map.of_pairs([(pattern, group)]))
+  }
+}
+
+type Places = List<Label> where 1 <= it.size <= 4
+
+test "any season's lists match the model, with any labels" (drafts: Drafts, places: Places) {
+  texts = drafts.map(draft => model.written(draft))
+  for phrases in [Map(), model.all_phrases] {
+    expect_modeled_lists(texts, species.parse(model.pests), phrases, places)
+  }
+}
+
+test "any label between any two pieces is read as the model says" {
+  list = species.parse(model.pests)
+  label = each(Label.all)
+  for first in Piece.all {
+    texts = Piece.all.map(second => "{first.text} {label.name} {second.text} roaches")
+    expect_modeled_lists(texts, list, model.all_phrases, [label])
   }
 }
