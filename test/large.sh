@@ -90,3 +90,32 @@ awk 'BEGIN {
 "$PROGRAM" --species species --groups groups notes > out
 expect_totals '0 200000 600000 0'
 grep -qx 'Notes to check, where a group may hide animals (1)' out
+
+# Besides the two labels that match, there are 17,576 that don't. Each note counts 1 + 1 + 3.
+labels=$(awk 'BEGIN {
+  printf "apt,yard"
+  for (i = 0; i < 17576; i++) {
+    printf ",z%c%c%c", 97 + i % 26, 97 + int(i / 26) % 26, 97 + int(i / 676)
+  }
+}')
+
+awk 'BEGIN {
+  print "site,date,note"
+  for (i = 0; i < 200000; i++) {
+    printf "Site %d,2026-%02d-15,", i % 997, i % 12 + 1
+    print "\"Apt 12, german cockroaches. Yard 7 had mice, and in the apt 3 cockroaches\""
+  }
+}' > notes
+"$PROGRAM" --species species --labels "$labels" notes > out
+expect_total 1000000
+grep -qx "Quantities that couldn't be read (200000)" out
+
+# One clause with 200,000 places, and a range of 200,000 measures whose unit is a label.
+awk 'BEGIN {
+  printf "site,date,note\nMill,2026-04-01,"
+  for (i = 0; i < 200000; i++) printf "yard 7 "
+  for (i = 0; i < 200000; i++) printf "5 yard-"
+  print "5 yard mice"
+}' > notes
+"$PROGRAM" --species species --labels "$labels" notes > out
+expect_total 1
