@@ -40,11 +40,32 @@ pub fn parse(value: Str) -> SiteLabels {
 
 // Puts "trap" in the place of each label, so that every rule for reading a note takes it for that.
 pub fn SiteLabels.read_as_traps(self, edit note: [Word]) {
+  // Each label becomes "trap", and keeps its own word. No other word is respelled, and none moves.
+  claim every at, word in note { is_read_from(self, word, (old note)[at]) }
+
+  // A note with no label in it is left just as it was.
+  claim if every word in old note { not @labels.has(word.text) } { note == old note }
+
   for at in 0..note.size {
+    invariant every done in 0..at { is_read_from(self, note[done], (old note)[done]) }
+    invariant every left in at..note.size {
+      note[left] == Word { ..(old note)[left], gap: note[left].gap }
+    }
+
     if not @labels.has(note[at].text) { continue }
     note[at].label = replace(edit note[at].text, "trap")
 
     // The period of "no. 4" ends nothing, but that of "trap. 4" does.
     if note.get(at + 1)?.gap == :abbreviation { note[at + 1].gap = :full_stop }
   }
+}
+
+spec fn is_read_from(site: SiteLabels, word: Word, written: Word) -> Bool {
+  word.start == written.start
+    and word.end == written.end
+    and if site.labels.has(written.text) {
+      word.text == "trap" and word.label == written.text
+    } else {
+      word.text == written.text and word.label == written.label
+    }
 }

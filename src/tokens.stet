@@ -21,6 +21,9 @@ pub data Token { role: Role, word: Word }
 // Names are found first, so the "two" of "two-spotted mite" is never a quantity, and the "drain" of
 // "drain fly" never a label.
 pub fn of(note: Str, list: SpeciesList, labels: SiteLabels) -> List<Token> {
+  // The species are those that the note's own words name, whatever the labels are.
+  claim species_in(result) == list.find(words.split(note)).map(found => found.species)
+
   var all_words = words.split(note)
   names = list.find(all_words)
   labels.read_as_traps(edit all_words)
@@ -39,6 +42,8 @@ pub fn of(note: Str, list: SpeciesList, labels: SiteLabels) -> List<Token> {
 
 // `run` is the words between two names.
 fn add_words(edit tokens: List<Token>, run: [Word], note: Str) {
+  claim species_in(tokens) == species_in(old tokens)
+
   for at, word in run {
     if is_power_of_unit(tokens, run[at..]) {
       edit unit = tokens[tokens.size - 1]
@@ -215,4 +220,10 @@ pub fn Token.is_in_digits(self) -> Bool { @role is :term(_) and numbers.is_in_di
 // Whether this word is a quantity even by itself, as "a" and "and" aren't.
 pub fn Token.is_quantity(self) -> Bool {
   @term() is some(term) and term is not :article | :and_word
+}
+
+pub spec fn species_in(tokens: [Token]) -> [Int] { tokens.flat_map(token => species_of(token)) }
+
+spec fn species_of(token: Token) -> [Int] {
+  if token.role is :species(species) { [species] } else { [] }
 }
