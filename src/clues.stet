@@ -15,8 +15,7 @@ pub type Findings { pub readonly tokens: List<Token>, pub readonly clues: List<C
     == @tokens.count(token => token.role is :species(_))
 
 pub fn find(note: Str, list: SpeciesList, labels: SiteLabels) -> Findings {
-  // The species are found from the note and the list alone, so labels never add, lose or change
-  // one.
+  // The species come from the note and the list alone, so labels never add, lose or change one.
   claim tokens.species_in(result.tokens)
     == list.find(words.split(tokens.without_powers(words.normalize(note))))
       .map(found => found.species)

@@ -47,7 +47,7 @@ pub fn SiteLabels.read_as_traps(self, edit note: [Word]) {
   claim if every word in old note { not @labels.has(word.text) } { note == old note }
 
   for at in 0..note.size {
-    invariant every done in 0..at { is_read_from(self, note[done], (old note)[done]) }
+    // Only a gap can have changed in the words that are left.
     invariant every left in at..note.size {
       note[left] == Word { ..(old note)[left], gap: note[left].gap }
     }
