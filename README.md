@@ -90,6 +90,45 @@ These are the limits that you're likeliest to meet:
 | heavy mouse activity | one mouse | no | "Heavy" isn't known as a quantity |
 | "Checked the house", and "Mouse seen" on the next line | one house mouse | no | A name runs over one line break. End the line with a period |
 
+## Your own words for numbered places
+Only "trap", "station", "room" and "unit" are known as places, so "Apt 12 roaches" is twelve
+roaches. `--labels` adds more, with commas between them. The notes in sample/place_notes.csv come to
+22 without it. With it:
+
+    $ tmp/pest-tally --species sample/species.txt --labels board,apt,bay sample/place_notes.csv
+    Site          Species      2026-07  Total
+    Harbor Flats  cockroach          2      2
+    Harbor Flats  mouse              3      3
+    Harbor Flats  All species        5      5
+
+    All sites     cockroach          2      2
+    All sites     mouse              3      3
+    All sites     All species        5      5
+
+    Quantities that couldn't be read (1)
+    line 2  Harbor Flats  2026-07-06  "board 7": cockroach counted as 1
+
+A label is one word of letters, and matches whole words in any case. Spaces around it, a spare comma
+and a repeat are ignored. A label such as "glue board" or "bay2", or a value with no label, is
+refused as a wrong option.
+
+A note is counted and listed as it would be with "trap" in each label's place, but the lists quote
+its own words. A group's phrases match its own words too, so `* trap` doesn't match "mouse board".
+
+These are the limits that you're likeliest to meet:
+
+| Label | The note says | It counts | Listed? | Why |
+|-|-|-|-|-|
+| apt | Apt. 12 roaches | twelve roaches | no | The period ends a sentence. Write "Apt 12" |
+| apt | Apt: 12 roaches | twelve roaches | no | A label only takes a number in its own clause |
+| bay | Bays 3 mice | three mice | no | Plurals aren't guessed. Give both forms |
+| bay | The bay 3 mice | three mice | no | After "the", "a" or "each", the number is a quantity |
+| bay | Bay 3 and 4 mice | four mice | no | A label takes just one number |
+| apt | Apt 12 roaches | one roach | "Apt 12", as unread | The 12 may be the place or the count |
+| drain | 2 drain flies | two drain flies, if that name is on the list | no | A label inside a name is part of it |
+| yard | 5 yard rat run | one rat | no | A number before a unit is never counted, even if that's a label |
+| lot | a lot of mice | one mouse | no | Any other word loses its own meaning, so avoid "lot", "no" and numbers |
+
 ## Keeping signs and equipment out of the counts
 By those rules, "Replaced 6 mouse traps" is six mice. `--groups FILE` moves such mentions to tables
 of their own. sample/groups.txt is a file to start from, with lines like these:
@@ -169,6 +208,10 @@ Proved:
 - Of the names found in a note, one that's inside a longer one is never kept, no two that are kept
   overlap, and a name is only dropped for an overlapping one that's at least as long, though that
   one may be dropped too.
+- Labels never add or lose a mention, or change its species.
+- The step that puts "trap" in a label's place does so for every label that was read from
+  `--labels`, and for no other word. It leaves a note with no label as it was. That the note is then
+  counted and listed as with "trap" is only tested.
 - Reading a quantity, a unit or a trap's number never swallows a species or the end of a sentence.
 - Given the species, quantities and sentence ends that were found in a note, each mention is counted
   once. A quantity applies to at most one species, the nearest after it in its sentence. A species
@@ -186,7 +229,7 @@ Proved:
 - A word that's known to be vague, such as "several" or "2-3", is always quoted by a quantity that
   can't be read, between the same species and sentence ends. This leaves out one that may belong to
   a name or a measure: one that's joined to the word before, digits after a word such as "trap" or
-  "no", and one straight before a unit.
+  "no" or a label, and one straight before a unit.
 - A number that's read as a quantity straight before a unit has no count, unless digits are joined
   to that unit, as in "3 ST4" or "5 lb-3". Then it's marked to be checked. This is proved of each
   step in reading a note, and leaves out "a" and "no". That "m2" is a unit is only tested.
@@ -211,6 +254,9 @@ Only tested:
   sentence ends.
 - Which grouped mentions are in doubt. That's compared with the model, on generated notes and
   phrases. "#", hyphens and "3x" have examples.
+- Reading the labels, and that their order changes nothing. Generated notes with a label are
+  compared with the same notes with "trap", and with the model, even where the label is a word that
+  the tool knows. Every unit of letters is tried as a label.
 - Reading the three files, including that a bad row anywhere stops the run, and that a bracket or a
   slash in a name does, or a bad or shared phrase.
 - Printing the tables and the lists. Both are compared with the model, with and without groups. The

@@ -1215,3 +1215,28 @@ test "a bad label, or none, stops the run before any file is read" with scenario
     }
   })
 }
+
+const sample_place_notes: [u8] = embed "../sample/place_notes.csv"
+
+test "the sample's labels print what README.md shows" with scenarios {
+  expected = """
+    Site          Species      2026-07  Total
+    Harbor Flats  cockroach          2      2
+    Harbor Flats  mouse              3      3
+    Harbor Flats  All species        5      5
+
+    All sites     cockroach          2      2
+    All sites     mouse              3      3
+    All sites     All species        5      5
+
+    Quantities that couldn't be read (1)
+    line 2  Harbor Flats  2026-07-06  "board 7": cockroach counted as 1
+
+    """
+  with_tool(() => {
+    write_file("species", sample_species)
+    write_file("notes", sample_place_notes)
+    expect run_command("--species species --labels board,apt,bay notes")
+      == CommandResult { stdout: expected }
+  })
+}
