@@ -200,47 +200,53 @@ These are the limits that you're likeliest to meet, with the two lines above as 
 | set 6 new mouse traps | six mice in Equipment | yes | It can't be told from "Caught 2 in mouse trap" |
 
 ## What's proved, and what's tested
-A note is split into words and sentences, its names are found, and each other word is looked up as a
-number, a unit and so on. That much is only tested, and the proofs take it as given. They cover
-every input on which the program finishes.
+The proofs start from what was read, and the reading is only tested. That means the files and the
+options, each row's site and month, and in a note, its words, sentences and names, and what each
+word means. So a misread note can give a wrong count even though every rule below holds. Printing is
+only tested too. The proofs cover every input on which the program finishes.
 
-Proved:
-- Of the names found in a note, one that's inside a longer one is never kept, no two that are kept
-  overlap, and a name is only dropped for an overlapping one that's at least as long, though that
-  one may be dropped too.
-- Labels never add or lose a mention, or change its species.
-- The step that puts "trap" in a label's place does so for every label that was read from
-  `--labels`, and for no other word. It leaves a note with no label as it was. That the note is then
-  counted and listed as with "trap" is only tested.
+Proved, of names:
+- A name inside a longer one is never counted, and no two names that are counted overlap.
+- A name is only dropped for an overlapping one that's at least as long, though that one may be
+  dropped too.
 - Reading a quantity, a unit or a trap's number never swallows a species or the end of a sentence.
-- Given the species, quantities and sentence ends that were found in a note, each mention is counted
-  once. A quantity applies to at most one species, the nearest after it in its sentence. A species
-  counts as the nearest such quantity, or as one if there's none or it can't be read.
-- Every note that was read from the file is counted once, from its own text.
-- Given each note's site, month and counts, every total is the sum of the counts that belong in it.
-  So a site's total in each table is the sum of its notes' counts in that table, and reordering the
-  notes changes no total.
-- Groups never add or lose a mention, or change its species or its count, and each mention is in
-  exactly one table. Given each note's site, month and counts, the tables' totals add up to the one
-  without groups, for each site, month and species.
-- Given the phrases that were read from the groups file, a mention is moved exactly when one stands
-  straight beside its name, in its clause and outside any name that's counted. It goes to the group
-  of the best: one after the name, and then the longest.
-- A word that's known to be vague, such as "several" or "2-3", is always quoted by a quantity that
-  can't be read, between the same species and sentence ends. This leaves out one that may belong to
-  a name or a measure: one that's joined to the word before, digits after a word such as "trap" or
-  "no" or a label, and one straight before a unit.
-- A number that's read as a quantity straight before a unit has no count, unless digits are joined
-  to that unit, as in "3 ST4" or "5 lb-3". Then it's marked to be checked. This is proved of each
-  step in reading a note, and leaves out "a" and "no". That "m2" is a unit is only tested.
-- The column that the notes are read from is the only one whose heading was read as `note` or
-  `notes`.
-- The notes that are marked are exactly those in which no species was found. The quantities that are
-  listed as unread, or to check, are exactly the ones found that belong there, each with the mention
-  that it applied to. Each is listed once, in the file's order.
-- The notes where a group may hide animals are exactly those with a mention that was found to be in
-  doubt, once each and in the file's order. Only a grouped mention can be. Deciding which are is
-  only tested.
+
+Proved, of quantities. Which words make up a quantity, and what it's worth, is only tested.
+- A quantity applies to at most one species, the nearest after it in its sentence.
+- Each mention is counted once: as the nearest quantity that applies, or as one if there's none or
+  it can't be read.
+- A vague quantity, such as "several" or "2-3", is listed as unread. This leaves out one that's
+  joined to the word before, one straight before a unit, and digits after a label or a word such as
+  "trap" or "no".
+- A number before a unit is never counted as animals, but only part of that is proved: a quantity
+  that stops just before a unit has no count, or is marked to be checked if the unit begins a code,
+  as in "3 ST4". That "5 lb" isn't taken whole as a count is only tested. "A" and "no" are left out.
+
+Proved, of totals:
+- Notes are read from the only column that's headed `note` or `notes`, and each one that was read is
+  counted once, from its own text.
+- Given each note's site, month and counts, every total is the sum of the counts that belong in it,
+  and reordering the notes changes no total.
+
+Proved, of labels. That a note is counted and listed as it would be with "trap" is only tested.
+- Labels never add or lose a mention, or change its species.
+- Every label in a note is replaced with "trap", and no other word is. That leaves a note with no
+  label as it was.
+
+Proved, of groups:
+- Groups never add or lose a mention, or change its species or its count. Each mention is in exactly
+  one table, so the tables add up to the one without groups, for each site, month and species.
+- A mention is moved exactly when a phrase stands straight beside its name, in its clause and
+  outside any name that's counted. A phrase after the name wins, and then the longest.
+
+Proved, of the lists. Each has its entries once, in the file's order.
+- A note is marked exactly when no species was found in it.
+- The quantities listed as unread are exactly those that were found but have no value.
+- The numbers to check are exactly those, in notes with a species, that applied to none or were
+  marked to be checked. Which get that mark is only tested, apart from the rule on units above.
+- Each listed quantity is given with the mention that it applied to.
+- A note is listed as one where a group may hide animals exactly when one of its grouped mentions is
+  in doubt. Deciding which are in doubt is only tested.
 
 Only tested:
 - Splitting a note, finding its names and knowing its words. The names are compared with a slow
