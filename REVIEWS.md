@@ -64,3 +64,67 @@ README.md said that a number before a unit is proved to have no count. The claim
 word after whatever was taken as the quantity. In a scratch copy that took "5 lb" whole as a count,
 "5 lb rat bait" was five rats, and every claim in src/clues.stet was still proved. The committed
 program gets that note right. README.md now says which part is proved.
+
+## 2027-01-07, second review, at cb298d7
+The code is as it was for the review above, so its three bugs are still open. This one looked
+elsewhere, on the built program:
+- Some 300 notes by hand, with apostrophes, bullets, checklists, lists of rooms and fractions, and
+  with groups and labels. Species lists that were numbered, quoted or had the wrong separator.
+- 580,000 notes built from a known number, in words or digits, and 12,000 with a room's number in
+  words. Every count was right.
+- CSV files with bare CRs, stray quotes and control characters, a full disk, closed streams and wrong
+  options. None gave a panic.
+- 29 notes that each repeat a phrase 100,000 times, and 5,000 sites over 144 months with groups. Each
+  took under two seconds.
+
+What README.md calls proved wasn't checked again.
+
+### Bugs, worst first
+Each input is the note in a file of one row, and the list is sample/species.txt.
+
+1. **"100's of" is counted as exactly 100, and nothing is listed.**
+   - Input: `100's of roaches behind fridge`
+   - Right: one cockroach, with "100's" listed as unread, as "100s" and "hundreds" are. It's the same
+     vague quantity, and SPEC.md asks for those to be listed.
+   - Got: 100 cockroaches, and no list.
+   - Likewise `1000’s of roaches`, with a curly apostrophe, is 1000, and `dozen's of mice` is 12.
+2. **An asterisk between two items is read as a space, so one item changes the next one's species,
+   count or table, and nothing is listed.**
+   - Input: `* Bait was brown`, and `* Rat seen` on the note's next line
+   - Right: one rat, as it is with `-` or `•` for the bullets. NOTES.md says that a name only runs
+     over punctuation that it has itself, and that a clause ends at any punctuation.
+   - Got: one norway rat, and no list. A line of `*****` between the two does the same.
+   - On one line, `* Bait taken no * Mice seen` is no mice, and should be one.
+     `* Traps checked 12 * Mice seen` doesn't list the 12 to check. With sample/groups.txt,
+     `* 3 mice * Traps reset` moves the three mice to Equipment. Each is right with `-` for `*`.
+3. **In a building called A, a unit's number is counted as animals if punctuation comes before the
+   A, and nothing is listed.**
+   - Input: `Building: A Unit 214 has roaches`
+   - Right: one cockroach, with "Unit 214" listed as unread, as it is for building B, or without the
+     colon. NOTES.md says that an "A" that names a place doesn't make the number a quantity.
+   - Got: 214 cockroaches, and no list.
+   - Likewise `Bldg. A unit 12 has roaches` is 12, though `Bldg. B unit 12 has roaches` is one.
+4. **"A quarter" of a number is counted as the whole number, and nothing is listed.**
+   - Input: `A quarter of a million roaches`, or `a quarter million roaches`
+   - Right: one cockroach, with the quantity listed as unread. NOTES.md says that fractions can't be
+     read, and "one quarter of a million" and "half a million" are both listed.
+   - Got: 1,000,000 cockroaches, and no list.
+
+### For the owner to decide
+These follow the written rules, but each can mislead, and nothing is listed.
+
+| The note says | It counts | The question |
+|-|-|-|
+| Rats: none. Mice: none. | one rat and one mouse | A clean checklist shows pests. List these, as "Rats: 0" is? |
+| Trap 4 no activity dead mouse in trap 5; No mouse bait left | no mice | A pest becomes a zero. List these? |
+| Zero mice or rats | no mice, but one rat | List the "or", as it is after "no"? |
+| Rooms 101,102 have roaches; Room 101, 102 have roaches | 101,102; 102 | List a number after "rooms", or one in a list of rooms? |
+| Trap - 4 had mice; Trap no. four had mice; ST_4 mice; Room two fourteen has roaches | 4; 4; 4; 14 | List these places' numbers? |
+| At 10 o'clock mice seen; 50 per cent mouse bait taken; $20 rat trap | 10; 50; 20 | Take these as units? |
+| Elderly couple reports mice | two mice | List "couple" when it has no "a" or "of"? |
+| Several c/roaches; 3 c/roaches; 3 G. roaches, if those names aren't on the list | one cockroach | The letter is taken as a unit. List the quantity? |
+| With sample/groups.txt, Traps positive for mice; 3 mice trap A | all in Equipment | These are real catches. Drop `for *` from the sample, and list a trap's letter? |
+
+- A species list with numbered lines, such as `1. mouse, mice`, is accepted, but "mouse" then never
+  matches. So `a mouse and 2 rats` loses the mouse, and isn't marked. A line such as `mouse - mice`
+  is accepted too, and matches neither word. Refuse these, as `mouse/mice` is?
