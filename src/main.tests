@@ -1240,3 +1240,59 @@ test "the sample's labels print what README.md shows" with scenarios {
       == CommandResult { stdout: expected }
   })
 }
+
+const pests_with_brown_rat = """
+  cockroach, cockroaches, roach, roaches
+  german cockroach, german roach, german roaches
+  mouse, mice
+  rat, rats
+  norway rat, brown rat, brown rats
+  """
+
+test "a place's number isn't counted after the, a or that" with scenarios {
+  rows = """
+    Harbor Flats,2026-04-10,Tenant reports that unit 214 has roaches
+    Old Mill,2026-04-11,Building: A Unit 214 has roaches
+    Harbor Flats,2026-04-12,The room 214 roaches are back
+    Old Mill,2026-05-13,In the trap 3 mice
+    Harbor Flats,2026-05-14,In one trap 3 mice
+    Old Mill,2026-05-15,Noted that trap 12 had 3 mice
+    Harbor Flats,2026-06-16,"Bldg. A unit 12, roaches in hall"
+    Old Mill,2026-06-17,"In the trap, 3 mice"
+    """
+  expected = """
+    Site          Species      2026-04  2026-05  2026-06  Total
+    Harbor Flats  cockroach          2        0        1      3
+    Harbor Flats  mouse              0        3        0      3
+    Harbor Flats  All species        2        3        1      6
+
+    Old Mill      cockroach          1        0        0      1
+    Old Mill      mouse              0        4        3      7
+    Old Mill      All species        1        4        3      8
+
+    All sites     cockroach          3        0        1      4
+    All sites     mouse              0        7        3     10
+    All sites     All species        3        7        4     14
+
+    Quantities that couldn't be read (4)
+    line 2  Harbor Flats  2026-04-10  "unit 214": cockroach counted as 1
+    line 3  Old Mill      2026-04-11  "Unit 214": cockroach counted as 1
+    line 4  Harbor Flats  2026-04-12  "room 214": cockroach counted as 1
+    line 5  Old Mill      2026-05-13  "trap 3": mouse counted as 1
+
+    Numbers to check, which weren't next to a species (1)
+    line 6  Harbor Flats  2026-05-14  "one": applied to no species
+
+    Counts in each note (8)
+    line 2  Harbor Flats  2026-04-10  1 cockroach
+    line 3  Old Mill      2026-04-11  1 cockroach
+    line 4  Harbor Flats  2026-04-12  1 cockroach
+    line 5  Old Mill      2026-05-13  1 mouse
+    line 6  Harbor Flats  2026-05-14  3 mouse
+    line 7  Old Mill      2026-05-15  3 mouse
+    line 8  Harbor Flats  2026-06-16  1 cockroach
+    line 9  Old Mill      2026-06-17  3 mouse
+
+    """
+  expect_each_note(rows, expected, pests_with_brown_rat)
+}
