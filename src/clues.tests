@@ -1,4 +1,9 @@
+import time { Date }
 import ./counting
+import ./groups { Groups }
+import ./notes { Note }
+import ./review
+import ./season { Labels }
 import ./site_labels
 import ./species
 
@@ -827,4 +832,63 @@ test "a label that's a unit is read as trap would be, except after a number that
 test "the number between two such labels is the first one's name, unless it's a quantity" {
   expect_read_as_trap("yard 2 yard 3 mice", "yard")
   expect counted("the yard 2 yard 3 mice", site_labels.parse("yard")) == "1 mouse, ?yard 3"
+}
+
+// A note's counts, and the lists as they're printed.
+data Answer { counts: List<Count>, lists: Text }
+
+fn answer(text: Str, list: SpeciesList, labels: SiteLabels = SiteLabels()) -> Answer {
+  note = Note { line: 2, site: "Mill", date: Date { year: 2026, month: 4, day: 1 }, text }
+  all_notes = season.count([note], list, labels, Groups())
+  Answer {
+    counts: all_notes[0].sightings.map(seen => seen.count),
+    lists: review.format(all_notes, Labels { species: list.names, groups: [] }),
+  }
+}
+
+// If a count depends on which number it is, that number was counted.
+fn expect_listed_if_counted(before: Str, after: Str, list: SpeciesList, labels: SiteLabels) {
+  for (one, other) in [("37", "41"), ("seven", "eight"), ("hundred", "thousand")] {
+    found = answer("{before}{one}{after}", list, labels)
+    if not found.lists.is_empty() { continue }
+    expect (before, one, after, found.counts)
+      == (before, one, after, answer("{before}{other}{after}", list, labels).counts)
+  }
+}
+
+// These may make a place's word part of something else, or end just before it.
+const lead_ins: List<Text> = [
+  "", "the", "A", "that", "one", "twenty", "room hundred", "and", "room", "number", "B4", "4", "no",
+  "Bldg.", "yard", "mice",
+]
+
+test "a number after a place's word is only counted if it's listed, whatever comes before" {
+  (list, labels) = (species.parse(pests), site_labels.parse("bay,yard"))
+  place = each("trap", "station", "room", "unit", "number", "#", "bay", "yard")
+  gap = each(" ", "-")
+  for first in lead_ins {
+    for second in lead_ins {
+      expect_listed_if_counted("{first} {second}{gap}{place} ", " had rats", list, labels)
+    }
+  }
+}
+
+// A long note nearly always has something listed.
+type FewPicks = Picks where it.size <= 3
+
+test "a number after a place's word is only counted if it's listed, in any note" (
+  before: FewPicks,
+  after: FewPicks,
+) {
+  (list, labels) = (species.parse(pests), site_labels.parse("bay,yard"))
+  for lead_in in lead_ins {
+    for place in ["trap ", "unit-", "bay ", "yard "] {
+      expect_listed_if_counted(
+        "{mix(before)} {lead_in} {place}",
+        " {mix(after)} rats",
+        list,
+        labels,
+      )
+    }
+  }
 }
