@@ -30,6 +30,7 @@
 13. A group never changes which names and quantities are found, or which species a quantity applies
     to. Without `--groups` there's one table, and no list mentions a group.
 14. Without `--labels`, no word is read as a label. The order of the labels changes no answer.
+15. A number straight after a place's word is never counted as animals unless its note is listed.
 
 ## Other rules
 Names
@@ -92,14 +93,16 @@ Quantities
   to the end of a word ("B12"), even a unit ("ST4"). If a species follows in its clause with no
   other quantity, as in "trap 4 mice", it's listed as unread. A number in words is taken whole, so
   "trap twenty five mice" is listed too.
+- That number may start with any number word, even "pair", "dozen" or "hundred", but not with "a",
+  "half" or "x". So "in the trap a dozen mice" is twelve mice, and isn't listed.
 - "X12 mice" is twelve mice, as "x12" is. "3 OR2 mice" and "3 TEN4 mice" are listed as unread. "RAT3
   mice" is a rat and three mice.
 - A trap's number or a code that runs on with "to" or "or" and a quantity, as in "station 3 to 7",
   is one quantity that can't be read. But "trap 4 and 3 mice" is three mice.
-- After "the trap", a number is a quantity. So it is with "a", "this", "that", "each", "one" or
-  "another" for "the", and "station", "room" or "unit" for "trap". An "a" or a "one" that names a
-  place doesn't count: that of "4A", "room a", "room one" or "twenty one", or a capital "A" after a
-  word, as in "zone A".
+- After "one trap", a number is a quantity, and the "one" is listed. So it is with "station", "room"
+  or "unit" for "trap". The "one" of "twenty one", or of a name such as "room one", doesn't count.
+  No other word does this, so "in the trap 3 mice" is one mouse, with "trap 3" listed.
+- The "a" of "a trap 3" is no quantity, so "2 in a trap 3 were rats" is two rats.
 - A number before one of README.md's units ("5 cm", "30g", "two weeks", "10 am", "2nd") is ignored.
   That includes "2 1/2 lb", "a couple of lbs", "20 m²" and "20 m^2". A phrase that isn't one number,
   as in "two or three lb", "twenty two-inch" or "two-hundred-50 g", is listed as unread.

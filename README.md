@@ -122,7 +122,7 @@ These are the limits that you're likeliest to meet:
 | apt | Apt. 12 roaches | twelve roaches | no | The period ends a sentence. Write "Apt 12" |
 | apt | Apt: 12 roaches | twelve roaches | no | A label only takes a number in its own clause |
 | bay | Bays 3 mice | three mice | no | Plurals aren't guessed. Give both forms |
-| bay | The bay 3 mice | three mice | no | After "the", "a" or "each", the number is a quantity |
+| bay | In the bay 3 mice | one mouse | "bay 3", as unread | "The" makes no difference. Put a comma before the 3 |
 | bay | Bay 3 and 4 mice | four mice | no | A label takes just one number |
 | apt | Apt 12 roaches | one roach | "Apt 12", as unread | The 12 may be the place or the count |
 | drain | 2 drain flies | two drain flies, if that name is on the list | no | A label inside a name is part of it |

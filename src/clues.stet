@@ -85,6 +85,7 @@ type Finder {
   clues: List<Clue>,
   hint: Quantity? = none,
   sentence_has_denial: Bool = false,
+  next_is_counted_place: Bool = false,
 }
 
 fn Finder.end_sentence(edit self) {
@@ -104,7 +105,8 @@ fn Finder.read(edit self, rest: [Token]) -> Int {
   // marked to be checked. All that a species can add is a hint, such as "a" or "no".
   claim rest[0].role is :species(_) or counts_no_measure(old @clues, @clues, rest, result)
 
-  if starts_with_name(rest) { return @read_name(rest) }
+  is_counted_place = replace(edit @next_is_counted_place, false)
+  if starts_with_name(rest) and not is_counted_place { return @read_name(rest) }
   match rest[0].role {
     :species(species) => {
       if @hint.take() is some(hint) { @clues.push(:quantity(hint)) }
@@ -112,7 +114,10 @@ fn Finder.read(edit self, rest: [Token]) -> Int {
     }
     :term(:article) if not has_quantity_after_article(rest) => {
       may_be_denied = @sentence_has_denial and @hint is not none
-      if not may_be_denied { @hint = @quantity(rest[..1], 1) }
+      is_for_place = rest[0].word.text == "a"
+        and in_clause(rest, 1)?.is_place() == true
+        and starts_with_name(rest[1..])
+      if not may_be_denied and not is_for_place { @hint = @quantity(rest[..1], 1) }
     }
     :denial => return @read_denial(rest)
 
@@ -137,7 +142,9 @@ fn Finder.read_name(edit self, rest: [Token]) -> Int {
   claim counts_no_measure(old @clues, @clues, rest, result)
 
   var size = 1 + size_of_number_in_name(rest[1..])
-  while is_suffix(rest, size) { size += 1 }
+
+  // The "Unit" of "B4-Unit 214" is no suffix, or its number would be left to be counted.
+  while is_suffix(rest, size) and not starts_with_label_and_number(rest[size..]) { size += 1 }
 
   // "Station 3 to 7" may be a range of stations or of animals, but it's never seven of them.
   if size_of_link(rest, size) is not none and rest[size].word.text is "or" | "to" {
@@ -229,7 +236,20 @@ fn Finder.read_quantity(edit self, rest: [Token], size_before_suffix: Int) -> In
   // The only suffix that can be left is the "x" of "3x", which belongs to the number.
   number_end = rest[if is_suffix(rest, size) { size } else { size - 1 }].word.end
   @clues.push(:quantity(Quantity { ..@quantity(rest[..size], count), is_far, number_end }))
+  @next_is_counted_place = is_counted_place_at(rest, size)
   size
+}
+
+// The 3 of "one trap 3 mice" is a quantity. That's only safe where the "one" is a quantity too,
+// since it then applies to no species, and gets the note listed.
+fn is_counted_place_at(rest: [Token], at: Int) -> Bool {
+  place = rest.get(at) else return false
+  rest[at - 1].word.text == "one"
+    and rest[at - 1].word.gap is not :attached
+    and rest.get(at - 2)?.role is not some(:term(:tens(_)))
+    and place.word.gap is :space
+    and place.is_place()
+    and starts_with_label_and_number(rest[at..])
 }
 
 fn Finder.quantity(self, phrase: [Token], count: Count?) -> Quantity {
@@ -308,12 +328,19 @@ fn starts_with_name(rest: [Token]) -> Bool {
   [first, next, ..] = rest else return false
   match first.role {
     :label | :measure_or_label => not next.word.gap.ends_clause()
-      and (next.is_in_digits() or next.role is :term(:small(_) | :tens(_)))
+      and (next.is_in_digits() or next.role is :term(:small(_) | :tens(_) | :scale(_)))
     :denial if first.word.text == "no" => next.is_in_digits() and not next.word.gap.ends_clause()
     :plain | :measure | :denial | :term(:article | :and_word) =>
       next.is_in_digits() and next.word.gap is :attached and first.word.text is not "x" | "%" | "°"
     :species(_) | :term(_) => false
   }
+}
+
+// As in "trap 4" and "trap-four", but not "trap4", which is a code whatever its letters are.
+fn starts_with_label_and_number(rest: [Token]) -> Bool {
+  starts_with_name(rest)
+    and rest[0].role is :label | :measure_or_label
+    and not (rest[1].is_in_digits() and rest[1].word.gap is :attached)
 }
 
 // As in "a dozen" and "a few".

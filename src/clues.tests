@@ -222,7 +222,8 @@ test "a number that can't be part of a trap's number is a quantity" {
 }
 
 test "a number after a trap can still be a quantity" {
-  expect counted("{each("trap:", "in the trap", "trap 4 and", "traps")} 3 mice") == "3 mouse"
+  expect counted("{each("trap:", "in the trap,", "in one trap", "trap 4 and", "traps")} 3 mice")
+    == "3 mouse"
 }
 
 test "a measure isn't a quantity" {
@@ -669,16 +670,38 @@ test "a number after any label is a name" {
   expect counted("3 in {label} 4 were mice") == "3 mouse"
 }
 
-test "after any determiner, a label takes no number" {
-  label = each("trap", "station", "room", "unit")
-  for determiner in "a the this that each one another The".words() {
-    expect counted("in {determiner} {label} 3 mice") == "3 mouse"
-    expect counted("in {determiner}, {label} 3 had a mouse, rats") == "1 mouse, 1 rat"
-    expect counted("{determiner}. {label} 3 mice") == "1 mouse, ?{label} 3"
-    expect counted("{determiner} {label} #3, 2 mice") == "2 mouse"
+test "a determiner makes no difference before a place's word or a label" {
+  (list, labels) = (species.parse(pests), site_labels.parse("bay,yard"))
+  label = each("trap", "station", "room", "unit", "bay", "yard")
+  for determiner in "a the this that each another The A".words() {
+    for before in ["", "in ", "Building: ", "12 checked, ", "no ", "no mice or "] {
+      for after in ["3 mice", "three had a mouse, rats", "3, mice", "3 to 7 mice", "#3, 2 mice"] {
+        expect answer("{before}{determiner} {label} {after}", list, labels)
+          == answer("{before}{label} {after}", list, labels)
+      }
+    }
   }
 
-  expect counted("{each("in", "at", "and", "glue")} {label} 3 mice") == "1 mouse, ?{label} 3"
+  expect counted("{each("in", "at", "and", "glue")} {label} 3 mice", labels)
+    == "1 mouse, ?{label} 3"
+}
+
+test "after the quantity one, a place's word takes no number" {
+  label = each("trap", "station", "room", "unit")
+  expect counted("in one {label} {each("3", "three")} mice") == "3 mouse"
+  expect counted("in one, {label} 3 had a mouse, rats") == "1 mouse, 1 rat"
+  expect counted("one. {label} 3 mice") == "1 mouse, ?{label} 3"
+  expect counted("one {label} #3, 2 mice") == "2 mouse"
+  expect counted("one {label} 3 mice, {label} 4 rats") == "3 mouse, 1 rat, ?{label} 4"
+  expect counted("one {each("{label}3", "number 3", "# 3")} mice") == "1 mouse"
+  expect counted("twenty{each(" ", "-")}one {label} 3 mice") == "21 mouse"
+}
+
+test "a place's number isn't counted after another place's, or for being a large one in words" {
+  expect counted("{each("Number one ", "room one hundred one ", "B4-")}Unit 214 has rats")
+    == "1 rat, ?Unit 214"
+  expect counted("Room hundred and twelve has rats") == "1 rat, ?Room hundred and twelve"
+  expect counted("one yard 3 mice", site_labels.parse("yard")) == "1 mouse, ?yard 3"
 }
 
 test "the end of a name isn't a determiner" {
@@ -689,7 +712,7 @@ test "the end of a name isn't a determiner" {
 test "the name of a zone or a room isn't a determiner" {
   expect counted("Zone A station 12 rat activity") == "1 rat, ?station 12"
   expect counted("room one trap 3 mice") == "1 mouse, ?trap 3"
-  expect counted("A trap 3 mice. In a trap 2 rats") == "3 mouse, 2 rat"
+  expect counted("A trap 3 mice. In a trap 2 rats") == "1 mouse, 1 rat, ?trap 3, ?trap 2"
 }
 
 test "a determiner doesn't stop number or # from naming a thing" {
@@ -743,7 +766,7 @@ test "a site's label names a place, and is quoted as it was written" {
   expect counted("Apt 12, mice in kitchen", labels) == "1 mouse"
   expect counted("Glue board 7 had mice", labels) == "1 mouse, ?board 7"
   expect counted("ÉTAGE two rats", labels) == "1 rat, ?ÉTAGE two"
-  expect counted("In the bay 3 mice", labels) == "3 mouse"
+  expect counted("In the bay 3 mice", labels) == "1 mouse, ?bay 3"
   expect counted("bay a trap 3 mice", labels) == "1 mouse, ?trap 3"
   expect counted("Apt. 12 mice", labels) == "12 mouse"
 }
@@ -829,7 +852,7 @@ test "a label that's a unit is read as trap would be, except after a number that
   }
 }
 
-test "the number between two such labels is the first one's name, unless it's a quantity" {
+test "the number between two such labels is the first one's name" {
   expect_read_as_trap("yard 2 yard 3 mice", "yard")
   expect counted("the yard 2 yard 3 mice", site_labels.parse("yard")) == "1 mouse, ?yard 3"
 }
@@ -850,9 +873,9 @@ fn answer(text: Str, list: SpeciesList, labels: SiteLabels = SiteLabels()) -> An
 fn expect_listed_if_counted(before: Str, after: Str, list: SpeciesList, labels: SiteLabels) {
   for (one, other) in [("37", "41"), ("seven", "eight"), ("hundred", "thousand")] {
     found = answer("{before}{one}{after}", list, labels)
-    if not found.lists.is_empty() { continue }
-    expect (before, one, after, found.counts)
-      == (before, one, after, answer("{before}{other}{after}", list, labels).counts)
+    is_counted = found.counts != answer("{before}{other}{after}", list, labels).counts
+    expect (before, one, after, is_counted and found.lists.is_empty())
+      == (before, one, after, false)
   }
 }
 

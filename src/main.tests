@@ -1108,31 +1108,33 @@ test "a label follows the rules for trap" with scenarios {
   expected = """
     Site          Species      2026-04  2026-05  Total
     Harbor Flats  cockroach          0       12     12
-    Harbor Flats  mouse              4        0      4
-    Harbor Flats  All species        4       12     16
+    Harbor Flats  mouse              2        0      2
+    Harbor Flats  All species        2       12     14
 
     Old Mill      rat                0        2      2
-    Old Mill      fly                2        0      2
-    Old Mill      All species        2        2      4
+    Old Mill      fly                1        0      1
+    Old Mill      All species        1        2      3
 
     All sites     cockroach          0       12     12
-    All sites     mouse              4        0      4
+    All sites     mouse              2        0      2
     All sites     rat                0        2      2
-    All sites     fly                2        0      2
-    All sites     All species        6       14     20
+    All sites     fly                1        0      1
+    All sites     All species        3       14     17
 
     Notes that mention no known species (1)
     line 7  Old Mill  2026-05-15  "Bay 4 clear"
 
-    Quantities that couldn't be read (1)
+    Quantities that couldn't be read (3)
+    line 2  Harbor Flats  2026-04-10  "bay 3": mouse counted as 1
+    line 3  Old Mill      2026-04-11  "board 2": fly counted as 1
     line 4  Harbor Flats  2026-04-12  "Bay 3 to 7": mouse counted as 1
 
     Numbers to check, which weren't next to a species (1)
     line 5  Old Mill  2026-05-13  "2": rat counted as 2
 
     Counts in each note (6)
-    line 2  Harbor Flats  2026-04-10  3 mouse
-    line 3  Old Mill      2026-04-11  2 fly
+    line 2  Harbor Flats  2026-04-10  1 mouse
+    line 3  Old Mill      2026-04-11  1 fly
     line 4  Harbor Flats  2026-04-12  1 mouse
     line 5  Old Mill      2026-05-13  2 rat
     line 6  Harbor Flats  2026-05-14  12 cockroach

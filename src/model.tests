@@ -339,6 +339,11 @@ fn items_in(words: [Word]) -> List<Item> {
       if count is not none and after.first()?.own() == "g" { continue }
       items.push(:number(Quantity { ..unread, count, is_far: is_far(after) }))
     } else if word.lower() == "a" {
+      // Before a trap and its number, it makes no difference.
+      if after.first()?.lower() == "trap" and size_of_place(words, at, after) is not none {
+        continue
+      }
+
       items.push(:article(Quantity { ..unread, count: 1 }))
     } else if word.lower() == "no" {
       next = after.first_where(other => other.lower() is not "sign" | "of" | "a" | "or")
@@ -370,14 +375,7 @@ fn size_of_place(words: [Word], at: Int, clause: [Word]) -> Int? {
     return 2
   }
 
-  // The "a" of "trap a" is that trap's name.
-  has_determiner = word.lead == " " and match words[at - 1].lower() {
-    "the" => true
-    "a" => words[at - 1].lead != " " or words[at - 2].lower() != "trap"
-    else => false
-  }
-
-  if word.lower() != "trap" or has_determiner or clause.size == 1 { return none }
+  if word.lower() != "trap" or clause.size == 1 { return none }
   if next.is_in_digits() { return 2 }
   if next.lower() is not "two" | "twenty" { return none }
   phrase = clause[1..1 + size_of_phrase(clause[1..])]

@@ -30,18 +30,18 @@ pub fn of(note: Str, list: SpeciesList, labels: SiteLabels) -> List<Token> {
 
   var tokens = List<Token>(), at = 0
   for found in names {
-    add_words(edit tokens, all_words[at..found.first], note)
+    add_words(edit tokens, all_words[at..found.first])
     name = Word { ..all_words[found.first], end: all_words[found.end - 1].end }
     tokens.push(Token { role: :species(found.species), word: name })
     at = found.end
   }
 
-  add_words(edit tokens, all_words[at..], note)
+  add_words(edit tokens, all_words[at..])
   tokens
 }
 
 // `run` is the words between two names.
-fn add_words(edit tokens: List<Token>, run: [Word], note: Str) {
+fn add_words(edit tokens: List<Token>, run: [Word]) {
   claim species_in(tokens) == species_in(old tokens)
 
   for at, word in run {
@@ -53,14 +53,15 @@ fn add_words(edit tokens: List<Token>, run: [Word], note: Str) {
 
       // The range "5 m2-10 m2" was split with "2-10" as one word.
       rest = word.after_first_digit() else continue
-      tokens.push(Token { role: role_of([rest], 0, "", note), word: rest })
+      tokens.push(Token { role: role_of([rest], 0, ""), word: rest })
     } else {
       has_previous = at > 0 and word.gap is :space
       previous: Str = if has_previous { tokens[tokens.size - 1].word.text } else { "" }
       gap: Gap = if is_one_ordinal(previous, word.text) { :attached } else { word.gap }
-      var role = role_of(run, at, previous, note)
-      if is_label_and_unit(tokens, word) {
-        role = if role is :label { :measure_or_label } else { :measure }
+      role: Role = if is_label_and_unit(tokens, word) {
+        :measure_or_label
+      } else {
+        role_of(run, at, previous)
       }
 
       tokens.push(Token { role, word: Word { ..word, gap } })
@@ -106,7 +107,7 @@ fn ends_with_number(tokens: [Token]) -> Bool {
 }
 
 // `previous` is the last token's text, and is empty unless there's just a space between the two.
-fn role_of(run: [Word], at: Int, previous: Str, note: Str) -> Role {
+fn role_of(run: [Word], at: Int, previous: Str) -> Role {
   word = run[at].text
   if numbers.term_of(word) is some(term) { return :term(term) }
   if measures.has(word) { return :measure }
@@ -117,15 +118,10 @@ fn role_of(run: [Word], at: Int, previous: Str, note: Str) -> Role {
     "lot" | "load" | "ton" | "number" if previous == "a" => :term(:vague)
     "number" | "#" => :label
     "no" | "none" | "neither" | "nor" => :denial
-    _ if places.has(word) and not follows_determiner(run, at, note) => :label
+    _ if places.has(word) => :label
     _ if denominators.has(word) and is_number(previous) => :term(:vague)
     else => :plain
   }
-}
-
-// This is empty unless there's just a space between the two.
-fn word_before(run: [Word], at: Int) -> Str {
-  if at > 0 and run[at].gap is :space { run[at - 1].text } else { "" }
 }
 
 // This is empty at the end of a clause.
@@ -153,24 +149,6 @@ const denominators: List<Text> = [
   "halves", "thirds", "quarter", "quarters", "fourths", "fifths", "sixths", "sevenths", "eighths",
   "ninths", "tenths",
 ]
-
-// After one of these, "trap" needs no number to name it, so "in the trap 3 mice" has three mice.
-const determiners: List<Text> = ["a", "the", "this", "that", "each", "one", "another"]
-
-// The last word of "unit 4A", "zone A", "room a" or "room twenty one" is a name, and not one of
-// them.
-fn follows_determiner(run: [Word], at: Int, note: Str) -> Bool {
-  if not determiners.has(word_before(run, at)) { return false }
-  word = run[at - 1]
-  earlier = word_before(run, at - 1)
-  is_name = match word.text {
-    "a" => places.has(earlier) or (note[word.start..word.end] == "A" and not earlier.is_empty())
-    "one" => places.has(earlier) or numbers.term_of(earlier) is some(:tens(_))
-    else => false
-  }
-
-  word.gap is not :attached and not is_name
-}
 
 // README.md gives this list to users.
 const measures: Set<Text> = Set.of([
@@ -211,6 +189,11 @@ pub fn without_powers(note: Str) -> Text {
 
 pub fn Token.term(self) -> Term? {
   if @role is :term(term) { term } else { none }
+}
+
+// Whether this is a word such as "trap", and not "number" or "#".
+pub fn Token.is_place(self) -> Bool {
+  @role is :label | :measure_or_label and places.has(@word.text)
 }
 
 pub fn Token.is_unit(self) -> Bool { @role is :measure | :measure_or_label }
