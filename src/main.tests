@@ -145,11 +145,17 @@ const pests_with_unit_in_name = """
   fly, flies
   """
 
-fn expect_each_note(rows: Str, expected: Str, list: Str = pests_with_unit_in_name) {
+fn expect_each_note(
+  rows: Str,
+  expected: Str,
+  list: Str = pests_with_unit_in_name,
+  options: Str = "",
+) {
   with_tool(() => {
     write_file("species", list)
     write_file("notes", "site,date,note\n{rows}\n")
-    expect run_command("--species species notes --each-note") == CommandResult { stdout: expected }
+    expect run_command("--species species {options} notes --each-note")
+      == CommandResult { stdout: expected }
   })
 }
 
@@ -1297,4 +1303,46 @@ test "a place's number isn't counted after the, a or that" with scenarios {
 
     """
   expect_each_note(rows, expected, pests_with_brown_rat)
+}
+
+test "a label keeps its own meaning unless a number comes straight after it" with scenarios {
+  rows = """
+    Harbor Flats,2026-04-10,A lot of mice
+    Old Mill,2026-04-11,no mice
+    Harbor Flats,2026-04-12,"Lot 12, mice"
+    Old Mill,2026-05-13,Lot twelve had a lot of rats
+    Harbor Flats,2026-05-14,No dead rats in lot 4
+    Old Mill,2026-05-15,two mice
+    Harbor Flats,2026-06-16,Says that lot 9 has rats
+    """
+  expected = """
+    Site          Species      2026-04  2026-05  2026-06  Total
+    Harbor Flats  mouse              2        0        0      2
+    Harbor Flats  rat                0        0        1      1
+    Harbor Flats  All species        2        0        1      3
+
+    Old Mill      mouse              0        2        -      2
+    Old Mill      rat                0        1        -      1
+    Old Mill      All species        0        3        -      3
+
+    All sites     mouse              2        2        0      4
+    All sites     rat                0        1        1      2
+    All sites     All species        2        3        1      6
+
+    Quantities that couldn't be read (3)
+    line 2  Harbor Flats  2026-04-10  "A lot": mouse counted as 1
+    line 5  Old Mill      2026-05-13  "a lot": rat counted as 1
+    line 8  Harbor Flats  2026-06-16  "lot 9": rat counted as 1
+
+    Counts in each note (7)
+    line 2  Harbor Flats  2026-04-10  1 mouse
+    line 3  Old Mill      2026-04-11  0 mouse
+    line 4  Harbor Flats  2026-04-12  1 mouse
+    line 5  Old Mill      2026-05-13  1 rat
+    line 6  Harbor Flats  2026-05-14  0 rat
+    line 7  Old Mill      2026-05-15  2 mouse
+    line 8  Harbor Flats  2026-06-16  1 rat
+
+    """
+  expect_each_note(rows, expected, pests_with_brown_rat, "--labels lot,no,two,dead")
 }
