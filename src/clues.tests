@@ -783,16 +783,29 @@ test "a label that's in a name is part of it" {
   expect counted("mice 4 rats, german 4 rats", labels) == "1 mouse, 4 rat, 1 rat, ?german 4"
 }
 
-// The label is written in capitals, which `mix` has none of, and everywhere that the note has it.
+// These are all the words that start a number in the notes below.
+fn is_number_word(word: Str) -> Bool {
+  word.bytes.any(c => c.is_digit()) or word is "two" | "four" | "twenty" | "dozen" | "hundred"
+}
+
+// Wherever a number comes straight after the label, it's written in capitals, which `mix` has none
+// of. Anywhere else it has to mean what it does without the option.
 fn expect_read_as_trap(note: Str, label: Str) {
+  list = species.parse(pests)
+  all_words = words.split(note)
+  names = list.find(all_words)
   var own = "", with_trap = "", at = 0
-  for word in words.split(note).filter(word => word.text == label) {
+  for place, word in all_words {
+    has_number = all_words.get(place + 1) is some(next)
+      and next.gap is :attached | :space
+      and is_number_word(next.text)
+      and not names.any(name => name.first == place + 1)
+    if word.text != label or not has_number { continue }
     own.add(note[at..word.start] + label.upper_ascii())
     with_trap.add(note[at..word.start] + "TRAP")
     at = word.end
   }
 
-  list = species.parse(pests)
   found = clues_in(own + note[at..], list, site_labels.parse(label))
   expect (note, quoting(found, label.upper_ascii(), "TRAP"))
     == (note, clues_in(with_trap + note[at..], list))
@@ -804,17 +817,29 @@ const label_words: List<Text> = """
   """.words()
   .map(word => "{word}")
 
-test "any label is read as trap would be, in any note" (before: Picks, after: Picks) {
+test "any label is read as trap just before a number, in any note" (before: Picks, after: Picks) {
   for label in label_words {
     expect_read_as_trap("{mix(before)}{label} {mix(after)} mice", label)
   }
 }
 
-test "any label is read as trap would be, whatever stands beside it" {
+test "any label is read as trap just before a number, whatever stands beside it" {
   label = each(label_words)
   for before in ["", "3 ", "3", "3 in ", "no ", "a ", "the ", "twenty ", "room ", "a couple "] {
     for after in ["", " 4", "4", "-4", ". 4", " four", " 4 to 7", " of", " a trap 4", " 4,"] {
       expect_read_as_trap("{before}{label}{after} mice", label)
+    }
+  }
+}
+
+test "no label changes an answer unless a number comes straight after it" {
+  list = species.parse(pests)
+  before = each("", "3 ", "no ", "a ", "twenty ", "trap ", "4/12 ", "rats: ")
+  for label in label_words + ["none", "yard"] {
+    labels = site_labels.parse(label)
+    for after in ["", " of", " few", ", 4", ". 4", "\n4", " #4", " two-spotted mites and"] {
+      note = "{before}{label}{after} mice"
+      expect (note, answer(note, list, labels)) == (note, answer(note, list))
     }
   }
 }
