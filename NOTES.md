@@ -1,9 +1,9 @@
 # Notes
 
 ## Open questions
-- Should a label that's also a quantity word be refused, or keep that meaning too? A label is read as
-  "trap" wherever it stands. So with `--labels lot`, "a lot of mice" is one mouse and isn't listed,
-  and with `--labels no`, "no mice" is one mouse.
+- Is "a dozen" a number that comes straight after a place's word (rule 15)? It's taken not to be,
+  since the "a" stands between. So "in the trap a dozen mice" is twelve mice, and isn't listed, and
+  "room a hundred has roaches" is 100.
 
 ## Rules that must always hold
 1. A mention of a longer name, such as german cockroach, is never also counted as a shorter name
@@ -31,6 +31,7 @@
     to. Without `--groups` there's one table, and no list mentions a group.
 14. Without `--labels`, no word is read as a label. The order of the labels changes no answer.
 15. A number straight after a place's word is never counted as animals unless its note is listed.
+16. A label changes no answer unless a number comes straight after it.
 
 ## Other rules
 Names
@@ -94,7 +95,7 @@ Quantities
   other quantity, as in "trap 4 mice", it's listed as unread. A number in words is taken whole, so
   "trap twenty five mice" is listed too.
 - That number may start with any number word, even "pair", "dozen" or "hundred", but not with "a",
-  "half" or "x". So "in the trap a dozen mice" is twelve mice, and isn't listed.
+  "half" or "x".
 - "X12 mice" is twelve mice, as "x12" is. "3 OR2 mice" and "3 TEN4 mice" are listed as unread. "RAT3
   mice" is a rat and three mice.
 - A trap's number or a code that runs on with "to" or "or" and a quantity, as in "station 3 to 7",
@@ -122,9 +123,11 @@ Labels
   characters, a spare comma and a repeat are ignored. A hyphen or an apostrophe in one is refused.
   The message quotes every label that's refused, in sorted order. If `--labels` is given more than
   once, its values are joined into one.
-- A note is counted and listed as it would be with "trap" in each label's place, even if the label
-  is a word that the tool knows, such as "lot", "dead" or "the". But the lists quote the note's own
-  words, and a group's phrases match those.
+- A label is read as "trap" where a number comes straight after it, with just a space or a hyphen
+  between, or nothing. That's so even if it's a word that the tool knows, such as "lot", "no" or
+  "two". But the lists quote the note's own words, and a group's phrases match those.
+- That number is one that "trap" would take, and isn't part of a name. So with `--labels no`, "no
+  two-spotted mites" is zero, and "no. 4" is read as it is without the option.
 - Names are found from the note's own words, and a label inside one is part of it (rules 1 and 3).
   So with `--labels drain`, "drain fly" is still a drain fly.
 - A label that's also a unit still keeps a number straight before it from being counted (rule 8).

@@ -112,8 +112,10 @@ A label is one word of letters, and matches whole words in any case. Spaces arou
 and a repeat are ignored. A label such as "glue board" or "bay2", or a value with no label, is
 refused as a wrong option.
 
-A note is counted and listed as it would be with "trap" in each label's place, but the lists quote
-its own words. A group's phrases match its own words too, so `* trap` doesn't match "mouse board".
+A label is read as "trap" where a number comes straight after it, in its clause. Anywhere else the
+word means what it does without the option. So with `--labels lot`, "Lot 12, mice" is one mouse, and
+"a lot of mice" is still listed. The lists quote the note's own words. A group's phrases match its
+own words too, so `* trap` doesn't match "mouse board 7".
 
 These are the limits that you're likeliest to meet:
 
@@ -127,7 +129,7 @@ These are the limits that you're likeliest to meet:
 | apt | Apt 12 roaches | one roach | "Apt 12", as unread | The 12 may be the place or the count |
 | drain | 2 drain flies | two drain flies, if that name is on the list | no | A label inside a name is part of it |
 | yard | 5 yard rat run | one rat | no | A number before a unit is never counted, even if that's a label |
-| lot | a lot of mice | one mouse | no | Any other word loses its own meaning, so avoid "lot", "no" and numbers |
+| two | two dozen mice | one mouse | "two dozen", as unread | Before a number, any label loses its own meaning |
 
 ## Keeping signs and equipment out of the counts
 By those rules, "Replaced 6 mouse traps" is six mice. `--groups FILE` moves such mentions to tables
@@ -230,8 +232,8 @@ Proved, of totals:
 
 Proved, of labels. That a note is counted and listed as it would be with "trap" is only tested.
 - Labels never add or lose a mention, or change its species.
-- Every label in a note is replaced with "trap", and no other word is. That leaves a note with no
-  label as it was.
+- Among the words between two names, a label is replaced with "trap" exactly where a number comes
+  straight after it, and no other word changes. Which words are numbers is only tested.
 
 Proved, of groups:
 - Groups never add or lose a mention, or change its species or its count. Each mention is in exactly

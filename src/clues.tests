@@ -785,7 +785,8 @@ test "a label that's in a name is part of it" {
 
 // These are all the words that start a number in the notes below.
 fn is_number_word(word: Str) -> Bool {
-  word.bytes.any(c => c.is_digit()) or word is "two" | "four" | "twenty" | "dozen" | "hundred"
+  word.bytes.any(c => c.is_digit())
+    or word is "couple" | "two" | "four" | "twenty" | "dozen" | "hundred"
 }
 
 // Wherever a number comes straight after the label, it's written in capitals, which `mix` has none
@@ -834,7 +835,7 @@ test "any label is read as trap just before a number, whatever stands beside it"
 
 test "no label changes an answer unless a number comes straight after it" {
   list = species.parse(pests)
-  before = each("", "3 ", "no ", "a ", "twenty ", "trap ", "4/12 ", "rats: ")
+  before = each("", "3 ", "no ", "an ", "forty ", "trap ", "4/12 ", "rats: ")
   for label in label_words + ["none", "yard"] {
     labels = site_labels.parse(label)
     for after in ["", " of", " few", ", 4", ". 4", "\n4", " #4", " two-spotted mites and"] {

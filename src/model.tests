@@ -269,8 +269,15 @@ fn with_names(words: [Word]) -> List<Word> {
   merged
 }
 
+// A label is only one where a number comes straight after it.
 fn with_labels(words: [Word], labels: [Label]) -> List<Word> {
-  words.map(word => Word { ..word, is_label: labels.any(label => label.name == word.own()) })
+  List.filled_by(words.size, at => {
+    has_number = words.get(at + 1) is some(next)
+      and next.is_in_same_clause()
+      and (next.is_in_digits() or next.lower() is "two" | "twenty")
+    is_label = has_number and labels.any(label => label.name == words[at].own())
+    Word { ..words[at], is_label }
+  })
 }
 
 // "m2" is a unit straight after a number, and a code anywhere else.

@@ -54,6 +54,11 @@ pub fn is_in_digits(word: Str) -> Bool {
   word.trim_prefix(".").trim_prefix("^").chars.first() is some(c) and words.is_numeral(c)
 }
 
+// Whether a place's number may start with this word.
+pub fn starts_number(word: Str) -> Bool {
+  is_in_digits(word) or term_of(word) is some(:small(_) | :tens(_) | :scale(_))
+}
+
 // Reads "1200" or "1,200". Anything else with punctuation in it may be a range, a date or a
 // decimal.
 fn read_digits(word: Str) -> Count? {

@@ -1,5 +1,6 @@
 // A site's own words for its numbered places, such as "apt" and "bay".
 import unicode
+import ./numbers
 import ./words { Word }
 
 // `labels` are in lower case, as `words.split` gives them.
@@ -38,34 +39,36 @@ pub fn parse(value: Str) -> SiteLabels {
   SiteLabels { labels }
 }
 
-// Puts "trap" in the place of each label, so that every rule for reading a note takes it for that.
-pub fn SiteLabels.read_as_traps(self, edit note: [Word]) {
-  // Each label becomes "trap", and keeps its own word. No other word is respelled, and none moves.
-  claim every at, word in note { is_read_from(self, word, (old note)[at]) }
+// Puts "trap" in the place of each label that has a number straight after it, so that every rule
+// for reading a note takes it for that. `run` is the words between two names.
+pub fn SiteLabels.read_as_traps(self, edit run: [Word]) {
+  // Each such label becomes "trap", and keeps its own word. No other word changes at all.
+  claim every at, word in old run {
+    run[at]
+      == if names_a_place(self, old run, at) {
+        Word { ..word, text: "trap", label: word.text }
+      } else {
+        word
+      }
+  }
 
-  // A note with no label in it is left just as it was.
-  claim if every word in old note { not @labels.has(word.text) } { note == old note }
+  // So if no label has a number straight after it, the words are just as they are with no labels.
+  claim if every at in 0..run.size { not names_a_place(self, old run, at) } { run == old run }
 
-  for at in 0..note.size {
-    // Only a gap can have changed in the words that are left.
-    invariant every left in at..note.size {
-      note[left] == Word { ..(old note)[left], gap: note[left].gap }
-    }
+  for at in 0..run.size {
+    invariant every left in at..run.size { run[left] == (old run)[left] }
 
-    if not @labels.has(note[at].text) { continue }
-    note[at].label = replace(edit note[at].text, "trap")
-
-    // The period of "no. 4" ends nothing, but that of "trap. 4" does.
-    if note.get(at + 1)?.gap == :abbreviation { note[at + 1].gap = :full_stop }
+    is_place = @labels.has(run[at].text)
+      and run.get(at + 1) is some(next)
+      and next.gap is :attached | :space
+      and numbers.starts_number(next.text)
+    if is_place { run[at].label = replace(edit run[at].text, "trap") }
   }
 }
 
-spec fn is_read_from(site: SiteLabels, word: Word, written: Word) -> Bool {
-  word.start == written.start
-    and word.end == written.end
-    and if site.labels.has(written.text) {
-      word.text == "trap" and word.label == written.text
-    } else {
-      word.text == written.text and word.label == written.label
-    }
+spec fn names_a_place(site: SiteLabels, run: [Word], at: Int) -> Bool {
+  0 <= at < run.size - 1
+    and site.labels.has(run[at].text)
+    and run[at + 1].gap is :attached | :space
+    and numbers.starts_number(run[at + 1].text)
 }

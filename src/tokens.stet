@@ -18,24 +18,25 @@ pub type Role =
 // gap, and for a name, just the first one's text.
 pub data Token { role: Role, word: Word }
 
-// Names are found first, so the "two" of "two-spotted mite" is never a quantity, and the "drain" of
-// "drain fly" never a label.
+// Names are found first, so the "two" of "two-spotted mite" is never a quantity or a place's
+// number, and the "drain" of "drain fly" never a label.
 pub fn of(note: Str, list: SpeciesList, labels: SiteLabels) -> List<Token> {
   // The species are those that the note's own words name, whatever the labels are.
   claim species_in(result) == list.find(words.split(note)).map(found => found.species)
 
   var all_words = words.split(note)
   names = list.find(all_words)
-  labels.read_as_traps(edit all_words)
 
   var tokens = List<Token>(), at = 0
   for found in names {
+    labels.read_as_traps(edit all_words[at..found.first])
     add_words(edit tokens, all_words[at..found.first])
     name = Word { ..all_words[found.first], end: all_words[found.end - 1].end }
     tokens.push(Token { role: :species(found.species), word: name })
     at = found.end
   }
 
+  labels.read_as_traps(edit all_words[at..])
   add_words(edit tokens, all_words[at..])
   tokens
 }

@@ -12,8 +12,8 @@ pub type Gap =
   | blank_line    // with or without punctuation
 
 // A run of letters, a number in digits, or one of the signs # % °. `text` is in lower case, and
-// `start` and `end` are byte offsets in the text that was split. If the word is one of a site's
-// labels, `text` is what it's read as, and `label` is what it says.
+// `start` and `end` are byte offsets in the text that was split. If the word is a site's label
+// for a place, `text` is what it's read as, and `label` is what it says.
 pub data Word { text: Text, gap: Gap, start: Int, end: Int, label: Text? = none }
 
 type Kind = letter | digit | sign
