@@ -1346,3 +1346,130 @@ test "a label keeps its own meaning unless a number comes straight after it" wit
     """
   expect_each_note(rows, expected, pests_with_brown_rat, "--labels lot,no,two,dead")
 }
+
+test "a mention with no quantity is listed if its sentence has no or none" with scenarios {
+  rows = """
+    Harbor Flats,2026-04-10,Rats: none. Mice: none.
+    Old Mill,2026-04-11,No rat/mouse activity
+    Harbor Flats,2026-04-12,"No rats, mice, roaches"
+    Old Mill,2026-05-13,Mice: NO Rats: yes
+    Harbor Flats,2026-05-14,"Mice: no activity, roaches: none"
+    Old Mill,2026-05-15,"Rats: none, mice: 3"
+    """
+  expected = """
+    Site          Species      2026-04  2026-05  Total
+    Harbor Flats  cockroach          1        1      2
+    Harbor Flats  mouse              2        1      3
+    Harbor Flats  rat                1        0      1
+    Harbor Flats  All species        4        2      6
+
+    Old Mill      mouse              1        2      3
+    Old Mill      rat                0        1      1
+    Old Mill      All species        1        3      4
+
+    All sites     cockroach          1        1      2
+    All sites     mouse              3        3      6
+    All sites     rat                1        1      2
+    All sites     All species        5        5     10
+
+    Numbers to check, which weren't next to a species (11)
+    line 2  Harbor Flats  2026-04-10  "none": rat counted as 1
+    line 2  Harbor Flats  2026-04-10  "none": mouse counted as 1
+    line 3  Old Mill      2026-04-11  "No": mouse counted as 1
+    line 4  Harbor Flats  2026-04-12  "No": mouse counted as 1
+    line 4  Harbor Flats  2026-04-12  "No": cockroach counted as 1
+    line 5  Old Mill      2026-05-13  "NO": mouse counted as 1
+    line 6  Harbor Flats  2026-05-14  "no": mouse counted as 1
+    line 6  Harbor Flats  2026-05-14  "no": cockroach counted as 1
+    line 7  Old Mill      2026-05-15  "none": rat counted as 1
+    line 7  Old Mill      2026-05-15  "none": mouse counted as 1
+    line 7  Old Mill      2026-05-15  "3": applied to no species
+
+    Counts in each note (6)
+    line 2  Harbor Flats  2026-04-10  1 rat, 1 mouse
+    line 3  Old Mill      2026-04-11  0 rat, 1 mouse
+    line 4  Harbor Flats  2026-04-12  0 rat, 1 mouse, 1 cockroach
+    line 5  Old Mill      2026-05-13  1 mouse, 0 rat
+    line 6  Harbor Flats  2026-05-14  1 mouse, 1 cockroach
+    line 7  Old Mill      2026-05-15  1 rat, 1 mouse
+
+    """
+  expect_each_note(rows, expected, pests_with_brown_rat)
+}
+
+fn expect_each_grouped_note(rows: Str, expected: Str, list: Str) {
+  with_tool(() => {
+    write_file("groups", "Signs: * droppings\nEquipment: * trap, * traps\n")
+    write_file("species", list)
+    write_file("notes", "site,date,note\n{rows}\n")
+    expect run_command("--species species --groups groups notes --each-note")
+      == CommandResult { stdout: expected }
+  })
+}
+
+test "a no lists nothing in another sentence, in a name or before a trap's digits" with scenarios {
+  rows = """
+    Harbor Flats,2026-04-10,"Mouse droppings, no bait taken"
+    Old Mill,2026-04-11,No rats. Mouse seen
+    Harbor Flats,2026-04-12,"No rats, a mouse, 2 roaches"
+    Old Mill,2026-05-13,No mice or rats
+    Harbor Flats,2026-05-14,Mouse in trap no. 4
+    Old Mill,2026-05-15,No-see-ums and roaches at the door
+    Harbor Flats,2026-06-16,"Several mice, none dead"
+    """
+  expected = """
+    Site          Species      2026-04  2026-05  2026-06  Total
+    Harbor Flats  cockroach          2        0        0      2
+    Harbor Flats  mouse              1        1        1      3
+    Harbor Flats  rat                0        0        0      0
+    Harbor Flats  All species        3        1        1      5
+
+    Old Mill      cockroach          0        1        -      1
+    Old Mill      mouse              1        0        -      1
+    Old Mill      rat                0        1        -      1
+    Old Mill      no-see-um          0        1        -      1
+    Old Mill      All species        1        3        -      4
+
+    All sites     cockroach          2        1        0      3
+    All sites     mouse              2        1        1      4
+    All sites     rat                0        1        0      1
+    All sites     no-see-um          0        1        0      1
+    All sites     All species        4        4        1      9
+
+    Signs
+    Site          Species      2026-04  2026-05  2026-06  Total
+    Harbor Flats  mouse              1        0        0      1
+    Harbor Flats  All species        1        0        0      1
+
+    Old Mill      All species        0        0        -      0
+
+    All sites     mouse              1        0        0      1
+    All sites     All species        1        0        0      1
+
+    Equipment
+    Site          Species      2026-04  2026-05  2026-06  Total
+    Harbor Flats  All species        0        0        0      0
+
+    Old Mill      All species        0        0        -      0
+
+    All sites     All species        0        0        0      0
+
+    Quantities that couldn't be read (2)
+    line 5  Old Mill      2026-05-13  "or": rat counted as 1
+    line 8  Harbor Flats  2026-06-16  "Several": mouse counted as 1
+
+    Numbers to check, which weren't next to a species (1)
+    line 2  Harbor Flats  2026-04-10  "no": mouse (Signs) counted as 1
+
+    Counts in each note (7)
+    line 2  Harbor Flats  2026-04-10  1 mouse (Signs)
+    line 3  Old Mill      2026-04-11  0 rat, 1 mouse
+    line 4  Harbor Flats  2026-04-12  0 rat, 1 mouse, 2 cockroach
+    line 5  Old Mill      2026-05-13  0 mouse, 1 rat
+    line 6  Harbor Flats  2026-05-14  1 mouse
+    line 7  Old Mill      2026-05-15  1 no-see-um, 1 cockroach
+    line 8  Harbor Flats  2026-06-16  1 mouse
+
+    """
+  expect_each_grouped_note(rows, expected, "{pests_with_brown_rat}\nno-see-um, no-see-ums")
+}
