@@ -33,6 +33,7 @@ pub table Piece | text: Str {
   few           | "few"
   article       | "a"
   denial        | "no"
+  none_word     | "None"
   sign_of       | "sign of"
   or_word       | "or"
   and_word      | "and"
@@ -116,7 +117,7 @@ pub data Reading {
 }
 
 pub fn read(note: Str, phrases: Phrases, labels: [Label] = []) -> Reading {
-  words = with_areas(with_labels(with_names(words_in(note)), labels))
+  words = with_sentences(with_areas(with_labels(with_names(words_in(note)), labels)))
   items = items_in(words)
   has_species = items.any(item => item is :species(_))
   var reading = Reading {}
@@ -126,6 +127,11 @@ pub fn read(note: Str, phrases: Phrases, labels: [Label] = []) -> Reading {
       if best_match(words, word_at, phrases) is some(found)
           and found.may_hide_animals(words, quantity_of(items, at)) {
         reading.may_hide_animals = true
+      }
+
+      if quantity_of(items, at) is none and first_denial(words, word_at) is some(denial) {
+        label = count_of(words, word_at, none, phrases).label()
+        reading.doubtful.push("\"{denial}\": {label} counted as 1")
       }
     }
 
@@ -159,6 +165,21 @@ fn count_of(words: [Word], at: Int, quantity: Quantity?, phrases: Phrases) -> Co
   }
 }
 
+// The first "no" or "none" in the same sentence as the word at `at`, but for the "no" of "no 3".
+fn first_denial(words: [Word], at: Int) -> Text? {
+  for other, word in words {
+    is_apart = words[min(at, other) + 1..max(at, other) + 1].any(between => between.starts_sentence)
+    is_trap_number = words.get(other + 1) is some(next)
+      and next.is_in_digits()
+      and (next.is_in_same_clause() or next.lead == ". ")
+    if not is_apart and (word.own() == "none" or (word.lower() == "no" and not is_trap_number)) {
+      return word.text
+    }
+  }
+
+  none
+}
+
 // The words from `first` up to `end` are a name and its phrase.
 data Match { group: Group, first: Int, end: Int, is_after_name: Bool }
 
@@ -187,7 +208,7 @@ fn Match.may_hide_animals(self, words: [Word], quantity: Quantity?) -> Bool {
   has_place
     or (quantity is some(number)
       and number.count is not none
-      and number.text.lower_ascii() is not "a" | "no"
+      and number.text.lower_ascii() is not "a" | "no" | "none"
       and number.at + number.text.words().count() < @first)
 }
 
@@ -198,6 +219,7 @@ data Word {
   species: Text? = none,
   is_area: Bool = false,
   is_label: Bool = false,
+  starts_sentence: Bool = false,
 }
 
 fn Word.own(self) -> Text {
@@ -289,6 +311,19 @@ fn with_areas(words: [Word]) -> List<Word> {
   })
 }
 
+// The period of "no. 3" ends nothing.
+fn with_sentences(words: [Word]) -> List<Word> {
+  List.filled_by(words.size, at => {
+    word = words[at]
+    is_trap_number =
+      word.lead == ". " and word.is_in_digits() and words.get(at - 1)?.lower() == "no"
+    Word {
+      ..word,
+      starts_sentence: (word.follows_stop() or word.lead == "\n") and not is_trap_number,
+    }
+  })
+}
+
 fn joined(words: [Word]) -> Text {
   words[0].text + words[1..].map(word => word.lead + word.text).join("")
 }
@@ -318,7 +353,7 @@ fn items_in(words: [Word]) -> List<Item> {
   while at < words.size {
     word = words[at]
     if not word.is_in_same_clause() { items.push(:clause_end) }
-    if word.follows_stop() or word.lead == "\n" { items.push(:sentence_end) }
+    if word.starts_sentence { items.push(:sentence_end) }
 
     clause_size = 1
       + (words[at + 1..].find_where(next => not next.is_in_same_clause()) else words.size - at - 1)
@@ -352,7 +387,7 @@ fn items_in(words: [Word]) -> List<Item> {
       }
 
       items.push(:article(Quantity { ..unread, count: 1 }))
-    } else if word.lower() == "no" {
+    } else if word.lower() is "no" | "none" {
       next = after.first_where(other => other.lower() is not "sign" | "of" | "a" | "or")
       count: Int? = if next?.species is none { none } else { 0 }
       items.push(:denial(Quantity { ..unread, count }))
