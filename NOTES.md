@@ -32,6 +32,7 @@
 14. Without `--labels`, no word is read as a label. The order of the labels changes no answer.
 15. A number straight after a place's word is never counted as animals unless its note is listed.
 16. A label changes no answer unless a number comes straight after it.
+17. A species with no quantity, in a sentence that says "none", is always listed.
 
 ## Other rules
 Names
@@ -117,6 +118,10 @@ Quantities
 - In a note with a species, a number is listed to check if it applied to none, or if punctuation or
   more than two words came between it and its species. "ST4" and "5kg" are two words each. It's
   also listed if it's straight before a code whose letters are a unit, as in "3 ST4 mice".
+- A mention with no quantity, not even an unread one, is listed to check if its sentence has "no" or
+  "none" anywhere. Its entry stands where the mention does, and quotes the first such word. Neither
+  word counts inside a name. Nor does a "no" that's before digits in its clause, or is read as a
+  label. "None" counts even then (rule 17). "Neither" and "nor" list nothing in this way.
 
 Labels
 - A label is one word of letters, and matches whole words in any case. Spaces around it, invisible

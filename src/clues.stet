@@ -1,15 +1,21 @@
 // Picks out of a note what the counting rules need: species, quantities and the ends of sentences.
 import unicode
 import ./counting { Clue, Count, Quantity }
+import ./denials
 import ./numbers
 import ./site_labels { SiteLabels }
 import ./species { SpeciesList }
 import ./tokens { Token }
 import ./words
 
-// A note's clues, and the tokens that they were read from.
-pub type Findings { pub readonly tokens: List<Token>, pub readonly clues: List<Clue> }
-  // Both have the same species, in the same order.
+// A note's clues, and the tokens that they were read from. `denials` is for the review, and has no
+// effect on any count.
+pub type Findings {
+  pub readonly tokens: List<Token>,
+  pub readonly clues: List<Clue>,
+  pub readonly denials: Map<Int, Text>,
+}
+  // The tokens and the clues have the same species, in the same order.
   claim species_among(@clues) == @tokens.flat_map(token => species_named_by(token))
   claim @clues.count(clue => clue is :species(_))
     == @tokens.count(token => token.role is :species(_))
@@ -20,11 +26,15 @@ pub fn find(note: Str, list: SpeciesList, labels: SiteLabels) -> Findings {
     == list.find(words.split(tokens.without_powers(words.normalize(note))))
       .map(found => found.species)
 
+  claim result.denials
+    == denials.by_mention(result.tokens, tokens.without_powers(words.normalize(note)))
+
   text = tokens.without_powers(words.normalize(note))
   all_tokens = tokens.of(text, list, labels)
   found = among(all_tokens, text)
   proof one_clue_for_each_name(all_tokens)
-  Findings { tokens: all_tokens, clues: found }
+  denied = denials.by_mention(all_tokens, text)
+  Findings { tokens: all_tokens, clues: found, denials: denied }
 }
 
 fn among(all_tokens: [Token], text: Str) -> List<Clue> {

@@ -3,7 +3,7 @@ import ./clues { Findings }
 import ./counting { Clue, Sighting }
 import ./groups { Groups }
 import ./numbers
-import ./tokens { Token }
+import ./tokens { Token, names_in }
 
 pub fn sightings(findings: Findings, groups: Groups) -> List<Sighting> {
   // No mention is lost or added, and each keeps the species and the count that it has without
@@ -80,5 +80,3 @@ fn is_apart_from_number(seen: Sighting, all_clues: [Clue], before: [Token]) -> B
     and before.last() is some(token)
     and token.word.start >= end
 }
-
-spec fn names_in(note: [Token]) -> Int { note.count(token => token.role is :species(_)) }

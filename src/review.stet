@@ -1,10 +1,11 @@
 // Lists what the supervisor should look at by hand.
 import unicode
-import ./counting { Quantity, Sighting }
+import ./counting { Sighting }
 import ./season { CountedNote, Labels }
 
-// The quantity that is clue `at` of note `note_at`, with the sighting that it applied to.
-data Entry { note_at: Size, at: Size, quantity: Quantity, sighting: Sighting? }
+// Clue `at` of note `note_at`, with the words to quote. That's a quantity with the sighting that it
+// applied to, or a mention with the "no" or "none" that may be about it.
+data Entry { note_at: Size, at: Size, text: Text, sighting: Sighting? }
 
 type Reason = unread | doubtful
 
@@ -67,14 +68,14 @@ fn with_doubtful_group(notes: [CountedNote]) -> List<Size> {
 }
 
 fn listed(notes: [CountedNote], reason: Reason) -> List<Entry> {
-  // Every quantity that belongs on the list is there.
+  // Every quantity or mention that belongs on the list is there.
   claim every note_at, counted in notes {
     every at in 0..counted.clues.size {
       if belongs(counted, at, reason) { has_entry(result, note_at, at) }
     }
   }
 
-  // Nothing else is, and each entry says what became of its quantity.
+  // Nothing else is, and each entry says how it was counted.
   claim every entry in result {
     entry.note_at < notes.size
       and belongs(notes[entry.note_at], entry.at, reason)
@@ -89,22 +90,40 @@ fn listed(notes: [CountedNote], reason: Reason) -> List<Entry> {
   var entries = List<Entry>()
   for note_at, counted in notes {
     applied = sighting_of_each_clue(counted)
+    var mentions = 0
     for at, clue in counted.clues {
       // A new entry comes after all of those so far, which keeps them in order.
       invariant every entry in entries { is_before(entry, note_at, at) }
+      invariant mentions == mentions_before(counted, at)
 
-      :quantity(quantity) = clue else continue
-      is_listed = match reason {
-        :unread => quantity.count is none
+      match clue {
+        :quantity(quantity) => {
+          is_listed = match reason {
+            :unread => quantity.count is none
 
-        // By the rules, "12 traps, mouse in one" is twelve mice, and "mice: 3" is one.
-        :doubtful => quantity.count is not none
-          and not counted.sightings.is_empty()
-          and (quantity.is_far or applied[at] is none)
-      }
+            // By the rules, "12 traps, mouse in one" is twelve mice, and "mice: 3" is one.
+            :doubtful => quantity.count is not none
+              and not counted.sightings.is_empty()
+              and (quantity.is_far or applied[at] is none)
+          }
 
-      if is_listed {
-        entries.push(Entry { note_at, at, quantity, sighting: applied[at] })
+          if is_listed {
+            entries.push(Entry { note_at, at, text: quantity.text, sighting: applied[at] })
+          }
+        }
+
+        // "Rats: none" is one rat.
+        :species(_) => {
+          seen = counted.sightings[mentions]
+          if reason is :doubtful
+              and seen.quantity_at is none
+              and counted.denials.get(mentions) is some(denial) {
+            entries.push(Entry { note_at, at, text: denial, sighting: seen })
+          }
+
+          mentions += 1
+        }
+        :sentence_end => {}
       }
     }
   }
@@ -133,7 +152,22 @@ spec fn is_applied(counted: CountedNote, at: Int) -> Bool {
   any sighting in counted.sightings { sighting.quantity_at == at }
 }
 
+spec fn mentions_before(counted: CountedNote, at: Int) -> Int {
+  if 0 <= at <= counted.clues.size {
+    counted.clues[..at].count(clue => clue is :species(_))
+  } else {
+    0
+  }
+}
+
 spec fn belongs(counted: CountedNote, at: Int, reason: Reason) -> Bool {
+  if counted.clues.get(at) is some(:species(_)) {
+    return reason == :doubtful
+      and counted.sightings.get(mentions_before(counted, at)) is some(seen)
+      and seen.quantity_at is none
+      and counted.denials.has(mentions_before(counted, at))
+  }
+
   some(:quantity(quantity)) = counted.clues.get(at) else return false
   if quantity.count is none { return reason == :unread }
   reason == :doubtful and has_species(counted) and (quantity.is_far or not is_applied(counted, at))
@@ -145,8 +179,12 @@ spec fn is_sighting_of(sighting: Sighting?, counted: CountedNote, at: Int) -> Bo
 }
 
 spec fn is_true_of(entry: Entry, counted: CountedNote) -> Bool {
-  counted.clues.get(entry.at) == :quantity(entry.quantity)
-    and is_sighting_of(entry.sighting, counted, entry.at)
+  if counted.clues.get(entry.at) is some(:quantity(quantity)) {
+    entry.text == quantity.text and is_sighting_of(entry.sighting, counted, entry.at)
+  } else {
+    counted.denials.get(mentions_before(counted, entry.at)) == entry.text
+      and counted.sightings.get(mentions_before(counted, entry.at)) == entry.sighting
+  }
 }
 
 spec fn has_entry(entries: [Entry], note_at: Int, at: Int) -> Bool {
@@ -158,7 +196,7 @@ spec fn is_before(entry: Entry, note_at: Int, at: Int) -> Bool {
 }
 
 fn Entry.row(self, notes: [CountedNote], labels: Labels) -> List<Text> {
-  row(notes[@note_at], "{quote(@quantity.text)}: {effect(@sighting, labels)}")
+  row(notes[@note_at], "{quote(@text)}: {effect(@sighting, labels)}")
 }
 
 fn effect(sighting: Sighting?, labels: Labels) -> Text {

@@ -11,6 +11,8 @@ pub type CountedNote {
   pub readonly note: Note,
   pub readonly clues: List<Clue>,
   pub readonly sightings: List<Sighting>,
+  // the "no" or "none" in a sighting's sentence, by its position
+  pub readonly denials: Map<Int, Text>,
 }
   // A note has no sightings exactly when it mentions no species.
   claim @sightings.is_empty() == every clue in @clues { clue is not :species(_) }
@@ -29,6 +31,7 @@ pub fn count(
   claim every at, counted in result {
     counted.note == (old all_notes)[at]
       and counted.clues == clues.find(counted.note.text, list, labels).clues
+      and counted.denials == clues.find(counted.note.text, list, labels).denials
       and counted.sightings
         == grouping.sightings(clues.find(counted.note.text, list, labels), groups)
   }
@@ -37,7 +40,7 @@ pub fn count(
   for note in take all_notes {
     findings = clues.find(note.text, list, labels)
     sightings = grouping.sightings(findings, groups)
-    counted.push(CountedNote { note, clues: findings.clues, sightings })
+    counted.push(CountedNote { note, clues: findings.clues, sightings, denials: findings.denials })
   }
 
   counted

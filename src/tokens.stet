@@ -206,6 +206,8 @@ pub fn Token.is_quantity(self) -> Bool {
   @term() is some(term) and term is not :article | :and_word
 }
 
+pub spec fn names_in(note: [Token]) -> Int { note.count(token => token.role is :species(_)) }
+
 pub spec fn species_in(tokens: [Token]) -> [Int] { tokens.flat_map(token => species_of(token)) }
 
 spec fn species_of(token: Token) -> [Int] {
