@@ -1473,3 +1473,45 @@ test "a no lists nothing in another sentence, in a name or before a trap's digit
     """
   expect_each_grouped_note(rows, expected, "{pests_with_brown_rat}\nno-see-um, no-see-ums")
 }
+
+test "a quantity with 's joined on is listed as unread" with scenarios {
+  rows = """
+    Harbor Flats,2026-04-10,100's of roaches behind fridge
+    Old Mill,2026-04-11,1000’S OF ROACHES
+    Harbor Flats,2026-04-12,dozen's of mice
+    Old Mill,2026-05-13,Roaches in the 100's
+    Harbor Flats,2026-05-14,100 roaches
+    Old Mill,2026-05-15,2 rats in tenant's shed
+    """
+  expected = """
+    Site          Species      2026-04  2026-05  Total
+    Harbor Flats  cockroach          1      100    101
+    Harbor Flats  mouse              1        0      1
+    Harbor Flats  All species        2      100    102
+
+    Old Mill      cockroach          1        1      2
+    Old Mill      rat                0        2      2
+    Old Mill      All species        1        3      4
+
+    All sites     cockroach          2      101    103
+    All sites     mouse              1        0      1
+    All sites     rat                0        2      2
+    All sites     All species        3      103    106
+
+    Quantities that couldn't be read (4)
+    line 2  Harbor Flats  2026-04-10  "100's": cockroach counted as 1
+    line 3  Old Mill      2026-04-11  "1000’S": cockroach counted as 1
+    line 4  Harbor Flats  2026-04-12  "dozen's": mouse counted as 1
+    line 5  Old Mill      2026-05-13  "100's": applied to no species
+
+    Counts in each note (6)
+    line 2  Harbor Flats  2026-04-10  1 cockroach
+    line 3  Old Mill      2026-04-11  1 cockroach
+    line 4  Harbor Flats  2026-04-12  1 mouse
+    line 5  Old Mill      2026-05-13  1 cockroach
+    line 6  Harbor Flats  2026-05-14  100 cockroach
+    line 7  Old Mill      2026-05-15  2 rat
+
+    """
+  expect_each_note(rows, expected, pests_with_brown_rat)
+}
