@@ -962,3 +962,43 @@ test "a species with no quantity is listed wherever its sentence says none" (
     }
   }
 }
+
+const apostrophes: List<Text> = ["'", "’", "‘"]
+
+test "any quantity with 's joined on is listed whole, and counts as one" {
+  ending = "{each(apostrophes)}{each("s", "S")}"
+  for quantity in [
+    "100",
+    "1,000",
+    "2.5",
+    "2-3",
+    "½",
+    "one",
+    "twenty-five",
+    "two hundred",
+    "a dozen",
+    "half a dozen",
+    "pair",
+    "3x",
+    "several",
+    "a lot",
+    "2 or 3",
+    "10{ending}-20",
+  ] {
+    expect counted("12 checked, {quantity}{ending} of mice") == "1 mouse, ?{quantity}{ending}"
+  }
+}
+
+test "the size of a number with 's changes no count, in any note" (before: Picks, after: Picks) {
+  (one, other) = each(("37", "41"), ("seven", "eight"), ("hundred", "thousand"))
+  for apostrophe in apostrophes {
+    (start, rest) = ("{mix(before)} ", "{apostrophe}s {mix(after)} mice")
+    expect sightings_in("{start}{one}{rest}") == sightings_in("{start}{other}{rest}")
+  }
+}
+
+test "no other apostrophe changes a quantity" {
+  expect counted(each("3 's' mice", "3' s mice", "'3' mice", "3'small' mice", "3 tenant's mice"))
+    == "3 mouse"
+  expect counted("unit 4's mice") == "1 mouse, ?unit 4"
+}
