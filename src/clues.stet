@@ -225,8 +225,8 @@ fn Finder.read_phrase(edit self, rest: [Token]) -> Int {
   @read_quantity(rest, size)
 }
 
-// Makes a quantity of the first `size_before_suffix` tokens. A suffix, as in "100s" or "one-way",
-// goes with them and leaves them without a value. "3x" is just 3.
+// Makes a quantity of the first `size_before_suffix` tokens. A suffix, as in "100s", "100's" or
+// "one-way", goes with them and leaves them without a value. "3x" is just 3.
 fn Finder.read_quantity(edit self, rest: [Token], size_before_suffix: Int) -> Int {
   claim if is_one_step(rest, size_before_suffix) { is_one_step(rest, result) }
   claim only_adds_quantities(old @clues, @clues)
@@ -234,7 +234,7 @@ fn Finder.read_quantity(edit self, rest: [Token], size_before_suffix: Int) -> In
   claim counts_no_measure(old @clues, @clues, rest, result)
 
   var size = size_before_suffix
-  while is_suffix(rest, size) and rest[size].word.text != "x" { size += 1 }
+  while @spoils_number(rest, size) { size += 1 }
   @hint = none
 
   // The suffix of "two-hundred-50 g" brings it up to a unit, so that has no count.
@@ -248,6 +248,19 @@ fn Finder.read_quantity(edit self, rest: [Token], size_before_suffix: Int) -> In
   @clues.push(:quantity(Quantity { ..@quantity(rest[..size], count), is_far, number_end }))
   @next_is_counted_place = is_counted_place_at(rest, size)
   size
+}
+
+// Whether the token at `at` is a suffix that leaves the number before it without a value.
+fn Finder.spoils_number(self, rest: [Token], at: Int) -> Bool {
+  if not is_suffix(rest, at) { return @is_apostrophe_s(rest, at) }
+  rest[at].word.text != "x" or @is_apostrophe_s(rest, at + 1)
+}
+
+fn Finder.is_apostrophe_s(self, rest: [Token], at: Int) -> Bool {
+  token = in_clause(rest, at) else return false
+  token.role is not :species(_)
+    and token.word.own_text() == "s"
+    and @text[rest[at - 1].word.end..token.word.start] is "'" | "’" | "‘"
 }
 
 // The 3 of "one trap 3 mice" is a quantity. That's only safe where the "one" is a quantity too,
