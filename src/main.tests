@@ -1515,3 +1515,62 @@ test "a quantity with 's joined on is listed as unread" with scenarios {
     """
   expect_each_note(rows, expected, pests_with_brown_rat)
 }
+
+test "items with asterisks for bullets don't run together" with scenarios {
+  rows = """
+    Harbor Flats,2026-04-10,* Bait taken no * Mice seen
+    Old Mill,2026-04-11,* Traps checked 12 * Mice seen
+    Harbor Flats,2026-04-12,* 3 mice * Traps reset
+    Old Mill,2026-05-13,"3 *german* roaches, no **live** mice"
+    Harbor Flats,2026-05-14,"* Bait was brown\n* Rat seen"
+    Old Mill,2026-05-15,"*Bait was brown\n*Rat seen"
+    Harbor Flats,2026-06-16,"Bait was brown\n*****\nRat seen"
+    """
+  expected = """
+    Site          Species           2026-04  2026-05  2026-06  Total
+    Harbor Flats  mouse                   4        0        0      4
+    Harbor Flats  rat                     0        1        1      2
+    Harbor Flats  All species             4        1        1      6
+
+    Old Mill      german cockroach        0        3        -      3
+    Old Mill      mouse                  12        0        -     12
+    Old Mill      rat                     0        1        -      1
+    Old Mill      All species            12        4        -     16
+
+    All sites     german cockroach        0        3        0      3
+    All sites     mouse                  16        0        0     16
+    All sites     rat                     0        2        1      3
+    All sites     All species            16        5        1     22
+
+    Signs
+    Site          Species      2026-04  2026-05  2026-06  Total
+    Harbor Flats  All species        0        0        0      0
+
+    Old Mill      All species        0        0        -      0
+
+    All sites     All species        0        0        0      0
+
+    Equipment
+    Site          Species      2026-04  2026-05  2026-06  Total
+    Harbor Flats  All species        0        0        0      0
+
+    Old Mill      All species        0        0        -      0
+
+    All sites     All species        0        0        0      0
+
+    Numbers to check, which weren't next to a species (2)
+    line 2  Harbor Flats  2026-04-10  "no": mouse counted as 1
+    line 3  Old Mill      2026-04-11  "12": mouse counted as 12
+
+    Counts in each note (7)
+    line 2   Harbor Flats  2026-04-10  1 mouse
+    line 3   Old Mill      2026-04-11  12 mouse
+    line 4   Harbor Flats  2026-04-12  3 mouse
+    line 5   Old Mill      2026-05-13  3 german cockroach, 0 mouse
+    line 6   Harbor Flats  2026-05-14  1 rat
+    line 8   Old Mill      2026-05-15  1 rat
+    line 10  Harbor Flats  2026-06-16  1 rat
+
+    """
+  expect_each_grouped_note(rows, expected, pests_with_brown_rat)
+}
