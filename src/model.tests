@@ -55,6 +55,8 @@ pub table Mark | text: Str {
   new_line     | "\n"
   blank_line   | "\n\n"
   new_item     | ";\r\n"
+  bullet       | " * "
+  bullet_line  | "\n*"
 }
 
 pub type Pieces = List<Piece> where 1 <= it.size <= 6
@@ -231,7 +233,7 @@ fn Word.lower(self) -> Text {
 }
 
 fn Word.is_in_same_clause(self) -> Bool { @lead is "" | " " }
-fn Word.follows_stop(self) -> Bool { @lead is ". " | "? " | "\n\n" | ";\r\n" }
+fn Word.follows_stop(self) -> Bool { @lead is ". " | "? " | "\n\n" | ";\r\n" | "\n*" }
 fn Word.is_in_digits(self) -> Bool { @lower() is "3" | "2-3" | "5kg" }
 fn Word.is_in_letters(self) -> Bool { @lower() is "two" | "twenty" | "few" }
 fn Word.is_number(self) -> Bool { @is_in_digits() or @is_in_letters() }

@@ -43,3 +43,53 @@ test "any text splits into words that are in order" (text: Text) {
     end = word.end
   }
 }
+
+table Spacer | text: Str {
+  asterisk   | "*"
+  space      | " "
+  tab        | "\t"
+  wide       | "\u{2003}"
+  new_line   | "\n"
+  crlf       | "\r\n"
+  hyphen     | "-"
+  comma      | ","
+  quote      | "\""
+}
+
+fn Spacer.is_break(self) -> Bool { self is :new_line | :crlf }
+fn Spacer.is_blank(self) -> Bool { self is :space | :tab | :wide or @is_break() }
+
+// Puts "•" for each asterisk that's in a bullet, and "_", which is ignored, for each other one.
+fn without_asterisks(between: [Spacer]) -> Text {
+  List
+    .filled_by(between.size, at => {
+      if between[at] is not :asterisk { return "{between[at].text}" }
+      start = (between[..at].find_last_where(other => other is not :asterisk) else -1) + 1
+      is_first = between[..start]
+          .last_where(other => other.is_break() or not other.is_blank())
+          ?.is_break()
+        == true
+      is_spaced = between.get(start - 1)?.is_blank() == true
+        and between[at..].first_where(other => other is not :asterisk)?.is_blank() == true
+      if is_first or is_spaced { "•" } else { "_" }
+    })
+    .join("")
+}
+
+fn expect_bullets_as_punctuation(between: [Spacer]) {
+  text = between.map(spacer => spacer.text).join("")
+  expect (text, second_gap("a{text}b")) == (text, second_gap("a{without_asterisks(between)}b"))
+}
+
+test "asterisks are a bullet if they start a line or stand apart, and otherwise ignored" (
+  between: List<Spacer>,
+) {
+  expect_bullets_as_punctuation(between)
+}
+
+test "an asterisk is read by that rule among any three marks" {
+  marks = [each(Spacer.all), each(Spacer.all), each(Spacer.all)]
+  for at in 0..=3 {
+    expect_bullets_as_punctuation(marks[..at] + [Spacer.asterisk] + marks[at..])
+  }
+}
