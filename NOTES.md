@@ -53,7 +53,10 @@ Sentences
 - A sentence ends at `.`, `!`, `?` or a line break, except inside a name, a number such as 2.5 or
   .5, or "no. 4" on one line. Any other abbreviation's period ends one too, and so does the one in
   "empty.5 mice". A clause ends at any other punctuation, such as `,` or `;`.
-- So "trap" at the end of one line, and "4 mice" on the next, is four mice, and isn't listed.
+- Quotation marks, apostrophes, underscores and asterisks are read as spaces. But a run of asterisks
+  that's first on its line, even if it's indented, or has white space on both sides, is punctuation,
+  as "•" is.
+- "Trap" at the end of one line, and "4 mice" on the next, is four mice, and isn't listed.
 - On one line, "no. 3" is always a trap's number. So "12 traps, bait taken: no. 3 mice" is one
   sentence, and is twelve mice, with the 12 listed to check.
 - A spaced or long dash ends a clause, so "2 - 3 mice" isn't a range. It's three mice, and the 2 is

@@ -1002,3 +1002,7 @@ test "no other apostrophe changes a quantity" {
     == "3 mouse"
   expect counted("unit 4's mice") == "1 mouse, ?unit 4"
 }
+
+test "an asterisk after a unit's power isn't a bullet" {
+  expect counted("no {each("m²", "m^2")}{each("*", "**")} rats") == "1 rat, ?no"
+}

@@ -192,7 +192,7 @@ test "no name runs over any blank line, even one that has punctuation there itse
 test "a name runs over any one line break, and over a line that isn't blank" {
   list = parse("house mouse\nB. germanica")
   for wrap in line_breaks {
-    for note in ["house {wrap} mouse", "house{wrap}*{wrap}mouse", "B.{wrap}germanica"] {
+    for note in ["house {wrap} mouse", "house{wrap}_{wrap}mouse", "B.{wrap}germanica"] {
       expect list.find(words.split(note)).map(found => found.end - found.first) == [2]
     }
   }

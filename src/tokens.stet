@@ -177,11 +177,14 @@ const areas: List<Text> = ["mm2", "cm2", "cm3", "m2", "m3", "ft2", "ft3", "yd2",
 // Puts a space for the power of a unit, as in "m²" or "m^2", which would otherwise be a code.
 pub fn without_powers(note: Str) -> Text {
   if note.is_ascii() and not note.has('^') { return note }
-  var kept = "", letters = "", is_after_caret = false
+  var kept = "", letters = "", is_after_caret = false, is_blanked = false
   for c in note.chars {
     is_power = (c is '²' | '³' | '^' and measures.has(letters)) or (is_after_caret and c.is_digit())
     is_after_caret = is_power and c is not '²' | '³'
-    kept.push_char(if is_power { ' ' } else { c })
+
+    // The asterisk of "m²*" goes too, since a space before it could make it a bullet.
+    is_blanked = is_power or (is_blanked and c == '*')
+    kept.push_char(if is_blanked { ' ' } else { c })
     if unicode.is_letter(c) { letters.push_char(c.lower_ascii()) } else { letters.clear() }
   }
 

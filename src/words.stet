@@ -6,7 +6,7 @@ pub type Gap =
   | attached  // "B12", "twenty-five"
   | space
   | abbreviation  // the period of "no. 4", which ends nothing
-  | pause         // a comma, a colon, a bracket, a spaced dash and so on
+  | pause         // a comma, a colon, a bracket, a spaced dash, a bullet and so on
   | line_break    // with no punctuation but a hyphen, so it may be just a wrapped line
   | full_stop     // . ! ? or a line break with punctuation
   | blank_line    // with or without punctuation
@@ -132,13 +132,24 @@ fn gap_of(between: Str) -> Gap {
   gaps = between.chars.map(gap_made_by)
   if gaps.has(:line_break) and has_blank_line(between) { return :blank_line }
   if gaps.has(:full_stop) { return :full_stop }
+  has_pause = gaps.has(:pause) or has_bullet(between)
   if not gaps.has(:line_break) {
-    return if gaps.has(:pause) { :pause } else { :space }
+    return if has_pause { :pause } else { :space }
   }
 
   // A line may be wrapped at the hyphen of "two-spotted", but the dash of a list starts its line.
   (marks, _) = unicode.split_suffix_where(between, c => c.is_space())
-  if is_hyphen(marks) or not gaps.has(:pause) { :line_break } else { :full_stop }
+  if is_hyphen(marks) or not has_pause { :line_break } else { :full_stop }
+}
+
+// Whether a run of asterisks is first on its line, or has white space on both sides. Others are
+// for emphasis, as in "3 *german* roaches".
+fn has_bullet(between: Str) -> Bool {
+  if not between.has('*') { return false }
+  lines = unicode.split_where(between, is_line_break)
+  runs = unicode.split_where(between, c => c.is_space())
+  (any at in 1..lines.size { unicode.trim(lines[at]).starts_with("*") })
+    or any at in 1..runs.size - 1 { runs[at].has('*') and runs[at].trim_chars("*").is_empty() }
 }
 
 // Whether two line breaks have only white space between them. CR LF is one break.

@@ -78,7 +78,7 @@ fn without_asterisks(between: [Spacer]) -> Text {
 
 fn expect_bullets_as_punctuation(between: [Spacer]) {
   text = between.map(spacer => spacer.text).join("")
-  expect (text, second_gap("a{text}b")) == (text, second_gap("a{without_asterisks(between)}b"))
+  expect (text, second_gap("a{text}1")) == (text, second_gap("a{without_asterisks(between)}1"))
 }
 
 test "asterisks are a bullet if they start a line or stand apart, and otherwise ignored" (
