@@ -1574,3 +1574,41 @@ test "items with asterisks for bullets don't run together" with scenarios {
     """
   expect_each_grouped_note(rows, expected, pests_with_brown_rat)
 }
+
+test "a name with a slash isn't found where the note has none" with scenarios {
+  rows = """
+    Harbor Flats,2026-04-10,"Kitchen 25 C, roaches seen"
+    Old Mill,2026-04-11,"Used 30 g, roaches still active"
+    Harbor Flats,2026-04-12,Block G: roaches in hall
+    Old Mill,2026-05-13,Block G - roach in hall
+    Harbor Flats,2026-05-14,3 c/roaches
+    Old Mill,2026-05-15,4 G / roaches
+    """
+  expected = """
+    Site          Species           2026-04  2026-05  Total
+    Harbor Flats  cockroach               2        3      5
+    Harbor Flats  All species             2        3      5
+
+    Old Mill      cockroach               1        1      2
+    Old Mill      german cockroach        0        4      4
+    Old Mill      All species             1        5      6
+
+    All sites     cockroach               3        4      7
+    All sites     german cockroach        0        4      4
+    All sites     All species             3        8     11
+
+    Counts in each note (6)
+    line 2  Harbor Flats  2026-04-10  1 cockroach
+    line 3  Old Mill      2026-04-11  1 cockroach
+    line 4  Harbor Flats  2026-04-12  1 cockroach
+    line 5  Old Mill      2026-05-13  1 cockroach
+    line 6  Harbor Flats  2026-05-14  3 cockroach
+    line 7  Old Mill      2026-05-15  4 german cockroach
+
+    """
+  list = """
+    cockroach, roach, roaches, c/roach, c/roaches
+    german cockroach, g/roach, g/roaches
+    """
+  expect_each_note(rows, expected, list)
+}
