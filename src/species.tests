@@ -208,3 +208,47 @@ test "any list's names are found in each paragraph as if it stood alone" (drawn:
   expect list.find(words.split("{spelled(note[..at])}\n\n{spelled(note[at..])}"))
     == slow_find(names, note[..at]) + in_second
 }
+
+const marks: List<Text> = [
+  "",
+  " ",
+  "\u{a0}",
+  "/",
+  ",",
+  ":",
+  ";",
+  "-",
+  "—",
+  "&",
+  "(",
+  "\\",
+  "•",
+  " * ",
+  ".",
+  "\n",
+]
+
+test "a slash in a name matches only a slash, with or without spaces" {
+  (start, end) = each(("c", "roach"), ("4 c", "roach nymph"), ("É", "roach & co"))
+  list = parse("{start}/{each("", " ")}{end}")
+  for first in marks {
+    for second in marks {
+      for third in marks {
+        gap = first + second + third
+        is_slash = unicode.trim(gap) == "/" and not gap.has('\n')
+        expect (gap, list.find(words.split("25 {start}{gap}{end}")).size)
+          == (gap, if is_slash { 1 } else { 0 })
+      }
+    }
+  }
+}
+
+test "a name whose slash isn't there doesn't hide a shorter one" {
+  list = parse("g/roaches\nroaches")
+  expect list.find(words.split("g, roaches g/roaches")).map(found => found.species) == [1, 0]
+}
+
+test "a name's other punctuation still matches a slash, or any other mark" {
+  list = parse(each("b & w moth", "b/w moth, b & w moth", "b & w moth, b/w moth"))
+  expect list.find(words.split("b{each("/", " & ", ", ")}w moth")).size == 1
+}
