@@ -38,7 +38,8 @@
 Names
 - Names match whole words, whatever the case or spacing. A hyphen, a line break, or a line break
   straight after a hyphen, is like a space. A name only runs over other punctuation if it has some
-  there itself, as "B. germanica" does.
+  there itself, as "B. germanica" does. The slash of "c/roach" matches only one slash on the same
+  line, with or without spaces, but the "&" of "black & white moth" matches a slash or a comma too.
 - So "bait was black" at the end of one line, and "rat seen" on the next, is a black rat, and isn't
   listed.
 - A name that overlaps a longer one in a note isn't counted, even if that one is dropped too. Of two

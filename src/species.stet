@@ -9,8 +9,12 @@ import ./words { Word }
 pub type SpeciesList {
   pub readonly names: List<Text>,
   searcher: multi_search.Searcher,
-  species_of_needle: List<Int>,
+  needles: List<Needle>,
 }
+
+// The searcher takes a slash for any other mark that ends a clause. So if a name has one,
+// `slash_at` says which of its words has to come after a slash in the note.
+data Needle { species: Int, slash_at: Size? }
 
 // The words from `first` up to but not including `end` name this species.
 pub data Found { first: Int, end: Int, species: Int }
@@ -36,7 +40,7 @@ pub fn ListError.message(self) -> Text {
 
 // Each line holds a species' name and then its variants, with commas between them.
 pub fn parse(text: Str) -> SpeciesList {
-  var names = List<Text>(), owners = Map<Text, Int>()
+  var names = List<Text>(), needles = Map<Text, Needle>()
   for index, line in list_file.lines(text) {
     variants = list_file.items(line)
     name = variants.first() else continue
@@ -45,20 +49,23 @@ pub fn parse(text: Str) -> SpeciesList {
     for variant in variants {
       if not is_name(variant) { fail ListError.bad_name(index + 1, variant) }
       if may_be_two_names(variant) { fail ListError.two_in_one(index + 1, variant) }
-      needle = spell_out(words.split(variant)).text
-      if owners.get(needle) is some(owner) and owner != species {
-        fail ListError.shared_name(index + 1, variant, names[owner])
+      name_words = words.split(variant)
+      slash_at = name_words.find_where(word => word.gap is :slash)
+      edit needle = needles.get_or_insert(spell_out(name_words).text, Needle { species, slash_at })
+      if needle.species != species {
+        fail ListError.shared_name(index + 1, variant, names[needle.species])
       }
 
-      owners[needle] = species
+      // If the species is also spelled with another mark there, any mark will do.
+      if slash_at is none { needle.slash_at = none }
     }
   }
 
   if names.is_empty() { fail ListError.no_species }
-  needles = owners.keys()
-  searcher = multi_search.compile(needles.map(n => n.bytes), :overlapping, ignore_case: false)
+  texts = needles.keys()
+  searcher = multi_search.compile(texts.map(n => n.bytes), :overlapping, ignore_case: false)
     else fail ListError.too_large
-  SpeciesList { names, searcher, species_of_needle: owners.values() }
+  SpeciesList { names, searcher, needles: needles.values() }
 }
 
 const other_separators = ascii_set(":;|=\t")
@@ -85,7 +92,11 @@ pub fn SpeciesList.find(self, note: [Word]) -> List<Found> {
   // Matches come in the order of their ends, so the kept ones are in order too.
   @searcher.each_end(spelled.text, (end, needle) => {
     start = end - @searcher.needle_size(needle)
-    mentions.push(Mention { start: start + 1, end: end - 1, species: @species_of_needle[needle] })
+    lacks_slash = @needles[needle].slash_at is some(at)
+      and note[spelled.words_before(start) + at].gap is not :slash
+    if not lacks_slash {
+      mentions.push(Mention { start: start + 1, end: end - 1, species: @needles[needle].species })
+    }
   })
 
   longest.keep_longest(mentions, spelled.text.size).map(at => Found {
@@ -110,7 +121,7 @@ fn spell_out(phrase: [Word]) -> Spelled {
   for word in phrase {
     match word.gap {
       :attached | :space | :line_break => {}
-      :pause => text.add(", ")
+      :slash | :pause => text.add(", ")
       :abbreviation | :full_stop => text.add(". ")
       :blank_line => text.add("\n ")
     }

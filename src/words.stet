@@ -6,6 +6,7 @@ pub type Gap =
   | attached  // "B12", "twenty-five"
   | space
   | abbreviation  // the period of "no. 4", which ends nothing
+  | slash         // one slash, and no other punctuation
   | pause         // a comma, a colon, a bracket, a spaced dash, a bullet and so on
   | line_break    // with no punctuation but a hyphen, so it may be just a wrapped line
   | full_stop     // . ! ? or a line break with punctuation
@@ -19,7 +20,7 @@ pub data Word { text: Text, gap: Gap, start: Int, end: Int, label: Text? = none 
 type Kind = letter | digit | sign
 
 pub fn Gap.ends_sentence(self) -> Bool { self is :line_break | :full_stop | :blank_line }
-pub fn Gap.ends_clause(self) -> Bool { self is :pause or @ends_sentence() }
+pub fn Gap.ends_clause(self) -> Bool { self is :slash | :pause or @ends_sentence() }
 
 // Gives one spelling to what Unicode can spell in several ways, and drops invisible characters such
 // as soft hyphens. Text goes through this before it's split.
@@ -134,12 +135,13 @@ fn gap_of(between: Str) -> Gap {
   if gaps.has(:full_stop) { return :full_stop }
   has_pause = gaps.has(:pause) or has_bullet(between)
   if not gaps.has(:line_break) {
-    return if has_pause { :pause } else { :space }
+    if has_pause or gaps.count(gap => gap is :slash) > 1 { return :pause }
+    return if gaps.has(:slash) { :slash } else { :space }
   }
 
   // A line may be wrapped at the hyphen of "two-spotted", but the dash of a list starts its line.
   (marks, _) = unicode.split_suffix_where(between, c => c.is_space())
-  if is_hyphen(marks) or not has_pause { :line_break } else { :full_stop }
+  if is_hyphen(marks) or not (has_pause or gaps.has(:slash)) { :line_break } else { :full_stop }
 }
 
 // Whether a run of asterisks is first on its line, or has white space on both sides. Others are
@@ -163,6 +165,7 @@ fn is_hyphen(text: Str) -> Bool { text is "-" | "‐" | "–" }
 fn gap_made_by(c: Char) -> Gap {
   match c {
     '.' | '!' | '?' | '。' => :full_stop
+    '/' => :slash
     _ if is_line_break(c) => :line_break
     '\'' | '"' | '‘' | '’' | '“' | '”' | '*' | '_' => :space
     else => if c.is_space() { :space } else { :pause }

@@ -19,9 +19,10 @@ test "different spellings of the same characters give the same words" {
 test "a gap is the strongest break in it" {
   expect second_gap(each("a-b", "a1")) == :attached
   expect second_gap(each("a b", "a\tb", "a's", "a \"b\"")) == :space
-  expect second_gap(each("a, b", "a; b", "a - b", "a (b)", "a/b")) == :pause
+  expect second_gap(each("a, b", "a; b", "a - b", "a (b)", "a//b", "a, /b")) == :pause
+  expect second_gap(each("a/b", "a / b", "a/\"b\"")) == :slash
   expect second_gap(each("a\nb", "a \r\nb")) == :line_break
-  expect second_gap(each("a. b", "a.b", "a!) b", "a?\nb", "a,\r\nb", "4. 5")) == :full_stop
+  expect second_gap(each("a. b", "a.b", "a!) b", "a?\nb", "a,\r\nb", "a/\nb", "4. 5")) == :full_stop
 }
 
 test "every mark makes its own kind of gap" {
@@ -30,7 +31,7 @@ test "every mark makes its own kind of gap" {
     expect second_gap("a{mark}b") == :line_break
   }
 
-  for mark in ",;:()[]/&+—".chars { expect second_gap("a{mark}b") == :pause }
+  for mark in ",;:()[]&+—".chars { expect second_gap("a{mark}b") == :pause }
   for mark in "'\"‘’“”*_".chars { expect second_gap("a{mark}b") == :space }
   for mark in "-‐–".chars { expect second_gap("a{mark}b") == :attached }
   for mark in ".,:/\u{2044}-‐–".chars { expect texts("2{mark}3") == "2{mark}3" }
