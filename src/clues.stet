@@ -351,8 +351,7 @@ fn starts_with_name(rest: [Token]) -> Bool {
   [first, next, ..] = rest else return false
   match first.role {
     :label | :measure_or_label => not next.word.gap.ends_clause()
-      and next.role is :term(_)
-      and numbers.starts_number(next.word.text)
+      and (next.is_in_digits() or next.role is :term(:small(_) | :tens(_) | :scale(_)))
     :denial if first.word.text == "no" => next.is_in_digits() and not next.word.gap.ends_clause()
     :plain | :measure | :denial | :term(:article | :and_word) =>
       next.is_in_digits() and next.word.gap is :attached and first.word.text is not "x" | "%" | "°"
