@@ -103,7 +103,7 @@ awk 'BEGIN {
   print "site,date,note"
   for (i = 0; i < 200000; i++) {
     printf "Site %d,2026-%02d-15,", i % 997, i % 12 + 1
-    print "\"Apt 12, german cockroaches. Yard 7 had mice, and in the apt 3 cockroaches\""
+    print "\"Apt 12, german cockroaches. Yard 7 had mice, and in the apt, 3 cockroaches\""
   }
 }' > notes
 "$PROGRAM" --species species --labels "$labels" notes > out
@@ -119,3 +119,29 @@ awk 'BEGIN {
 }' > notes
 "$PROGRAM" --species species --labels "$labels" notes > out
 expect_total 1
+
+# Each note counts 1 + 1 + 1 + 1, and lists two of them as unread and two to check.
+awk 'BEGIN {
+  print "site,date,note"
+  for (i = 0; i < 200000; i++) {
+    printf "Site %d,2026-%02d-15,", i % 997, i % 12 + 1
+    print "\"* The unit 214 has mice * 100\047s of cockroaches. Mice, cockroaches: none\""
+  }
+}' > notes
+"$PROGRAM" --species species notes > out
+expect_total 800000
+grep -qx "Quantities that couldn't be read (400000)" out
+grep -qx "Numbers to check, which weren't next to a species (400000)" out
+
+# One sentence with 200,000 mentions before its "none", and then 200,000 bullets inside a name.
+echo 'roach, c/roach' >> species
+awk 'BEGIN {
+  printf "site,date,note\nMill,2026-04-01,\""
+  for (i = 0; i < 100000; i++) printf "c/roach, c, roach * "
+  printf "none. 3 german"
+  for (i = 0; i < 200000; i++) printf " **"
+  print " cockroaches\""
+}' > notes
+"$PROGRAM" --species species notes > out
+expect_total 200003
+grep -qx "Numbers to check, which weren't next to a species (200001)" out
