@@ -74,10 +74,11 @@ Quantities
   times, powers ("10²", "10^2"), raised or circled digits, a number joined to another word ("100s")
   and one above 2^63 - 1. Each is listed, even if no species follows, and its species counts as one.
   A misspelled number word is just an ordinary word.
-- Nor can a quantity with 's joined on, with a straight or a curly apostrophe, as in "100's",
-  "dozen's" or "the couple's flat". After a trap's number, as in "unit 4's", the 's is just a word.
+- A quantity with 's joined on can't be read, whether the apostrophe is straight or curly, as in
+  "100's" or "dozen's". After a trap's number, as in "unit 4's", the 's is just a word.
 - A fraction may be in words: a number and then "quarter", or a plural from "halves" to "tenths". A
   number that goes on with "of" and a larger one, as in "a couple of hundred", can't be read either.
+  But "a quarter" is no fraction, so "a quarter million" is a million.
 - "1/2 a dozen" and "½ a dozen" can't be read, like "1/2 dozen". After any other digits, such as
   the date "4/12", "a dozen" is twelve.
 - One of "twenty" to "ninety", straight before one of "first" to "ninth", can't be read, with or

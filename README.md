@@ -55,12 +55,17 @@ a file that can't be read, and 3 if the output was lost, or 141 if that's becaus
 After 1 or 2 there's no table.
 
 ## How a note is counted
-The longest name wins. A name may run over one line break, but never over a blank line.
+The longest name wins. A name may run over one line break, but never over a blank line. A slash in a
+name matches only a slash, with or without spaces. A run of asterisks that's first on its line, or
+has white space on both sides, is punctuation, as "•" is. Other asterisks are ignored.
 
 A quantity, such as 3, "twenty-five", "a dozen" or "no", applies only to the nearest species after
 it in its sentence. A species counts as one if it has no quantity, or one that can't be read, such
-as "several" or "2-3". The 4 of "trap 4", or of a code such as "B4" or "ST4", isn't a quantity.
-NOTES.md has the details.
+as "several", "2-3" or "100's". The 4 of "trap 4" or "the trap 4", or of a code such as "B4" or
+"ST4", isn't a quantity.
+
+A species with no quantity is listed with the numbers to check if its sentence has "no" or "none".
+So "Rats: none" and "No mouse/rat activity" each count a rat, and list it. NOTES.md has the details.
 
 A number straight before one of these units is neither counted nor listed, in any case and with or
 without a space, as in "30g" or "5 LB". "(s)" means both forms.
@@ -89,6 +94,37 @@ These are the limits that you're likeliest to meet:
 | 2 - 3 mice | three mice | the 2, to check | With spaces it isn't a range. Write "2-3" |
 | heavy mouse activity | one mouse | no | "Heavy" isn't known as a quantity |
 | "Checked the house", and "Mouse seen" on the next line | one house mouse | no | A name runs over one line break. End the line with a period |
+| `* Bait taken no *Mice seen` | no mice | no | In the middle of a line, a bullet needs a space on both sides |
+| 25 C / roaches | 25 roaches, if "c/roaches" is on the list | no | A name's slash may have spaces |
+| 3 c-roaches | one roach | no | "C/roaches" doesn't match, and "3 c" is a temperature. List both forms |
+| The couple's flat has mice | one mouse | "couple's", as unread | Any quantity with 's is listed |
+| a quarter million roaches | a million roaches | no | "A quarter" isn't known as a fraction |
+| Roaches in trap 4-several | one roach | no | The hyphen makes "several" part of the trap's number |
+| Since 2025 rats in yard, or May 12 mice seen | 2025 rats, or twelve mice | no | Years and such dates are numbers like any other |
+| 2" rat hole, or At 10 o'clock mice seen | two rats, or ten mice | no | Only the units above are known |
+
+With places:
+
+| The note says | It counts | Listed? | Why |
+|-|-|-|-|
+| In the trap 3 mice | one mouse | "trap 3", as unread | The 3 may be the place or the count. Put a comma before it |
+| In one trap 3 mice | three mice | the "one", to check | After "one", a place's word takes no number |
+| Trap 4 and 5 had mice | five mice | no | A place's word takes just one number |
+| Room 101, 102 have roaches | 102 roaches | no | Likewise |
+| Rooms 101,102 have roaches | 101,102 roaches | no | "Rooms" isn't known as a place. Give it as a label |
+| Trap - 4 had mice, or Trap A 14 had mice | four mice, or fourteen | no | The number has to come straight after the place's word |
+| Room a hundred has roaches | 100 roaches | no | The "a" stands between |
+
+With "no" and "none":
+
+| The note says | It counts | Listed? | Why |
+|-|-|-|-|
+| Mouse droppings, no bait taken | one mouse | the "no", to check | It can't be told from "Mice: no" |
+| Rats? None. | one rat | no | The "none" is in another sentence, as it is on another line |
+| Zone A rats: none | one rat | no | The "A" is taken as the rat's quantity |
+| Rats: nil, or Didn't see rats | one rat | no | Only "no" and "none" get a species listed |
+| Zero mice or rats | no mice, but one rat | no | Likewise |
+| No mouse bait left | no mice | no | The "no" is taken as the mouse's quantity |
 
 ## Your own words for numbered places
 Only "trap", "station", "room" and "unit" are known as places, so "Apt 12 roaches" is twelve
@@ -230,7 +266,8 @@ Proved, of totals:
 - Given each note's site, month and counts, every total is the sum of the counts that belong in it,
   and reordering the notes changes no total.
 
-Proved, of labels. That a note is counted and listed as it would be with "trap" is only tested.
+Proved, of labels. That a note is then counted and listed as it would be with "trap", or without the
+option if no label was replaced, is only tested.
 - Labels never add or lose a mention, or change its species.
 - Among the words between two names, a label is replaced with "trap" exactly where a number comes
   straight after it, and no other word changes. Which words are numbers is only tested.
@@ -246,25 +283,30 @@ Proved, of the lists. Each has its entries once, in the file's order.
 - The quantities listed as unread are exactly those that were found but have no value.
 - The numbers to check are exactly those, in notes with a species, that applied to none or were
   marked to be checked. Which get that mark is only tested, apart from the rule on units above.
+- That list also has exactly the mentions that have no quantity, and a "no" or "none" in their
+  sentence. Any "none" outside a name counts. Which "no" does, and that the first such word is the
+  one quoted, is only tested.
 - Each listed quantity is given with the mention that it applied to.
 - A note is listed as one where a group may hide animals exactly when one of its grouped mentions is
   in doubt. Deciding which are in doubt is only tested.
 
 Only tested:
 - Splitting a note, finding its names and knowing its words. The names are compared with a slow
-  search on generated lists, and none runs over any kind of blank line. Every unit, vague word, word
-  allowed after "no" and word that stops "trap" from taking a number is tried.
+  search on generated lists, and none runs over any kind of blank line. Every unit, vague word and
+  word allowed after "no" is tried, and so are mixes of marks around an asterisk or a name's slash.
+- That a number straight after a place's word is only counted if its note is listed, and that one
+  with 's never is. Both are tried in generated notes.
 - Where a quantity starts and ends, what it's worth, which species it stands before and whether it's
   next to it, and the rules for "a", "no", trap numbers, codes and units. Counts and lists are
   compared with a separate model on generated notes that mix all of these with nested names, areas,
-  ordinals, line breaks and blank lines. Hyphens, "3x", fractions, powers and numbers such as "a
-  dozen" aren't in that model. They have examples, and generated tests of codes, units, ranges and
-  sentence ends.
+  ordinals, bullets, line breaks and blank lines. Hyphens, "3x", "one trap", fractions, powers and
+  numbers such as "a dozen" aren't in that model. They have examples, and generated tests of codes,
+  units, ranges and sentence ends.
 - Which grouped mentions are in doubt. That's compared with the model, on generated notes and
   phrases. "#", hyphens and "3x" have examples.
 - Reading the labels, and that their order changes nothing. Generated notes with a label are
-  compared with the same notes with "trap", and with the model, even where the label is a word that
-  the tool knows. Every unit of letters is tried as a label.
+  compared with the same notes with "trap" for each label before a number, and with the model, even
+  where the label is a word that the tool knows. Every unit of letters is tried as a label.
 - Reading the three files, including that a bad row anywhere stops the run, and that a bracket or a
   slash in a name does, or a bad or shared phrase.
 - Printing the tables and the lists. Both are compared with the model, with and without groups. The
