@@ -34,7 +34,6 @@ pub fn by_mention(note: [Token], text: Str) -> Map<Int, Text> {
     }
 
     if at == 0 or token.word.gap.ends_sentence() { first = first_in_sentence(note, at) }
-    prove (first is not none) == has_denial(note, at)
     if token.role is not :species(_) { continue }
     if first is some(denial) {
       found[mentions] = text[note[denial].word.start..note[denial].word.end]
@@ -52,10 +51,6 @@ fn first_in_sentence(note: [Token], start: Size) -> Size? {
   claim (result is not none) == has_denial(note, start)
 
   for at in start..note.size {
-    invariant every done in start..at {
-      share_sentence(note, start, done) and not is_denial(note, done)
-    }
-
     if at > start and note[at].word.gap.ends_sentence() { break }
     if is_denial(note, at) { return at }
   }

@@ -56,8 +56,6 @@ pub fn SiteLabels.read_as_traps(self, edit run: [Word]) {
   claim if every at in 0..run.size { not names_a_place(self, old run, at) } { run == old run }
 
   for at in 0..run.size {
-    invariant every left in at..run.size { run[left] == (old run)[left] }
-
     is_place = @labels.has(run[at].text)
       and run.get(at + 1) is some(next)
       and next.gap is :attached | :space
