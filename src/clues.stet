@@ -26,6 +26,7 @@ pub fn find(note: Str, list: SpeciesList, labels: SiteLabels) -> Findings {
     == list.find(words.split(tokens.without_powers(words.normalize(note))))
       .map(found => found.species)
 
+  // The denials are found among the same tokens as the clues.
   claim result.denials
     == denials.by_mention(result.tokens, tokens.without_powers(words.normalize(note)))
 
@@ -124,6 +125,8 @@ fn Finder.read(edit self, rest: [Token]) -> Int {
     }
     :term(:article) if not has_quantity_after_article(rest) => {
       may_be_denied = @sentence_has_denial and @hint is not none
+
+      // The "a" of "a trap 3" makes no difference, just as "the" doesn't.
       is_for_place = rest[0].word.text == "a"
         and in_clause(rest, 1)?.is_place() == true
         and starts_with_name(rest[1..])
