@@ -1,10 +1,5 @@
 # Notes
 
-## Open questions
-- Is "a dozen" a number that comes straight after a place's word (rule 15)? It's taken not to be,
-  since the "a" stands between. So "in the trap a dozen mice" is twelve mice, and isn't listed, and
-  "room a hundred has roaches" is 100.
-
 ## Rules that must always hold
 1. A mention of a longer name, such as german cockroach, is never also counted as a shorter name
    that it contains.
@@ -25,14 +20,15 @@
 10. A name never runs over a blank line: two line breaks with only white space between them. CR LF
     is one break.
 11. No file is accepted with both a `note` and a `notes` column.
-12. Every mention is in exactly one table. For each site, month and species, the tables add up to
-    the count that's printed without `--groups`.
-13. A group never changes which names and quantities are found, or which species a quantity applies
-    to. Without `--groups` there's one table, and no list mentions a group.
-14. Without `--labels`, no word is read as a label. The order of the labels changes no answer.
+12. Groups only move mentions between tables. They never change which names and quantities are
+    found, or which species a quantity applies to. Every mention is in exactly one table, so for
+    each site, month and species, the tables add up to the count that's printed without `--groups`.
+13. A word is only read as a label if `--labels` gives it and a number comes straight after it.
+    Anywhere else a label changes no answer, and the order of the labels never does.
+14. A species with no quantity, in a sentence that says "none", is always listed.
 15. A number straight after a place's word is never counted as animals unless its note is listed.
-16. A label changes no answer unless a number comes straight after it.
-17. A species with no quantity, in a sentence that says "none", is always listed.
+    "A dozen" isn't such a number, since the "a" stands between, so "in the trap a dozen mice" is
+    twelve mice.
 
 ## Other rules
 Names
@@ -128,7 +124,7 @@ Quantities
 - A mention with no quantity, not even an unread one, is listed to check if its sentence has "no" or
   "none" anywhere. Its entry stands where the mention does, and quotes the first such word. Neither
   word counts inside a name. Nor does a "no" that's before digits in its clause, or is read as a
-  label. "None" counts even then (rule 17). "Neither" and "nor" list nothing in this way.
+  label. "None" counts even then (rule 14). "Neither" and "nor" list nothing in this way.
 
 Labels
 - A label is one word of letters, and matches whole words in any case. Spaces around it, invisible
