@@ -2,20 +2,52 @@
 import server/scenarios { CommandResult, run_command, start_command, write_file }
 
 const pests = """
-  cockroach, cockroaches
-  german cockroach, german cockroaches
+  cockroach, cockroaches, roach, roaches
+  german cockroach, german cockroaches, german roach, german roaches, G roaches, B. germanica
   mouse, mice
+  house mouse, house mice
+  rat, rats
+  norway rat, brown rat, brown rats
+  ant, ants
+  fly, flies
+  drain fly, drain flies
+  nest beetle, nest beetles
+  no-see-um, no-see-ums
   """
 
+const signs_and_equipment = """
+  Signs: * droppings, * bait taken, signs of *
+  Equipment: * trap, * traps, * bait, for *
+  """
+
+// The machine starts with the files "species" and "groups", which a test may write over.
 fn with_tool(scene: fn()) {
-  scenarios.run(main, autostart: false, files: [("pests", pests)], scene)
+  scenarios.run(
+    main,
+    autostart: false,
+    files: [("species", pests), ("groups", signs_and_equipment)],
+    scene,
+  )
 }
 
-fn tally_rows(rows: [Str]) -> CommandResult {
-  run_command("--species pests -", input: "site,date,note\n{rows.join("\n")}")
+// Runs the tool on a file "notes", which has the usual first row and then `rows`.
+fn tally(rows: Str, options: Str = "") -> CommandResult {
+  write_file("notes", "site,date,note\n{rows}\n")
+  run_command("--species species {options} notes")
+}
+
+fn success(stdout: Str) -> CommandResult { CommandResult { stdout } }
+
+fn refusal(exit_code: u8, message: Str) -> CommandResult {
+  CommandResult { exit_code, stderr: "pest-tally: {message}\n" }
 }
 
 test "the table has each site's counts by month" with scenarios {
+  rows = """
+    old  mill,2026-05-01,a dozen mice
+    Old Mill,2026-04-30,two german cockroaches and one cockroach
+    Cafe,2026-05-02,no mice
+    """
   expected = """
     Site       Species           2026-04  2026-05  Total
     Cafe       mouse                   -        0      0
@@ -32,17 +64,12 @@ test "the table has each site's counts by month" with scenarios {
     All sites  All species             3       12     15
 
     """
-  with_tool(() => {
-    expect tally_rows([
-      "old  mill,2026-05-01,a dozen mice",
-      "Old Mill,2026-04-30,two german cockroaches and one cockroach",
-      "Cafe,2026-05-02,no mice",
-    ]) == CommandResult { stdout: expected }
-  })
+  with_tool(() => { expect tally(rows) == success(expected) })
 }
 
 test "the spec's example" with scenarios {
   note = "two german cockroaches in trap 4, several mice droppings, one cockroach near sink"
+  input = "site,date,note\nMill,2026-04-02,\"{note}\"\nMill,2026-04-09,all clear"
   expected = """
     Site       Species           2026-04  Total
     Mill       cockroach               1      1
@@ -63,8 +90,7 @@ test "the spec's example" with scenarios {
 
     """
   with_tool(() => {
-    expect tally_rows(["Mill,2026-04-02,\"{note}\"", "Mill,2026-04-09,all clear"])
-      == CommandResult { stdout: expected }
+    expect run_command("-s species -", input: input) == success(expected)
   })
 }
 
@@ -78,41 +104,38 @@ test "--each-note adds every note's counts" with scenarios {
 
     """
   with_tool(() => {
-    plain = run_command("-s pests -", input: input).stdout
-    expect run_command("-s pests - --each-note", input: input)
-      == CommandResult { stdout: plain + added }
+    plain = run_command("-s species -", input: input).stdout
+    expect run_command("-s species - --each-note", input: input) == success(plain + added)
   })
 }
 
 test "an export with no notes has a total of zero" with scenarios {
   with_tool(() => {
-    expect tally_rows([]).stdout == "Site       Species      Total\nAll sites  All species      0\n"
+    expect run_command("-s species -", input: "site,date,note\n")
+      == success("Site       Species      Total\nAll sites  All species      0\n")
   })
-}
-
-fn refusal(exit_code: u8, message: Str) -> CommandResult {
-  CommandResult { exit_code, stderr: "pest-tally: {message}\n" }
 }
 
 test "bad input stops the run before anything is printed" with scenarios {
   with_tool(() => {
-    expect tally_rows(["Mill,2026-04-01,mouse", "Mill,April,mouse"])
+    input = "site,date,note\nMill,2026-04-01,mouse\nMill,April,mouse"
+    expect run_command("-s species -", input: input)
       == refusal(1, "standard input: line 3: \"April\" isn't a date such as 2026-04-30")
     write_file("twice", "rat\nRat")
     expect run_command("-s twice -")
       == refusal(1, "twice: line 2: \"Rat\" is already a name for rat")
     write_file("latin", [u8(0xe9)])
-    expect run_command("-s pests latin") == refusal(1, "latin: the text isn't UTF-8")
-    expect run_command("-s pests missing") == refusal(2, "missing: no such file or folder")
-    expect run_command("pests").exit_code == 2
+    expect run_command("-s species latin") == refusal(1, "latin: the text isn't UTF-8")
+    expect run_command("-s species missing") == refusal(2, "missing: no such file or folder")
+    expect run_command("species").exit_code == 2
   })
 }
 
 test "a refusal says what's wrong, and where" with scenarios {
   with_tool(() => {
-    expect tally_rows([",2026-04-01,mouse"])
+    expect run_command("-s species -", input: "site,date,note\n,2026-04-01,mouse")
       == refusal(1, "standard input: line 2: the site is blank")
-    expect run_command("-s pests -", input: "site,note\n") == refusal(
+    expect run_command("-s species -", input: "site,note\n") == refusal(
       1,
       "standard input: the first row has no \"date\" column. It needs site, date and note",
     )
@@ -130,32 +153,9 @@ test "a refusal says what's wrong, and where" with scenarios {
 test "a reader that goes away ends the tool with 141" with scenarios {
   with_tool(() => {
     write_file("notes", "site,date,note\n")
-    process = start_command("-s pests notes")
+    process = start_command("-s species notes")
     process.close_output()
     expect process.wait_for_exit(1m) == 141
-  })
-}
-
-const pests_with_unit_in_name = """
-  cockroach, cockroaches, roach, roaches
-  german cockroach, german roaches, G roaches
-  mouse, mice
-  rat, rats
-  ant, ants
-  fly, flies
-  """
-
-fn expect_each_note(
-  rows: Str,
-  expected: Str,
-  list: Str = pests_with_unit_in_name,
-  options: Str = "",
-) {
-  with_tool(() => {
-    write_file("species", list)
-    write_file("notes", "site,date,note\n{rows}\n")
-    expect run_command("--species species {options} notes --each-note")
-      == CommandResult { stdout: expected }
   })
 }
 
@@ -197,7 +197,7 @@ test "trap codes that begin with a unit aren't counted as animals" with scenario
     line 7  Mill  2026-04-06  3 fly
 
     """
-  expect_each_note(rows, expected)
+  with_tool(() => { expect tally(rows, "--each-note") == success(expected) })
 }
 
 test "pounds, grams and minutes aren't counted as animals" with scenarios {
@@ -226,7 +226,7 @@ test "pounds, grams and minutes aren't counted as animals" with scenarios {
     line 5  Mill  2026-04-04  1 rat
 
     """
-  expect_each_note(rows, expected)
+  with_tool(() => { expect tally(rows, "--each-note") == success(expected) })
 }
 
 test "a unit is read in any case, with or without a space" with scenarios {
@@ -263,7 +263,7 @@ test "a unit is read in any case, with or without a space" with scenarios {
     line 9  Mill  2026-04-08  1 ant
 
     """
-  expect_each_note(rows, expected)
+  with_tool(() => { expect tally(rows, "--each-note") == success(expected) })
 }
 
 test "a unit inside a listed name is part of the name" with scenarios {
@@ -288,7 +288,7 @@ test "a unit inside a listed name is part of the name" with scenarios {
     line 4  Mill  2026-04-03  2 rat
 
     """
-  expect_each_note(rows, expected)
+  with_tool(() => { expect tally(rows, "--each-note") == success(expected) })
 }
 
 test "a number before any other word is a quantity" with scenarios {
@@ -317,7 +317,7 @@ test "a number before any other word is a quantity" with scenarios {
     line 6  Mill  2026-04-05  3 mouse
 
     """
-  expect_each_note(rows, expected)
+  with_tool(() => { expect tally(rows, "--each-note") == success(expected) })
 }
 
 test "measures are neither in the table nor in the lists" with scenarios {
@@ -352,18 +352,8 @@ test "measures are neither in the table nor in the lists" with scenarios {
     line 4  Mill  2026-05-09  1 mouse, 1 ant
 
     """
-  expect_each_note(rows, expected)
+  with_tool(() => { expect tally(rows, "--each-note") == success(expected) })
 }
-
-const common_pests = """
-  cockroach, cockroaches, roach, roaches
-  german cockroach, german cockroaches
-  mouse, mice
-  house mouse, house mice
-  rat, rats
-  ant, ants
-  fly, flies
-  """
 
 test "areas and volumes aren't counted as animals" with scenarios {
   rows = """
@@ -402,7 +392,7 @@ test "areas and volumes aren't counted as animals" with scenarios {
     line 8  Mill  2026-04-07  1 mouse
 
     """
-  expect_each_note(rows, expected, common_pests)
+  with_tool(() => { expect tally(rows, "--each-note") == success(expected) })
 }
 
 test "a number before a code that begins with a unit is counted, and listed" with scenarios {
@@ -436,17 +426,11 @@ test "a number before a code that begins with a unit is counted, and listed" wit
     line 6  Mill  2026-04-05  1 rat
 
     """
-  expect_each_note(rows, expected, common_pests)
-}
-
-fn tally_files(list: Str, export: Str) -> CommandResult {
-  write_file("species", list)
-  write_file("notes", export)
-  run_command("--species species notes --each-note")
+  with_tool(() => { expect tally(rows, "--each-note") == success(expected) })
 }
 
 test "a list with a second name in brackets, or after a slash, is refused" with scenarios {
-  export = "site,date,note\nMill,2026-04-01,one german cockroach and a mouse\n"
+  row = "Mill,2026-04-01,one german cockroach and a mouse"
   with_brackets = """
     cockroach, cockroaches
     german cockroach (Blattella germanica), german cockroaches
@@ -454,10 +438,11 @@ test "a list with a second name in brackets, or after a slash, is refused" with 
     """
   advice = "has a bracket or a slash. Put commas between names, and # before a comment"
   with_tool(() => {
-    expect tally_files(with_brackets, export)
+    write_file("species", with_brackets)
+    expect tally(row)
       == refusal(1, "species: line 2: \"german cockroach (Blattella germanica)\" {advice}")
-    expect tally_files("cockroach, cockroaches\nrat, rats\nmouse/mice\n", export)
-      == refusal(1, "species: line 3: \"mouse/mice\" {advice}")
+    write_file("species", "cockroach, cockroaches\nrat, rats\nmouse/mice\n")
+    expect tally(row) == refusal(1, "species: line 3: \"mouse/mice\" {advice}")
   })
 }
 
@@ -490,7 +475,10 @@ test "a name runs over one line break, but not over a blank line" with scenarios
     line 7  Mill  2026-04-03  3 cockroach, 1 mouse
 
     """
-  expect_each_note(rows, expected, list)
+  with_tool(() => {
+    write_file("species", list)
+    expect tally(rows, "--each-note") == success(expected)
+  })
 }
 
 test "neither twenty first nor 1/2 a dozen is a count" with scenarios {
@@ -533,38 +521,17 @@ test "neither twenty first nor 1/2 a dozen is a count" with scenarios {
     line 7  Mill  2026-04-06  12 fly
 
     """
-  expect_each_note(rows, expected, common_pests)
+  with_tool(() => { expect tally(rows, "--each-note") == success(expected) })
 }
 
 test "a file with both a note and a notes column is refused" with scenarios {
   with_tool(() => {
-    expect tally_files(common_pests, "site,date,Note,Notes\nMill,2026-04-01,Routine visit,3 rats\n")
-      == refusal(
-        1,
-        "notes: the first row has both a \"note\" and a \"notes\" column. Keep just one",
-      )
+    write_file("notes", "site,date,Note,Notes\nMill,2026-04-01,Routine visit,3 rats\n")
+    expect run_command("-s species notes") == refusal(
+      1,
+      "notes: the first row has both a \"note\" and a \"notes\" column. Keep just one",
+    )
   })
-}
-
-const grouped_pests = """
-  cockroach, cockroaches, roach, roaches
-  german cockroach, german cockroaches, german roach, german roaches
-  mouse, mice
-  rat, rats
-  ant, ants
-  nest beetle, nest beetles
-  """
-
-const signs_and_equipment = """
-  Signs: * droppings, * bait taken, signs of *
-  Equipment: * trap, * traps, * bait, for *
-  """
-
-fn tally_groups(file: Str, rows: Str, flag: Str = "") -> CommandResult {
-  write_file("species", grouped_pests)
-  write_file("groups", file)
-  write_file("notes", "site,date,note\n{rows}\n")
-  run_command("--species species --groups groups notes {flag}")
 }
 
 test "each group has a table, with all the sites and months" with scenarios {
@@ -612,31 +579,31 @@ test "each group has a table, with all the sites and months" with scenarios {
     line 5  Mill  2026-05-18  "Door seal fixed"
 
     """
-  with_tool(() => {
-    expect tally_groups(signs_and_equipment, rows) == CommandResult { stdout: expected }
-  })
+  with_tool(() => { expect tally(rows, "--groups groups") == success(expected) })
 }
 
 test "a groups file that can't be used stops the run, and the message gives its line"
     with scenarios {
   row = "Mill,2026-04-01,Rat bait taken"
   with_tool(() => {
-    expect tally_groups(
-      "Signs: * droppings, * bait taken\n# Ours\nEquipment: * trap, * Bait-Taken\n",
-      row,
-    ) == refusal(1, "groups: line 3: \"* Bait-Taken\" is already in Signs")
-    expect tally_groups("Signs: * droppings\nEquipment: * bait, mouse traps\n", row) == refusal(
-      1,
-      "groups: line 2: \"mouse traps\" isn't a phrase. "
-        + "Phrases have words of letters and one *, first or last, and commas go between them",
-    )
-    expect tally_groups("\n* droppings", row) == refusal(
-      1,
-      "groups: line 2: there's no title. Start with one and a colon, as in \"Signs:\"",
-    )
-    expect tally_groups("Signs:", row)
-      == refusal(1, "groups: line 1: there's no phrase after the title")
-    expect tally_groups("# None yet", row) == refusal(1, "groups: the file has no groups")
+    for (file, problem) in [
+      (
+        "Signs: * droppings, * bait taken\n# Ours\nEquipment: * trap, * Bait-Taken\n",
+        "line 3: \"* Bait-Taken\" is already in Signs",
+      ),
+      (
+        "Signs: * droppings\nEquipment: * bait, mouse traps\n",
+        "line 2: \"mouse traps\" isn't a phrase. "
+          + "Phrases have words of letters and one *, first or last, and commas go between them",
+      ),
+      ("\n* droppings", "line 2: there's no title. Start with one and a colon, as in \"Signs:\""),
+      ("Signs:", "line 1: there's no phrase after the title"),
+      ("# None yet", "the file has no groups"),
+    ] {
+      write_file("groups", file)
+      expect tally(row, "--groups groups") == refusal(1, "groups: {problem}")
+    }
+
     write_file("latin", [u8(0xe9)])
     expect run_command("-s species --groups latin notes")
       == refusal(1, "latin: the text isn't UTF-8")
@@ -647,8 +614,8 @@ test "a groups file that can't be used stops the run, and the message gives its 
 
 test "a title can't send escapes to the terminal" with scenarios {
   with_tool(() => {
-    printed =
-      tally_groups("Kit\u{1b}[2J: * trap", "Mill,2026-04-01,few rat trap", "--each-note").stdout
+    write_file("groups", "Kit\u{1b}[2J: * trap")
+    printed = tally("Mill,2026-04-01,few rat trap", "--groups groups --each-note").stdout
     expect printed.contains("\nKit\u{fffd}[2J\n") and not printed.contains("\u{1b}")
   })
 }
@@ -700,8 +667,7 @@ test "a phrase after the name wins, then the longest, and the lists give its tit
 
     """
   with_tool(() => {
-    expect tally_groups(signs_and_equipment, rows, "--each-note")
-      == CommandResult { stdout: expected }
+    expect tally(rows, "--groups groups --each-note") == success(expected)
   })
 }
 
@@ -754,8 +720,8 @@ test "a phrase only matches beside the name, in its clause and outside other nam
 
     """
   with_tool(() => {
-    expect tally_groups("{signs_and_equipment}\nSigns: * nest", rows, "--each-note")
-      == CommandResult { stdout: expected }
+    write_file("groups", "{signs_and_equipment}\nSigns: * nest")
+    expect tally(rows, "--groups groups --each-note") == success(expected)
   })
 }
 
@@ -807,7 +773,8 @@ test "groups come in the file's order, even if nothing matched" with scenarios {
 
     """
   with_tool(() => {
-    expect tally_groups(file, rows, "--each-note") == CommandResult { stdout: expected }
+    write_file("groups", file)
+    expect tally(rows, "--groups groups --each-note") == success(expected)
   })
 }
 
@@ -865,8 +832,7 @@ test "a mention takes its count to its group, and the lists keep their entries" 
 
     """
   with_tool(() => {
-    expect tally_groups(signs_and_equipment, rows, "--each-note")
-      == CommandResult { stdout: expected }
+    expect tally(rows, "--groups groups --each-note") == success(expected)
   })
 }
 
@@ -925,8 +891,7 @@ test "a note is listed once if a group may hide its animals" with scenarios {
 
     """
   with_tool(() => {
-    expect tally_groups(signs_and_equipment, rows, "--each-note")
-      == CommandResult { stdout: expected }
+    expect tally(rows, "--groups groups --each-note") == success(expected)
   })
 }
 
@@ -971,18 +936,9 @@ test "the sample's groups print what README.md shows" with scenarios {
     write_file("species", sample_species)
     write_file("groups", sample_groups)
     write_file("notes", sample_notes)
-    expect run_command("--species species --groups groups notes")
-      == CommandResult { stdout: expected }
+    expect run_command("--species species --groups groups notes") == success(expected)
   })
 }
-
-const labeled_pests = """
-  cockroach, cockroaches, roach, roaches
-  german cockroach, german roach, german roaches
-  mouse, mice
-  rat, rats
-  fly, flies
-  """
 
 const rows_with_places = """
   Harbor Flats,2026-04-10,Glue board 7 had roaches
@@ -990,12 +946,6 @@ const rows_with_places = """
   Harbor Flats,2026-04-12,Monitor 5: 12 german roaches
   Old Mill,2026-05-13,Bay 3 mice
   """
-
-fn tally_labels(options: Str, rows: Str = rows_with_places) -> CommandResult {
-  write_file("species", labeled_pests)
-  write_file("notes", "site,date,note\n{rows}\n")
-  run_command("--species species {options} notes --each-note")
-}
 
 test "a number after a label names a place" with scenarios {
   expected = """
@@ -1024,7 +974,7 @@ test "a number after a label names a place" with scenarios {
 
     """
   with_tool(() => {
-    expect tally_labels("--labels board,monitor,apt") == CommandResult { stdout: expected }
+    expect tally(rows_with_places, "--labels board,monitor,apt --each-note") == success(expected)
   })
 }
 
@@ -1056,7 +1006,7 @@ test "without --labels, a site's own words take no number" with scenarios {
 
     """
   with_tool(() => {
-    expect tally_labels("") == CommandResult { stdout: expected }
+    expect tally(rows_with_places, "--each-note") == success(expected)
   })
 }
 
@@ -1097,8 +1047,7 @@ test "labels match whole words in any case, and the four known words stay" with 
 
     """
   with_tool(() => {
-    expect tally_labels("--labels ' Bay , BOARD,,bay,trap'", rows)
-      == CommandResult { stdout: expected }
+    expect tally(rows, "--labels ' Bay , BOARD,,bay,trap' --each-note") == success(expected)
   })
 }
 
@@ -1148,7 +1097,7 @@ test "a label follows the rules for trap" with scenarios {
 
     """
   with_tool(() => {
-    expect tally_labels("--labels apt,bay,board", rows) == CommandResult { stdout: expected }
+    expect tally(rows, "--labels apt,bay,board --each-note") == success(expected)
   })
 }
 
@@ -1198,28 +1147,30 @@ test "a group's phrases match a label's own word" with scenarios {
     """
   with_tool(() => {
     write_file("groups", "Equipment: * trap, * monitor\n")
-    expect tally_labels("--groups groups --labels monitor,board", rows)
-      == CommandResult { stdout: expected }
+    expect tally(rows, "--groups groups --labels monitor,board --each-note") == success(expected)
   })
 }
 
 test "the labels may come in any order, and in several options" with scenarios {
   options = each("--labels apt,monitor,board", "--labels monitor --labels apt,board")
   with_tool(() => {
-    expect tally_labels(options) == tally_labels("--labels board,monitor,apt")
+    expect tally(rows_with_places, "{options} --each-note")
+      == tally(rows_with_places, "--labels board,monitor,apt --each-note")
   })
 }
 
 test "a bad label, or none, stops the run before any file is read" with scenarios {
   advice = "A label is one word of letters, and commas go between them"
   with_tool(() => {
-    expect tally_labels("--labels 'apt,glue board'")
+    expect tally(rows_with_places, "--labels 'apt,glue board'")
       == refusal(2, "--labels: can't use \"glue board\". {advice}")
-    expect tally_labels("--labels bay2,apt") == refusal(2, "--labels: can't use \"bay2\". {advice}")
-    expect tally_labels("--labels bay2,apt.", "not a row")
+    expect tally(rows_with_places, "--labels bay2,apt")
+      == refusal(2, "--labels: can't use \"bay2\". {advice}")
+    expect tally("not a row", "--labels bay2,apt.")
       == refusal(2, "--labels: can't use \"apt.\" or \"bay2\". {advice}")
     for value in ["' , '", "''"] {
-      expect tally_labels("--labels {value}") == refusal(2, "--labels: there's no label. {advice}")
+      expect tally(rows_with_places, "--labels {value}")
+        == refusal(2, "--labels: there's no label. {advice}")
     }
   })
 }
@@ -1244,18 +1195,9 @@ test "the sample's labels print what README.md shows" with scenarios {
   with_tool(() => {
     write_file("species", sample_species)
     write_file("notes", sample_place_notes)
-    expect run_command("--species species --labels board,apt,bay notes")
-      == CommandResult { stdout: expected }
+    expect run_command("--species species --labels board,apt,bay notes") == success(expected)
   })
 }
-
-const pests_with_brown_rat = """
-  cockroach, cockroaches, roach, roaches
-  german cockroach, german roach, german roaches
-  mouse, mice
-  rat, rats
-  norway rat, brown rat, brown rats
-  """
 
 test "a place's number isn't counted after the, a or that" with scenarios {
   rows = """
@@ -1302,7 +1244,7 @@ test "a place's number isn't counted after the, a or that" with scenarios {
     line 9  Old Mill      2026-06-17  3 mouse
 
     """
-  expect_each_note(rows, expected, pests_with_brown_rat)
+  with_tool(() => { expect tally(rows, "--each-note") == success(expected) })
 }
 
 test "a label keeps its own meaning unless a number comes straight after it" with scenarios {
@@ -1344,7 +1286,9 @@ test "a label keeps its own meaning unless a number comes straight after it" wit
     line 8  Harbor Flats  2026-06-16  1 rat
 
     """
-  expect_each_note(rows, expected, pests_with_brown_rat, "--labels lot,no,two,dead")
+  with_tool(() => {
+    expect tally(rows, "--labels lot,no,two,dead --each-note") == success(expected)
+  })
 }
 
 test "a mention with no quantity is listed if its sentence has no or none" with scenarios {
@@ -1394,17 +1338,7 @@ test "a mention with no quantity is listed if its sentence has no or none" with 
     line 7  Old Mill      2026-05-15  1 rat, 1 mouse
 
     """
-  expect_each_note(rows, expected, pests_with_brown_rat)
-}
-
-fn expect_each_grouped_note(rows: Str, expected: Str, list: Str) {
-  with_tool(() => {
-    write_file("groups", "Signs: * droppings\nEquipment: * trap, * traps\n")
-    write_file("species", list)
-    write_file("notes", "site,date,note\n{rows}\n")
-    expect run_command("--species species --groups groups notes --each-note")
-      == CommandResult { stdout: expected }
-  })
+  with_tool(() => { expect tally(rows, "--each-note") == success(expected) })
 }
 
 test "a no lists nothing in another sentence, in a name or before a trap's digits" with scenarios {
@@ -1471,7 +1405,9 @@ test "a no lists nothing in another sentence, in a name or before a trap's digit
     line 8  Harbor Flats  2026-06-16  1 mouse
 
     """
-  expect_each_grouped_note(rows, expected, "{pests_with_brown_rat}\nno-see-um, no-see-ums")
+  with_tool(() => {
+    expect tally(rows, "--groups groups --each-note") == success(expected)
+  })
 }
 
 test "a quantity with 's joined on is listed as unread" with scenarios {
@@ -1513,7 +1449,7 @@ test "a quantity with 's joined on is listed as unread" with scenarios {
     line 7  Old Mill      2026-05-15  2 rat
 
     """
-  expect_each_note(rows, expected, pests_with_brown_rat)
+  with_tool(() => { expect tally(rows, "--each-note") == success(expected) })
 }
 
 test "items with asterisks for bullets don't run together" with scenarios {
@@ -1572,7 +1508,9 @@ test "items with asterisks for bullets don't run together" with scenarios {
     line 10  Harbor Flats  2026-06-16  1 rat
 
     """
-  expect_each_grouped_note(rows, expected, pests_with_brown_rat)
+  with_tool(() => {
+    expect tally(rows, "--groups groups --each-note") == success(expected)
+  })
 }
 
 test "a name with a slash isn't found where the note has none" with scenarios {
@@ -1610,5 +1548,8 @@ test "a name with a slash isn't found where the note has none" with scenarios {
     cockroach, roach, roaches, c/roach, c/roaches
     german cockroach, g/roach, g/roaches
     """
-  expect_each_note(rows, expected, list)
+  with_tool(() => {
+    write_file("species", list)
+    expect tally(rows, "--each-note") == success(expected)
+  })
 }
