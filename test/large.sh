@@ -2,9 +2,10 @@
 # Runs the built program on far more than a season's notes, and on one huge note.
 set -eu
 
-expect_total() {
-  total=$(awk '/^All sites +All species/ { print $NF }' out)
-  [ "$total" = "$1" ] || { echo "expected a total of $1, but got '$total'"; exit 1; }
+# Checks the totals of the main table and of any group's, with spaces between them.
+expect_totals() {
+  totals=$(awk '/^All sites +All species/ { printf "%s%s", gap, $NF; gap = " " }' out)
+  [ "$totals" = "$1" ] || { echo "expected the totals $1, but got '$totals'"; exit 1; }
 }
 
 awk 'BEGIN {
@@ -21,7 +22,7 @@ awk 'BEGIN {
   }
 }' > notes
 "$PROGRAM" --species species notes > out
-expect_total 800000
+expect_totals 800000
 
 # One sentence with 400,000 names, half of them inside others, and then a long run of number words.
 awk 'BEGIN {
@@ -31,7 +32,7 @@ awk 'BEGIN {
   print "mice"
 }' > notes
 "$PROGRAM" --species species notes > out
-expect_total 600001
+expect_totals 600001
 
 # A range of 200,000 measures, and then one that turns out to be a number and a run of codes.
 awk 'BEGIN {
@@ -42,7 +43,7 @@ awk 'BEGIN {
   print "3 mice"
 }' > notes
 "$PROGRAM" --species species notes > out
-expect_total 4
+expect_totals 4
 
 # A range of 200,000 areas, and then 200,000 blank lines in the middle of a name.
 awk 'BEGIN {
@@ -53,13 +54,7 @@ awk 'BEGIN {
   print "cockroaches\""
 }' > notes
 "$PROGRAM" --species species notes > out
-expect_total 2
-
-# The totals of the main table and of each group's, with spaces between them.
-expect_totals() {
-  totals=$(awk '/^All sites +All species/ { printf "%s%s", gap, $NF; gap = " " }' out)
-  [ "$totals" = "$1" ] || { echo "expected the totals $1, but got '$totals'"; exit 1; }
-}
+expect_totals 2
 
 # Besides the phrases that match, there are 17,576 on each side of the name that don't.
 awk 'BEGIN {
@@ -107,7 +102,7 @@ awk 'BEGIN {
   }
 }' > notes
 "$PROGRAM" --species species --labels "$labels" notes > out
-expect_total 1000000
+expect_totals 1000000
 grep -qx "Quantities that couldn't be read (200000)" out
 
 # One clause with 200,000 places, and a range of 200,000 measures whose unit is a label.
@@ -118,7 +113,7 @@ awk 'BEGIN {
   print "5 yard mice"
 }' > notes
 "$PROGRAM" --species species --labels "$labels" notes > out
-expect_total 1
+expect_totals 1
 
 # Each note counts 1 + 1 + 1 + 1, and lists two of them as unread and two to check.
 awk 'BEGIN {
@@ -129,7 +124,7 @@ awk 'BEGIN {
   }
 }' > notes
 "$PROGRAM" --species species notes > out
-expect_total 800000
+expect_totals 800000
 grep -qx "Quantities that couldn't be read (400000)" out
 grep -qx "Numbers to check, which weren't next to a species (400000)" out
 
@@ -143,5 +138,5 @@ awk 'BEGIN {
   print " cockroaches\""
 }' > notes
 "$PROGRAM" --species species notes > out
-expect_total 200003
+expect_totals 200003
 grep -qx "Numbers to check, which weren't next to a species (200001)" out
