@@ -69,7 +69,7 @@ test "the table has each site's counts by month" with scenarios {
 
 test "the spec's example" with scenarios {
   note = "two german cockroaches in trap 4, several mice droppings, one cockroach near sink"
-  input = "site,date,note\nMill,2026-04-02,\"{note}\"\nMill,2026-04-09,all clear"
+  input = "site,date,note\nMill,2026-04-01,\"{note}\"\nMill,2026-04-02,all clear\n"
   expected = """
     Site       Species           2026-04  Total
     Mill       cockroach               1      1
@@ -83,10 +83,10 @@ test "the spec's example" with scenarios {
     All sites  All species             4      4
 
     Notes that mention no known species (1)
-    line 3  Mill  2026-04-09  "all clear"
+    line 3  Mill  2026-04-02  "all clear"
 
     Quantities that couldn't be read (1)
-    line 2  Mill  2026-04-02  "several": mouse counted as 1
+    line 2  Mill  2026-04-01  "several": mouse counted as 1
 
     """
   with_tool(() => {
@@ -116,11 +116,43 @@ test "an export with no notes has a total of zero" with scenarios {
   })
 }
 
+test "columns may come in any order, times are ignored, and repeated rows all count"
+    with scenarios {
+  export = [
+    "Tech,Notes,DATE,Site\r\n",
+    "T1,2 rats,2027-01-01T00:30:00+02:00,old  mill\r\n",
+    "T1,3 mice,2026-12-31 23:50,Old Mill\r\n",
+    ",,,\r\n",
+    "T1,3 mice,2026-12-31 23:50,Old Mill\r\n",
+    "T2,no rats,2027-01-05,Cafe\r\n",
+  ]
+  expected = """
+    Site       Species      2026-12  2027-01  Total
+    Cafe       rat                -        0      0
+    Cafe       All species        -        0      0
+
+    Old Mill   mouse              6        0      6
+    Old Mill   rat                0        2      2
+    Old Mill   All species        6        2      8
+
+    All sites  mouse              6        0      6
+    All sites  rat                0        2      2
+    All sites  All species        6        2      8
+
+    """
+  with_tool(() => {
+    write_file("notes", export.join(""))
+    expect run_command("--species species notes") == success(expected)
+  })
+}
+
 test "bad input stops the run before anything is printed" with scenarios {
   with_tool(() => {
     input = "site,date,note\nMill,2026-04-01,mouse\nMill,April,mouse"
     expect run_command("-s species -", input: input)
       == refusal(1, "standard input: line 3: \"April\" isn't a date such as 2026-04-30")
+    expect tally("Mill,2026-04-01,2 mice\nMill,2026-02-30,a rat")
+      == refusal(1, "notes: line 3: \"2026-02-30\" isn't a date such as 2026-04-30")
     write_file("twice", "rat\nRat")
     expect run_command("-s twice -")
       == refusal(1, "twice: line 2: \"Rat\" is already a name for rat")
@@ -157,6 +189,98 @@ test "a reader that goes away ends the tool with 141" with scenarios {
     process.close_output()
     expect process.wait_for_exit(1m) == 141
   })
+}
+
+test "the longest name wins, and only whole words match" with scenarios {
+  rows = """
+    Mill,2026-04-01,black rat snake
+    Mill,2026-04-02,2 rat snake and a snake
+    Mill,2026-04-03,twenty two-spotted mites
+    Mill,2026-04-04,"3 B. germanica, 2 cockroaches"
+    Mill,2026-04-05,Grate cleaned
+    """
+  expected = """
+    Site       Species           2026-04  Total
+    Mill       cockroach               2      2
+    Mill       german cockroach        3      3
+    Mill       black rat               1      1
+    Mill       rat snake               2      2
+    Mill       snake                   1      1
+    Mill       two-spotted mite       20     20
+    Mill       All species            29     29
+
+    All sites  cockroach               2      2
+    All sites  german cockroach        3      3
+    All sites  black rat               1      1
+    All sites  rat snake               2      2
+    All sites  snake                   1      1
+    All sites  two-spotted mite       20     20
+    All sites  All species            29     29
+
+    Notes that mention no known species (1)
+    line 6  Mill  2026-04-05  "Grate cleaned"
+
+    Counts in each note (5)
+    line 2  Mill  2026-04-01  1 black rat
+    line 3  Mill  2026-04-02  2 rat snake, 1 snake
+    line 4  Mill  2026-04-03  20 two-spotted mite
+    line 5  Mill  2026-04-04  3 german cockroach, 2 cockroach
+    line 6  Mill  2026-04-05  no known species
+
+    """
+  with_tool(() => {
+    write_file(
+      "species",
+      "{pests}\nblack rat\nrat snake\nsnake\ntwo-spotted mite, two-spotted mites",
+    )
+    expect tally(rows, "--each-note") == success(expected)
+  })
+}
+
+test "a quantity is counted if it's one exact number, and otherwise listed" with scenarios {
+  rows = """
+    Mill,2026-04-01,a hundred and two mice and a pair of rats
+    Mill,2026-04-02,"1,200 roaches, 3x mice"
+    Mill,2026-04-03,two or three rats
+    Mill,2026-04-04,2 - 3 mice
+    Mill,2026-04-05,Caught 3. Mouse by door
+    Mill,2026-04-06,99999999999999999999 roaches
+    Mill,2026-04-07,neither mice nor rats
+    Mill,2026-04-08,no bait left as mice ate it
+    """
+  expected = """
+    Site       Species      2026-04  Total
+    Mill       cockroach       1201   1201
+    Mill       mouse            110    110
+    Mill       rat                3      3
+    Mill       All species     1314   1314
+
+    All sites  cockroach       1201   1201
+    All sites  mouse            110    110
+    All sites  rat                3      3
+    All sites  All species     1314   1314
+
+    Quantities that couldn't be read (3)
+    line 4  Mill  2026-04-03  "two or three": rat counted as 1
+    line 7  Mill  2026-04-06  "99999999999999999999": cockroach counted as 1
+    line 9  Mill  2026-04-08  "no": mouse counted as 1
+
+    Numbers to check, which weren't next to a species (2)
+    line 5  Mill  2026-04-04  "2": applied to no species
+    line 6  Mill  2026-04-05  "3": applied to no species
+
+    Counts in each note (8)
+    line 2  Mill  2026-04-01  102 mouse, 2 rat
+    line 3  Mill  2026-04-02  1200 cockroach, 3 mouse
+    line 4  Mill  2026-04-03  1 rat
+    line 5  Mill  2026-04-04  3 mouse
+    line 6  Mill  2026-04-05  1 mouse
+    line 7  Mill  2026-04-06  1 cockroach
+    line 8  Mill  2026-04-07  0 mouse, 0 rat
+    line 9  Mill  2026-04-08  1 mouse
+
+    """
+  with_tool(() => { expect tally(rows, "--each-note") == success(expected) })
 }
 
 test "trap codes that begin with a unit aren't counted as animals" with scenarios {
@@ -1151,6 +1275,59 @@ test "a group's phrases match a label's own word" with scenarios {
   })
 }
 
+test "a label may be a unit, the start of a name or none" with scenarios {
+  rows = """
+    Mill,2026-04-01,5 yard rat run
+    Mill,2026-04-02,5 yard 3 rats
+    Mill,2026-04-03,"Drain 4, 2 drain flies"
+    Mill,2026-04-04,"Mouse droppings, none 4"
+    Mill,2026-04-05,Rat droppings x3
+    """
+  expected = """
+    Site       Species      2026-04  Total
+    Mill       rat                2      2
+    Mill       drain fly          2      2
+    Mill       All species        4      4
+
+    All sites  rat                2      2
+    All sites  drain fly          2      2
+    All sites  All species        4      4
+
+    Signs
+    Site       Species      2026-04  Total
+    Mill       mouse              1      1
+    Mill       rat                1      1
+    Mill       All species        2      2
+
+    All sites  mouse              1      1
+    All sites  rat                1      1
+    All sites  All species        2      2
+
+    Quantities that couldn't be read (1)
+    line 3  Mill  2026-04-02  "yard 3": rat counted as 1
+
+    Numbers to check, which weren't next to a species (2)
+    line 5  Mill  2026-04-04  "none": mouse (Signs) counted as 1
+    line 6  Mill  2026-04-05  "3": applied to no species
+
+    Notes to check, where a group may hide animals (1)
+    line 6  Mill  2026-04-05  "Rat droppings x3"
+
+    Counts in each note (5)
+    line 2  Mill  2026-04-01  1 rat
+    line 3  Mill  2026-04-02  1 rat
+    line 4  Mill  2026-04-03  2 drain fly
+    line 5  Mill  2026-04-04  1 mouse (Signs)
+    line 6  Mill  2026-04-05  1 rat (Signs)
+
+    """
+  with_tool(() => {
+    write_file("groups", "Signs: * droppings\n")
+    expect tally(rows, "--groups groups --labels yard --labels drain,none --each-note")
+      == success(expected)
+  })
+}
+
 test "the labels may come in any order, and in several options" with scenarios {
   options = each("--labels apt,monitor,board", "--labels monitor --labels apt,board")
   with_tool(() => {
@@ -1242,6 +1419,52 @@ test "a place's number isn't counted after the, a or that" with scenarios {
     line 7  Old Mill      2026-05-15  3 mouse
     line 8  Harbor Flats  2026-06-16  1 cockroach
     line 9  Old Mill      2026-06-17  3 mouse
+
+    """
+  with_tool(() => { expect tally(rows, "--each-note") == success(expected) })
+}
+
+test "a dozen after a place's word is a quantity, but a number straight after it isn't"
+    with scenarios {
+  rows = """
+    Mill,2026-04-01,In the trap a dozen mice
+    Mill,2026-04-02,Trap dozen mice
+    Mill,2026-04-03,2 in a trap 3 were rats
+    Mill,2026-04-04,Number one trap 3 mice
+    Mill,2026-04-05,Room hundred and twelve has rats
+    Mill,2026-04-06,Unit 4's mice
+    Mill,2026-04-07,Trap no. 4 mice
+    Mill,2026-04-08,Trap 4 and 3 mice
+    """
+  expected = """
+    Site       Species      2026-04  Total
+    Mill       mouse             19     19
+    Mill       rat                3      3
+    Mill       All species       22     22
+
+    All sites  mouse             19     19
+    All sites  rat                3      3
+    All sites  All species       22     22
+
+    Quantities that couldn't be read (5)
+    line 3  Mill  2026-04-02  "Trap dozen": mouse counted as 1
+    line 5  Mill  2026-04-04  "trap 3": mouse counted as 1
+    line 6  Mill  2026-04-05  "Room hundred and twelve": rat counted as 1
+    line 7  Mill  2026-04-06  "Unit 4": mouse counted as 1
+    line 8  Mill  2026-04-07  "no. 4": mouse counted as 1
+
+    Numbers to check, which weren't next to a species (1)
+    line 4  Mill  2026-04-03  "2": rat counted as 2
+
+    Counts in each note (8)
+    line 2  Mill  2026-04-01  12 mouse
+    line 3  Mill  2026-04-02  1 mouse
+    line 4  Mill  2026-04-03  2 rat
+    line 5  Mill  2026-04-04  1 mouse
+    line 6  Mill  2026-04-05  1 rat
+    line 7  Mill  2026-04-06  1 mouse
+    line 8  Mill  2026-04-07  1 mouse
+    line 9  Mill  2026-04-08  3 mouse
 
     """
   with_tool(() => { expect tally(rows, "--each-note") == success(expected) })
