@@ -1,39 +1,8 @@
-import time { Date }
-import ./counting
-import ./groups { Groups }
-import ./notes { Note }
-import ./review
-import ./season { Labels }
-import ./site_labels
+import ./note_helpers {
+  Picks, answer, areas, clues_in, clues_quoting, counted, expect_read_alike, fragments, mix, pests,
+  pick, powers_of, quoting, sightings_in, unit_words,
+}
 import ./species
-
-const pests = """
-  cockroach, cockroaches
-  german cockroach, german cockroaches, B. germanica
-  mouse, mice
-  rat, rats
-  two-spotted mite, two-spotted mites
-  """
-
-// Leaves out where each number is, so that the clues of different notes can be compared.
-fn clues_in(note: Str, list: SpeciesList, labels: SiteLabels = SiteLabels()) -> List<Clue> {
-  find(note, list, labels).clues.map(clue => match clue {
-    :quantity(quantity) => :quantity(Quantity { ..quantity, number_end: none })
-    else => clue
-  })
-}
-
-// Gives each count, and then each quantity that couldn't be read, as in "2 mouse, ?several".
-fn counted(note: Str, labels: SiteLabels = SiteLabels()) -> Text {
-  list = species.parse(pests)
-  clues = clues_in(note, list, labels)
-  counts = counting.sightings(clues).map(seen => "{seen.count} {list.names[seen.species]}")
-  unread = clues.filter_map(clue => {
-    if clue is :quantity(quantity) and quantity.count is none { "?{quantity.text}" } else { none }
-  })
-
-  (counts + unread).join(", ")
-}
 
 test "the spec's example" {
   expect counted(
@@ -357,22 +326,6 @@ test "no applies to one species, and the next is listed" {
 
 test "any note can be read" (note: Text) { _ = counted(note) }
 
-// Random text seldom has these, and it's their combinations that could trip the finder.
-const fragments: List<Text> = [
-  "mice", "german", "cockroaches", "two", "spotted", "mite", "twenty", "hundred", "dozen", "half",
-  "a", "and", "or", "no", "of", "few", "trap", "#", "x", "cm", "é", "4", "9223372036854775807",
-]
-
-const separators: List<Text> = [" ", " ", " ", "", "-", ", ", ". ", "\n"]
-
-type Picks = List<(u8, u8)>
-
-fn pick(choices: [Text], n: u8) -> Text { choices[Int(n) % choices.size] }
-
-fn mix(picks: Picks) -> Text {
-  picks.map(((word, separator)) => pick(fragments, word) + pick(separators, separator)).join("")
-}
-
 test "any mix of the finder's words can be read" (picks: Picks) {
   expect counted("{mix(picks)}. Seven rats").contains("7 rat")
 }
@@ -401,22 +354,7 @@ test "whatever words stand on each side of a sentence's end, it ends there" {
   }
 }
 
-// The units are written out again here, so that a slip in the code's list shows.
-const unit_words: List<Text> = """
-  st nd rd th am pm mm cm inch inches ft feet kg oz ml hour hours day days week weeks month months
-  mg g gram grams kgs kilo kilos kilogram kilograms ounce ounces lb lbs pound pounds
-  l litre litres liter liters gal gals gallon gallons qt quart quarts pint pints fl
-  m metre metres meter meters foot yd yds yard yards sq square
-  min mins minute minutes hr hrs night nights wk wks yr yrs year years
-  f c degree degrees percent
-  """.words()
-  .map(word => "{word}")
-
 const units: List<Text> = unit_words + ["%", "°"]
-
-fn powers_of(unit: Text) -> List<Text> {
-  if unit_words.has(unit) { ["{unit}²", "{unit}³", "{unit}^2", "{unit}^3"] } else { [] }
-}
 
 test "a number before any unit is neither counted nor listed" {
   number = each("5", "5 ", "5-", "1.5 ", "2-3 ", "2 3/4 ", "2 ¾", "twenty-five ", "two dozen ")
@@ -444,10 +382,6 @@ test "a couple of any unit is neither counted nor listed" {
   }
 }
 
-fn sightings_in(note: Str) -> List<(Int, Int)> {
-  counting.sightings(clues_in(note, species.parse(pests))).map(seen => (seen.species, seen.count))
-}
-
 test "the size of a measure changes no count, in any note" (before: Picks, unit: u8, after: Picks) {
   (one, other) = each(("37", "41"), ("37 ", "41 "), ("37 1/2 ", "41 1/2 "), ("seven ", "eight "))
   rest = "{pick(units, unit)} {mix(after)} mice"
@@ -459,26 +393,6 @@ test "the size of a power changes no count, in any note" (before: Picks, after: 
     (start, rest) = ("{mix(before)}{base}", " {mix(after)} mice")
     expect sightings_in("{start}^37{rest}") == sightings_in("{start}^41{rest}")
   }
-}
-
-const areas: List<Text> = ["mm2", "cm2", "cm3", "m2", "m3", "ft2", "ft3", "yd2", "yd3"]
-
-// Everything that the counts and the lists are made from, with `word` quoted as `other`.
-fn clues_quoting(note: Str, word: Str, other: Str) -> List<Clue> {
-  quoting(clues_in(note, species.parse(pests)), word, other)
-}
-
-fn quoting(clues: [Clue], word: Str, other: Str) -> List<Clue> {
-  clues.map(clue => match clue {
-    :quantity(quantity) =>
-      :quantity(Quantity { ..quantity, text: quantity.text.replace(word, other) })
-    else => clue
-  })
-}
-
-fn expect_read_alike(before: Str, word: Str, other: Str, after: Str) {
-  expect (before, clues_quoting("{before}{word}{after}", word, other), after)
-    == (before, clues_in("{before}{other}{after}", species.parse(pests)), after)
 }
 
 test "after any number, an area or a volume is read as its plain unit is" {
@@ -881,18 +795,6 @@ test "a label that's a unit is read as trap would be, except after a number that
 test "the number between two such labels is the first one's name" {
   expect_read_as_trap("yard 2 yard 3 mice", "yard")
   expect counted("the yard 2 yard 3 mice", site_labels.parse("yard")) == "1 mouse, ?yard 3"
-}
-
-// A note's counts, and the lists as they're printed.
-data Answer { counts: List<Count>, lists: Text }
-
-fn answer(text: Str, list: SpeciesList, labels: SiteLabels = SiteLabels()) -> Answer {
-  note = Note { line: 2, site: "Mill", date: Date { year: 2026, month: 4, day: 1 }, text }
-  all_notes = season.count([note], list, labels, Groups())
-  Answer {
-    counts: all_notes[0].sightings.map(seen => seen.count),
-    lists: review.format(all_notes, Labels { species: list.names, groups: [] }),
-  }
 }
 
 // If a count depends on which number it is, that number was counted.
