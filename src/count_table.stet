@@ -1,7 +1,7 @@
 // Lays out the tables of counts, with a row for each site and species, and a column for each month.
 import time { YearMonth }
 import unicode { Align }
-import ./season { CountedNote, Labels }
+import ./season { CountedNote, Legend }
 import ./tally { Cell, Tally, Visit }
 
 // The rows for one site, or for all sites if `site` is none.
@@ -16,7 +16,7 @@ type Block {
 type Summary { totals: Tally, months: List<YearMonth>, blocks: List<Block> }
 
 // The main table comes first, and then each group's, under its title.
-pub fn format(notes: [CountedNote], labels: Labels) -> Text {
+pub fn format(notes: [CountedNote], legend: Legend) -> Text {
   visits = notes.map(counted => Visit {
     site: counted.note.site_key(),
     month: counted.note.date.year_month(),
@@ -29,10 +29,10 @@ pub fn format(notes: [CountedNote], labels: Labels) -> Text {
     blocks: blocks(notes, visits),
   }
 
-  var output = summary.format(none, labels.species)
-  for group, title in labels.groups {
+  var output = summary.format(none, legend.species)
+  for group, title in legend.groups {
     // As a cell, a title can't send escapes to the terminal.
-    output.add("\n{unicode.format_table([[title]], [])}{summary.format(group, labels.species)}")
+    output.add("\n{unicode.format_table([[title]], [])}{summary.format(group, legend.species)}")
   }
 
   output

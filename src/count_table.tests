@@ -33,8 +33,8 @@ fn printed_table(samples: [Sample], file: [Text] = []) -> Text {
 
   list = species.parse(model.pests)
   all_groups = if file.is_empty() { Groups() } else { groups.parse(file.join("\n")) }
-  labels = Labels { species: list.names, groups: all_groups.titles }
-  format(season.count(notes.parse(export), list, SiteLabels(), all_groups), labels)
+  legend = Legend { species: list.names, groups: all_groups.titles }
+  format(season.count(notes.parse(export), list, SiteLabels(), all_groups), legend)
 }
 
 data ReadSample { site: Site, month: Month, counts: List<Count> }

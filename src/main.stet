@@ -6,7 +6,7 @@ import ./count_table
 import ./groups { Groups }
 import ./notes
 import ./review
-import ./season { Labels }
+import ./season { Legend }
 import ./site_labels { SiteLabels }
 import ./species
 
@@ -61,7 +61,7 @@ fn read_labels(values: [Text]) -> SiteLabels {
 }
 
 fn run(options: Options) {
-  place_labels = read_labels(options.labels)
+  labels = read_labels(options.labels)
   list_name = options.species.text()
   list_text = read_text(options.species.path(), list_name)
   list = species.parse(list_text) catch e { fail invalid(list_name, e.message()) }
@@ -71,10 +71,10 @@ fn run(options: Options) {
   export = read_text(options.notes.path(), notes_name)
   all_notes = notes.parse(export) catch e { fail invalid(notes_name, e.message()) }
 
-  counted = season.count(all_notes, list, place_labels, all_groups)
-  labels = Labels { species: list.names, groups: all_groups.titles }
-  var output = count_table.format(counted, labels) + review.format(counted, labels)
-  if options.each_note { output += review.format_each_note(counted, labels) }
+  counted = season.count(all_notes, list, labels, all_groups)
+  legend = Legend { species: list.names, groups: all_groups.titles }
+  var output = count_table.format(counted, legend) + review.format(counted, legend)
+  if options.each_note { output += review.format_each_note(counted, legend) }
   io.with_stdout(add => add(output)) catch e {
     fail Failure { exit_code: lost_output, message: "the output is incomplete: {e.text()}" }
   }

@@ -106,7 +106,7 @@ pub type Label = seen | trap | black | german | rat | two | few | a | no | of | 
 pub data Count { species: Text, group: Group?, count: Int }
 
 // The species as the lists give it.
-pub fn Count.label(self) -> Text {
+pub fn Count.describe(self) -> Text {
   if @group is some(group) { "{@species} ({group.title})" } else { @species }
 }
 
@@ -115,7 +115,7 @@ pub data Reading {
   counts: List<Count> = [],
   may_hide_animals: Bool = false,
   unread: List<Text> = [],
-  doubtful: List<Text> = [],
+  to_check: List<Text> = [],
 }
 
 pub fn read(note: Str, phrases: Phrases, labels: [Label] = []) -> Reading {
@@ -132,8 +132,8 @@ pub fn read(note: Str, phrases: Phrases, labels: [Label] = []) -> Reading {
       }
 
       if quantity_of(items, at) is none and first_denial(words, word_at) is some(denial) {
-        label = count_of(words, word_at, none, phrases).label()
-        reading.doubtful.push("\"{denial}\": {label} counted as 1")
+        mention = count_of(words, word_at, none, phrases).describe()
+        reading.to_check.push("\"{denial}\": {mention} counted as 1")
       }
     }
 
@@ -141,7 +141,7 @@ pub fn read(note: Str, phrases: Phrases, labels: [Label] = []) -> Reading {
     target = next_species(items, at)
     is_applied = target is some((to, _)) and quantity_of(items, to) == quantity
     effect = if is_applied and target is some((_, word_at)) {
-      "{count_of(words, word_at, quantity, phrases).label()} counted as {quantity.count else 1}"
+      "{count_of(words, word_at, quantity, phrases).describe()} counted as {quantity.count else 1}"
     } else {
       "applied to no species"
     }
@@ -152,7 +152,7 @@ pub fn read(note: Str, phrases: Phrases, labels: [Label] = []) -> Reading {
     if quantity.count is none {
       reading.unread.push(detail)
     } else if has_species and (quantity.is_far or not is_applied) {
-      reading.doubtful.push(detail)
+      reading.to_check.push(detail)
     }
   }
 

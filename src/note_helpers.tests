@@ -5,7 +5,7 @@ import ./counting { Clue, Count, Quantity }
 import ./groups { Groups }
 import ./notes { Note }
 import ./review
-import ./season { Labels }
+import ./season { Legend }
 import ./site_labels { SiteLabels }
 import ./species { SpeciesList }
 
@@ -49,7 +49,7 @@ pub fn answer(text: Str, list: SpeciesList, labels: SiteLabels = SiteLabels()) -
   all_notes = season.count([note], list, labels, Groups())
   Answer {
     counts: all_notes[0].sightings.map(seen => seen.count),
-    lists: review.format(all_notes, Labels { species: list.names, groups: [] }),
+    lists: review.format(all_notes, Legend { species: list.names, groups: [] }),
   }
 }
 

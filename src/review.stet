@@ -1,31 +1,31 @@
 // Lists what the supervisor should look at by hand.
 import unicode
 import ./counting { Sighting }
-import ./season { CountedNote, Labels }
+import ./season { CountedNote, Legend }
 
 // Clue `at` of note `note_at`, with the words to quote. That's a quantity with the sighting that it
 // applied to, or a mention with the "no" or "none" that may be about it.
 data Entry { note_at: Size, at: Size, text: Text, sighting: Sighting? }
 
-type Reason = unread | doubtful
+type Reason = unread | to_check
 
 // Each list has a heading, and is left out if it's empty.
-pub fn format(notes: [CountedNote], labels: Labels) -> Text {
+pub fn format(notes: [CountedNote], legend: Legend) -> Text {
   no_species = without_species(notes).map(at => row(notes[at], quote(notes[at].note.text)))
-  unread = listed(notes, :unread).map(entry => entry.row(notes, labels))
-  doubtful = listed(notes, :doubtful).map(entry => entry.row(notes, labels))
-  may_hide = with_doubtful_group(notes).map(at => row(notes[at], quote(notes[at].note.text)))
+  unread = listed(notes, :unread).map(entry => entry.row(notes, legend))
+  to_check = listed(notes, :to_check).map(entry => entry.row(notes, legend))
+  may_hide = where_group_may_hide(notes).map(at => row(notes[at], quote(notes[at].note.text)))
 
   section("Notes that mention no known species", no_species)
     + section("Quantities that couldn't be read", unread)
-    + section("Numbers to check, which weren't next to a species", doubtful)
+    + section("Numbers to check, which weren't next to a species", to_check)
     + section("Notes to check, where a group may hide animals", may_hide)
 }
 
 // Shows where the table's totals come from.
-pub fn format_each_note(notes: [CountedNote], labels: Labels) -> Text {
+pub fn format_each_note(notes: [CountedNote], legend: Legend) -> Text {
   section("Counts in each note", notes.map(counted => {
-    counts = counted.sightings.map(seen => "{seen.count} {label(seen, labels)}")
+    counts = counted.sightings.map(seen => "{seen.count} {describe(seen, legend)}")
     row(counted, if counts.is_empty() { "no known species" } else { counts.join(", ") })
   }))
 }
@@ -48,8 +48,9 @@ fn without_species(notes: [CountedNote]) -> List<Size> {
 }
 
 // Returns positions in `notes`.
-fn with_doubtful_group(notes: [CountedNote]) -> List<Size> {
-  // Exactly the notes with a mention whose group is in doubt are listed, each once and in order.
+fn where_group_may_hide(notes: [CountedNote]) -> List<Size> {
+  // Exactly the notes with a mention whose group may hide animals are listed, each once and in
+  // order.
   claim every at in result { at < notes.size }
   claim every at, counted in notes {
     result.has(at) == any seen in counted.sightings { seen.may_hide_animals }
@@ -102,7 +103,7 @@ fn listed(notes: [CountedNote], reason: Reason) -> List<Entry> {
             :unread => quantity.count is none
 
             // By the rules, "12 traps, mouse in one" is twelve mice, and "mice: 3" is one.
-            :doubtful => quantity.count is not none
+            :to_check => quantity.count is not none
               and not counted.sightings.is_empty()
               and (quantity.is_far or applied[at] is none)
           }
@@ -115,7 +116,7 @@ fn listed(notes: [CountedNote], reason: Reason) -> List<Entry> {
         // "Rats: none" is one rat.
         :species(_) => {
           seen = counted.sightings[mentions]
-          if reason is :doubtful
+          if reason is :to_check
               and seen.quantity_at is none
               and counted.denials.get(mentions) is some(denial) {
             entries.push(Entry { note_at, at, text: denial, sighting: seen })
@@ -162,7 +163,7 @@ spec fn mentions_before(counted: CountedNote, at: Int) -> Int {
 
 spec fn belongs(counted: CountedNote, at: Int, reason: Reason) -> Bool {
   if counted.clues.get(at) is some(:species(_)) {
-    return reason == :doubtful
+    return reason == :to_check
       and counted.sightings.get(mentions_before(counted, at)) is some(seen)
       and seen.quantity_at is none
       and counted.denials.has(mentions_before(counted, at))
@@ -170,7 +171,7 @@ spec fn belongs(counted: CountedNote, at: Int, reason: Reason) -> Bool {
 
   some(:quantity(quantity)) = counted.clues.get(at) else return false
   if quantity.count is none { return reason == :unread }
-  reason == :doubtful and has_species(counted) and (quantity.is_far or not is_applied(counted, at))
+  reason == :to_check and has_species(counted) and (quantity.is_far or not is_applied(counted, at))
 }
 
 spec fn is_sighting_of(sighting: Sighting?, counted: CountedNote, at: Int) -> Bool {
@@ -195,19 +196,19 @@ spec fn is_before(entry: Entry, note_at: Int, at: Int) -> Bool {
   entry.note_at < note_at or (entry.note_at == note_at and entry.at < at)
 }
 
-fn Entry.row(self, notes: [CountedNote], labels: Labels) -> List<Text> {
-  row(notes[@note_at], "{quote(@text)}: {effect(@sighting, labels)}")
+fn Entry.row(self, notes: [CountedNote], legend: Legend) -> List<Text> {
+  row(notes[@note_at], "{quote(@text)}: {effect(@sighting, legend)}")
 }
 
-fn effect(sighting: Sighting?, labels: Labels) -> Text {
+fn effect(sighting: Sighting?, legend: Legend) -> Text {
   seen = sighting else return "applied to no species"
-  "{label(seen, labels)} counted as {seen.count}"
+  "{describe(seen, legend)} counted as {seen.count}"
 }
 
 // As in "mouse" or "mouse (Signs)".
-fn label(seen: Sighting, labels: Labels) -> Text {
-  name = labels.species[seen.species]
-  if seen.group is some(group) { "{name} ({labels.groups[group]})" } else { name }
+fn describe(seen: Sighting, legend: Legend) -> Text {
+  name = legend.species[seen.species]
+  if seen.group is some(group) { "{name} ({legend.groups[group]})" } else { name }
 }
 
 fn quote(text: Str) -> Text { "\"{unicode.words(text).list().join(" ")}\"" }

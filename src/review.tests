@@ -7,7 +7,7 @@ fn review(rows: [Str]) -> Text {
   list = species.parse("mouse, mice\nrat, rats")
   all_notes = notes.parse("site,date,note\n{rows.join("\n")}")
   counted = season.count(all_notes, list, SiteLabels(), Groups())
-  format(counted, Labels { species: list.names, groups: [] })
+  format(counted, Legend { species: list.names, groups: [] })
 }
 
 test "clear notes need no review" {

@@ -18,7 +18,7 @@ pub type CountedNote {
   claim @sightings.is_empty() == every clue in @clues { clue is not :species(_) }
 
 // What the species and the groups are called, each by its position.
-pub data Labels { species: [Text], groups: [Text] }
+pub data Legend { species: [Text], groups: [Text] }
 
 pub fn count(
   take all_notes: List<Note>,

@@ -10,31 +10,31 @@ fn section(heading: Str, rows: [Text]) -> List<Text> {
   if rows.is_empty() { [] } else { ["{heading} ({rows.size})"] + rows }
 }
 
-fn modeled_lists(all_notes: [Note], phrases: Phrases, places: [Label]) -> List<Text> {
+fn modeled_lists(all_notes: [Note], phrases: Phrases, labels: [Label]) -> List<Text> {
   var marked = List<Text>()
   var unread = List<Text>()
-  var doubtful = List<Text>()
+  var to_check = List<Text>()
   var may_hide = List<Text>()
   var each_note = List<Text>()
   for note in all_notes {
-    reading = model.read(note.text, phrases, places)
+    reading = model.read(note.text, phrases, labels)
     start = "line {note.line} {note.site} {note.date}"
     for detail in reading.unread { unread.push("{start} {detail}") }
-    for detail in reading.doubtful { doubtful.push("{start} {detail}") }
+    for detail in reading.to_check { to_check.push("{start} {detail}") }
     quoted = "{start} \"{note.text.words().list().join(" ")}\""
     if reading.may_hide_animals { may_hide.push(quoted) }
     if reading.counts.is_empty() {
       marked.push(quoted)
       each_note.push("{start} no known species")
     } else {
-      counts = reading.counts.map(mention => "{mention.count} {mention.label()}")
+      counts = reading.counts.map(mention => "{mention.count} {mention.describe()}")
       each_note.push("{start} {counts.join(", ")}")
     }
   }
 
   section("Notes that mention no known species", marked)
     + section("Quantities that couldn't be read", unread)
-    + section("Numbers to check, which weren't next to a species", doubtful)
+    + section("Numbers to check, which weren't next to a species", to_check)
     + section("Notes to check, where a group may hide animals", may_hide)
     + section("Counts in each note", each_note)
 }
@@ -43,7 +43,7 @@ fn expect_modeled_lists(
   texts: [Text],
   list: SpeciesList,
   phrases: Phrases = Map(),
-  places: [Label] = [],
+  labels: [Label] = [],
 ) {
   all_notes = List.filled_by(texts.size, at => Note {
     line: at + 2,
@@ -58,16 +58,16 @@ fn expect_modeled_lists(
     groups.parse(model.lines_of(phrases).join("\n"))
   }
 
-  value = places.map(label => label.name).join(",")
-  place_labels = if places.is_empty() { SiteLabels() } else { site_labels.parse(value) }
-  counted = count(all_notes, list, place_labels, all_groups)
-  labels = Labels { species: list.names, groups: all_groups.titles }
-  printed = review.format(counted, labels) + review.format_each_note(counted, labels)
+  value = labels.map(label => label.name).join(",")
+  parsed_labels = if labels.is_empty() { SiteLabels() } else { site_labels.parse(value) }
+  counted = count(all_notes, list, parsed_labels, all_groups)
+  legend = Legend { species: list.names, groups: all_groups.titles }
+  printed = review.format(counted, legend) + review.format_each_note(counted, legend)
   lines = printed.lines().filter(line => not line.is_empty())
 
   // The notes are on both sides so that a failure shows them.
   expect (texts, lines.map(line => line.words().list().join(" ")))
-    == (texts, modeled_lists(all_notes, phrases, places))
+    == (texts, modeled_lists(all_notes, phrases, labels))
 }
 
 type Drafts = List<Draft> where it.size <= 6
@@ -121,12 +121,12 @@ test "any mark in or beside a phrase is read as the model says" {
   }
 }
 
-type Places = List<Label> where 1 <= it.size <= 4
+type Labels = List<Label> where 1 <= it.size <= 4
 
-test "any season's lists match the model, with any labels" (drafts: Drafts, places: Places) {
+test "any season's lists match the model, with any labels" (drafts: Drafts, labels: Labels) {
   texts = drafts.map(draft => model.written(draft))
   for phrases in [Map(), model.all_phrases] {
-    expect_modeled_lists(texts, species.parse(model.pests), phrases, places)
+    expect_modeled_lists(texts, species.parse(model.pests), phrases, labels)
   }
 }
 
