@@ -138,7 +138,7 @@ fn Finder.read(edit self, rest: [Token]) -> Int {
     // gets them listed.
     :plain if rest[0].word.text == "or" and @sentence_has_denial and @hint is none =>
       @hint = @quantity(rest[..1], none)
-    :term(:and_word) | :label | :measure | :measure_or_label | :plain => {}
+    :term(:and_word) | :place | :number_sign | :measure | :measure_or_place | :plain => {}
     :term(_) => return @read_phrase(rest)
   }
 
@@ -157,7 +157,7 @@ fn Finder.read_name(edit self, rest: [Token]) -> Int {
   var size = 1 + size_of_number_in_name(rest[1..])
 
   // The "Unit" of "B4-Unit 214" is no suffix, or its number would be left to be counted.
-  while is_suffix(rest, size) and not starts_with_label_and_number(rest[size..]) { size += 1 }
+  while is_suffix(rest, size) and not starts_with_place_number(rest[size..]) { size += 1 }
 
   // "Station 3 to 7" may be a range of stations or of animals, but it's never seven of them.
   if size_of_link(rest, size) is not none and rest[size].word.text is "or" | "to" {
@@ -195,7 +195,7 @@ fn Finder.read_denial(edit self, rest: [Token]) -> Int {
       return size
     }
 
-    if not words_after_denial.has(next.word.text) { break }
+    if next.is_place() or not words_after_denial.has(next.word.text) { break }
     size += 1
   }
 
@@ -222,7 +222,7 @@ fn Finder.read_phrase(edit self, rest: [Token]) -> Int {
   unit_at = if is_longer { size + 1 } else { size }
   if is_one_number and end_of_unit(rest, unit_at) is some(end) {
     // A label may still take the number after it, as in "5 yard 3 mice".
-    return if rest[end - 1].role is :measure_or_label { end - 1 } else { end }
+    return if rest[end - 1].role is :measure_or_place { end - 1 } else { end }
   }
 
   @read_quantity(rest, size)
@@ -256,13 +256,13 @@ fn Finder.read_quantity(edit self, rest: [Token], size_before_suffix: Int) -> In
 // Whether the token at `at` is a suffix that leaves the number before it without a value.
 fn Finder.spoils_number(self, rest: [Token], at: Int) -> Bool {
   if not is_suffix(rest, at) { return @is_apostrophe_s(rest, at) }
-  rest[at].word.text != "x" or @is_apostrophe_s(rest, at + 1)
+  not rest[at].is_plain("x") or @is_apostrophe_s(rest, at + 1)
 }
 
 fn Finder.is_apostrophe_s(self, rest: [Token], at: Int) -> Bool {
   token = in_clause(rest, at) else return false
   token.role is not :species(_)
-    and token.word.own_text() == "s"
+    and token.word.text == "s"
     and @text[rest[at - 1].word.end..token.word.start] is "'" | "’" | "‘"
 }
 
@@ -275,7 +275,7 @@ fn is_counted_place_at(rest: [Token], at: Int) -> Bool {
     and rest.get(at - 2)?.role is not some(:term(:tens(_)))
     and place.word.gap is :space
     and place.is_place()
-    and starts_with_label_and_number(rest[at..])
+    and starts_with_place_number(rest[at..])
 }
 
 fn Finder.quantity(self, phrase: [Token], count: Count?) -> Quantity {
@@ -320,8 +320,7 @@ fn is_fraction_of_number(rest: [Token], at: Int) -> Bool {
 // As in "a couple of lbs".
 fn is_of_after_couple(rest: [Token], at: Int) -> Bool {
   token = in_clause(rest, at) else return false
-  token.role is :plain
-    and token.word.text == "of"
+  token.is_plain("of")
     and rest[at - 1].role is :term(:small(_))
     and rest[at - 1].word.text == "couple"
 }
@@ -353,7 +352,7 @@ fn end_of_unit(rest: [Token], from: Int) -> Int? {
 fn starts_with_name(rest: [Token]) -> Bool {
   [first, next, ..] = rest else return false
   match first.role {
-    :label | :measure_or_label => not next.word.gap.ends_clause()
+    :place | :number_sign | :measure_or_place => not next.word.gap.ends_clause()
       and (next.is_in_digits() or next.role is :term(:small(_) | :tens(_) | :scale(_)))
     :denial if first.word.text == "no" => next.is_in_digits() and not next.word.gap.ends_clause()
     :plain | :measure | :denial | :term(:article | :and_word) =>
@@ -363,9 +362,9 @@ fn starts_with_name(rest: [Token]) -> Bool {
 }
 
 // As in "trap 4" and "trap-four", but not "trap4", which is a code whatever its letters are.
-fn starts_with_label_and_number(rest: [Token]) -> Bool {
+fn starts_with_place_number(rest: [Token]) -> Bool {
   starts_with_name(rest)
-    and rest[0].role is :label | :measure_or_label
+    and rest[0].takes_number()
     and not (rest[1].is_in_digits() and rest[1].word.gap is :attached)
 }
 
@@ -409,7 +408,7 @@ fn size_of_link(rest: [Token], at: Int) -> Int? {
   has_article = in_clause(rest, at + 1)?.role == :term(:article)
   size = if has_article { 3 } else { 2 }
   last = try in_clause(rest, at + size - 1)
-  is_link = link.role is not :species(_) and match link.word.text {
+  is_link = link.role is :plain | :term(:and_word) and match link.word.text {
     "and" | "or" | "to" => last.is_quantity() and not (has_article and last.is_in_digits())
     "of" => last.role is :term(:scale(_))
     else => false
@@ -462,7 +461,7 @@ spec fn is_one_step(rest: [Token], size: Int) -> Bool {
 }
 
 spec fn is_unit_in_clause(token: Token) -> Bool {
-  token.role is :measure | :measure_or_label
+  token.role is :measure | :measure_or_place
     and token.word.gap is :attached | :space | :abbreviation
 }
 
@@ -472,7 +471,7 @@ spec fn is_measure(rest: [Token], from: Int, end: Int) -> Bool {
     and is_unit_in_clause(rest[from])
     and every token in rest[from..end] {
       not follows_sentence(token)
-        and (token.role is :measure | :measure_or_label
+        and (token.role is :measure | :measure_or_place
           or (token.role is :term(_) and token.word.gap is :attached))
     }
 }
@@ -507,7 +506,7 @@ spec fn is_vague_quantity(all_tokens: [Token], at: Int) -> Bool {
   token.role is :term(:vague)
     and token.word.gap is not :attached
     and not (token.is_in_digits()
-      and all_tokens.get(at - 1)?.role is some(:label | :measure_or_label | :denial))
+      and all_tokens.get(at - 1)?.role is some(:place | :number_sign | :measure_or_place | :denial))
     and not (all_tokens.get(at + 1) is some(next) and is_unit_in_clause(next))
     and not words_after_denial.has(token.word.text)
 }

@@ -14,7 +14,7 @@ pub fn by_mention(note: [Token], text: Str) -> Map<Int, Text> {
     every other, said in note {
       if token.role is :species(_)
           and said.role is not :species(_)
-          and said.word.own_text() == "none"
+          and said.word.text == "none"
           and share_sentence(note, at, other) {
         result.has(names_in(note[..at]))
       }
@@ -62,8 +62,9 @@ fn first_in_sentence(note: [Token], start: Size) -> Size? {
 fn is_denial(note: [Token], at: Int) -> Bool {
   token = note.get(at) else return false
   if token.role is :species(_) { return false }
-  if token.word.own_text() == "none" { return true }
-  token.word.text == "no"
+  if token.word.text == "none" { return true }
+  token.role is :denial
+    and token.word.text == "no"
     and not (note.get(at + 1) is some(next)
       and next.is_in_digits()
       and not next.word.gap.ends_clause())

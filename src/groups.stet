@@ -115,8 +115,9 @@ fn Groups.longest_match(self, note: [Token], at: Size, side: Side) -> Match? {
     // `phrase` is the words so far, and no other of its size fits.
     invariant phrase.side == side and phrase.words.size == size - 1 and fits(phrase, note, at)
 
+    // A phrase matches what the note says, even if that's a label.
     token = token_beside(note, at, side, size) else break
-    phrase.words.push(token.word.own_text())
+    phrase.words.push(token.word.text)
     if @group_of.get(phrase) is some(group) { longest = Match { group, side, size } }
   }
 
@@ -147,7 +148,7 @@ spec fn fits(phrase: Phrase, note: [Token], at: Int) -> Bool {
 }
 
 spec fn is_word(note: [Token], at: Int, word: Text) -> Bool {
-  note.get(at) is some(token) and token.word.own_text() == word and token.role is not :species(_)
+  note.get(at) is some(token) and token.word.text == word and token.role is not :species(_)
 }
 
 // Whether the token at `at` is in the same clause as the one before it.

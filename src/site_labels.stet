@@ -39,29 +39,15 @@ pub fn parse(value: Str) -> SiteLabels {
   SiteLabels { labels }
 }
 
-// Puts "trap" in the place of each label that has a number straight after it, so that every rule
-// for reading a note takes it for that. `run` is the words between two names.
-pub fn SiteLabels.read_as_traps(self, edit run: [Word]) {
-  // Each such label becomes "trap", and keeps its own word. No other word changes at all.
-  claim every at, word in old run {
-    run[at]
-      == if names_a_place(self, old run, at) {
-        Word { ..word, text: "trap", label: word.text }
-      } else {
-        word
-      }
-  }
+// Whether the word at `at` is to be read as "trap" is. `run` is the words between two names.
+pub fn SiteLabels.is_label(self, run: [Word], at: Int) -> Bool {
+  // That's so of each label that has a number straight after it, and of no other word.
+  claim result == names_a_place(self, run, at)
 
-  // So if no label has a number straight after it, the words are just as they are with no labels.
-  claim if every at in 0..run.size { not names_a_place(self, old run, at) } { run == old run }
-
-  for at in 0..run.size {
-    is_place = @labels.has(run[at].text)
-      and run.get(at + 1) is some(next)
-      and next.gap is :attached | :space
-      and numbers.starts_number(next.text)
-    if is_place { run[at].label = replace(edit run[at].text, "trap") }
-  }
+  @labels.has(run[at].text)
+    and run.get(at + 1) is some(next)
+    and next.gap is :attached | :space
+    and numbers.starts_number(next.text)
 }
 
 spec fn names_a_place(site: SiteLabels, run: [Word], at: Int) -> Bool {

@@ -8,14 +8,16 @@ import ./words { Gap, Word }
 pub type Role =
   | species(Int)
   | term(Term)
-  | label             // A number after it is a name, as in "trap 4".
+  | place             // "Trap" or a label. A number after it says which one, and isn't a count.
+  | number_sign       // "Number" or "#", which takes a number as "trap" does.
   | measure           // A number before it isn't a count, as in "5 mm" and "2nd".
-  | measure_or_label  // A label that's a unit too, as "yard" may be. It's both.
+  | measure_or_place  // A label that's a unit too, as "yard" may be. It's both.
   | denial            // As in "no mice".
   | plain
 
 // A word, or all the words of a species' name or of a unit such as "m2". `word` has the first one's
-// gap, and for a name, just the first one's text.
+// gap, and for a name, just the first one's text. Any word may be a name's or a label, and keeps
+// its text if so. That's why a rule about one word, such as "or", has to look at the role too.
 pub data Token { role: Role, word: Word }
 
 // Names are found first, so the "two" of "two-spotted mite" is never a quantity or a place's
@@ -24,58 +26,66 @@ pub fn of(note: Str, list: SpeciesList, labels: SiteLabels) -> List<Token> {
   // The species are those that the note's own words name, whatever the labels are.
   claim species_in(result) == list.find(words.split(note)).map(found => found.species)
 
-  var all_words = words.split(note)
+  all_words = words.split(note)
   names = list.find(all_words)
 
   var tokens = List<Token>(), at = 0
   for found in names {
-    labels.read_as_traps(edit all_words[at..found.first])
-    add_words(edit tokens, all_words[at..found.first])
+    add_words(edit tokens, all_words[at..found.first], labels)
     name = Word { ..all_words[found.first], end: all_words[found.end - 1].end }
     tokens.push(Token { role: :species(found.species), word: name })
     at = found.end
   }
 
-  labels.read_as_traps(edit all_words[at..])
-  add_words(edit tokens, all_words[at..])
+  add_words(edit tokens, all_words[at..], labels)
   tokens
 }
 
 // `run` is the words between two names.
-fn add_words(edit tokens: List<Token>, run: [Word]) {
+fn add_words(edit tokens: List<Token>, run: [Word], labels: SiteLabels) {
   claim species_in(tokens) == species_in(old tokens)
 
   for at, word in run {
     if is_power_of_unit(tokens, run[at..]) {
       edit unit = tokens[tokens.size - 1]
-      text = unit.word.own_text() + word.text.first_bytes(1)
+      text = unit.word.text + word.text.first_bytes(1)
       area = Word { text, gap: unit.word.gap, start: unit.word.start, end: word.start + 1 }
       unit = Token { role: :measure, word: area }
 
       // The range "5 m2-10 m2" was split with "2-10" as one word.
       rest = word.after_first_digit() else continue
-      tokens.push(Token { role: role_of([rest], 0, ""), word: rest })
+      tokens.push(Token { role: role_of([rest], 0, "", labels), word: rest })
     } else {
-      has_previous = at > 0 and word.gap is :space
-      previous: Str = if has_previous { tokens[tokens.size - 1].word.text } else { "" }
-      gap: Gap = if is_one_ordinal(previous, word.text) { :attached } else { word.gap }
-      role: Role = if is_label_and_unit(tokens, word) {
-        :measure_or_label
-      } else {
-        role_of(run, at, previous)
-      }
-
-      tokens.push(Token { role, word: Word { ..word, gap } })
+      tokens.push(token_of(run, at, tokens, labels))
     }
   }
 }
 
-// A number before a unit is never counted, so the "yard" of "5 yard" is a unit even if it's a
-// label. That of "4/12 yard 3" needn't be, since what's before it has no value.
-fn is_label_and_unit(before: [Token], word: Word) -> Bool {
-  word.label is some(label)
-    and measures.has(label)
-    and before.last()?.role is not some(:term(:vague | :half))
+// `before` is the tokens so far.
+fn token_of(run: [Word], at: Int, before: [Token], labels: SiteLabels) -> Token {
+  // A label is a place's word, just as "trap" is, and it makes no other word one.
+  claim if labels.is_label(run, at) { result.is_place() }
+  claim if result.is_place() { labels.is_label(run, at) or places.has(run[at].text) }
+
+  // No word's text is changed, and none is made a species.
+  claim result.word.text == run[at].text and result.role is not :species(_)
+
+  word = run[at]
+  if labels.is_label(run, at) {
+    return Token { role: role_of_label(word.text, before), word }
+  }
+
+  has_previous = at > 0 and word.gap is :space
+  previous: Str = if has_previous { before[before.size - 1].word.text } else { "" }
+  gap: Gap = if is_one_ordinal(previous, word.text) { :attached } else { word.gap }
+  Token { role: role_of(run, at, previous, labels), word: Word { ..word, gap } }
+}
+
+// A number before a unit is never counted, so the "yard" of "5 yard 3" is still a unit. That of
+// "4/12 yard 3" needn't be, since what's before it has no value.
+fn role_of_label(label: Str, before: [Token]) -> Role {
+  is_unit = measures.has(label) and before.last()?.role is not some(:term(:vague | :half))
+  if is_unit { :measure_or_place } else { :place }
 }
 
 // Whether `rest` starts with the 2 of "20 m2". That of "20 m25", "20 m2a" or "20 m-2" is in a code.
@@ -86,7 +96,7 @@ fn is_power_of_unit(before: [Token], rest: [Word]) -> Bool {
   is_digit_alone = digits.text.size == 1
     and not (rest.get(1) is some(next) and next.start == digits.end and next.is_in_letters())
   (is_digit_alone or digits.after_first_digit() is not none)
-    and areas.has(unit.word.own_text() + digits.text.first_bytes(1))
+    and areas.has(unit.word.text + digits.text.first_bytes(1))
     and not unit.word.gap.ends_clause()
     and ends_with_number(before[..before.size - 1])
 }
@@ -101,33 +111,33 @@ fn ends_with_number(tokens: [Token]) -> Bool {
       if letters.role is not :species(_)
         and letters.word.end == last.word.start
         and letters.word.is_in_letters()
-        and letters.word.text != "x" => false
+        and not letters.is_plain("x") => false
     [.., last] => last.is_in_digits() or last.role is :term(:small(_) | :tens(_) | :scale(_))
     [] => false
   }
 }
 
 // `previous` is the last token's text, and is empty unless there's just a space between the two.
-fn role_of(run: [Word], at: Int, previous: Str) -> Role {
+fn role_of(run: [Word], at: Int, previous: Str, labels: SiteLabels) -> Role {
   word = run[at].text
   if numbers.term_of(word) is some(term) { return :term(term) }
   if measures.has(word) { return :measure }
-  next = word_after(run, at)
   match word {
-    "number" | "numbers" if next == "of" => :term(:vague)
-    "number" if is_number(next) => :label
+    "number" | "numbers" if word_after(run, at, labels) == "of" => :term(:vague)
+    "number" if is_number(word_after(run, at, labels)) => :number_sign
     "lot" | "load" | "ton" | "number" if previous == "a" => :term(:vague)
-    "number" | "#" => :label
+    "number" | "#" => :number_sign
     "no" | "none" | "neither" | "nor" => :denial
-    _ if places.has(word) => :label
+    _ if places.has(word) => :place
     _ if denominators.has(word) and is_number(previous) => :term(:vague)
     else => :plain
   }
 }
 
-// This is empty at the end of a clause.
-fn word_after(run: [Word], at: Int) -> Str {
-  if run.get(at + 1) is some(next) and not next.gap.ends_clause() { next.text } else { "" }
+// This is empty at the end of a clause, and for a label, which has lost its own meaning.
+fn word_after(run: [Word], at: Int, labels: SiteLabels) -> Str {
+  next = run.get(at + 1) else return ""
+  if next.gap.ends_clause() or labels.is_label(run, at + 1) { "" } else { next.text }
 }
 
 fn is_number(word: Str) -> Bool {
@@ -195,12 +205,15 @@ pub fn Token.term(self) -> Term? {
   if @role is :term(term) { term } else { none }
 }
 
-// Whether this is a word such as "trap", and not "number" or "#".
-pub fn Token.is_place(self) -> Bool {
-  @role is :label | :measure_or_label and places.has(@word.text)
-}
+// Whether this is `word`, with no other role.
+pub fn Token.is_plain(self, word: Str) -> Bool { @role is :plain and @word.text == word }
 
-pub fn Token.is_unit(self) -> Bool { @role is :measure | :measure_or_label }
+pub fn Token.is_place(self) -> Bool { @role is :place | :measure_or_place }
+
+// Whether a number straight after this says which one is meant, as in "trap 4" and "#4".
+pub fn Token.takes_number(self) -> Bool { @is_place() or @role is :number_sign }
+
+pub fn Token.is_unit(self) -> Bool { @role is :measure | :measure_or_place }
 
 pub fn Token.is_in_digits(self) -> Bool { @role is :term(_) and numbers.is_in_digits(@word.text) }
 

@@ -13,9 +13,8 @@ pub type Gap =
   | blank_line    // with or without punctuation
 
 // A run of letters, a number in digits, or one of the signs # % °. `text` is in lower case, and
-// `start` and `end` are byte offsets in the text that was split. If the word is a site's label
-// for a place, `text` is what it's read as, and `label` is what it says.
-pub data Word { text: Text, gap: Gap, start: Int, end: Int, label: Text? = none }
+// `start` and `end` are byte offsets in the text that was split.
+pub data Word { text: Text, gap: Gap, start: Int, end: Int }
 
 type Kind = letter | digit | sign
 
@@ -78,10 +77,6 @@ pub fn split(text: Str) -> List<Word> {
   }
 
   words
-}
-
-pub fn Word.own_text(self) -> Str {
-  if @label is some(label) { label } else { @text }
 }
 
 pub fn Word.is_in_letters(self) -> Bool { @text.chars.first() is some(c) and kind_of(c) == :letter }
