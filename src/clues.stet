@@ -1,19 +1,17 @@
 // Picks out of a note what the counting rules need: species, quantities and the ends of sentences.
 import unicode
 import ./counting { Clue, Count, Quantity }
-import ./denials
 import ./numbers
 import ./site_labels { SiteLabels }
 import ./species { SpeciesList }
 import ./tokens { Token }
 import ./words
 
-// A note's clues, and the tokens that they were read from. `denials` is for the review, and has no
-// effect on any count.
+// A note's clues, and the tokens that they were read from. The tokens' offsets are in `text`.
 pub type Findings {
+  pub readonly text: Text,
   pub readonly tokens: List<Token>,
   pub readonly clues: List<Clue>,
-  pub readonly denials: Map<Int, Text>,
 }
   // The tokens and the clues have the same species, in the same order.
   claim species_among(@clues) == @tokens.flat_map(token => species_named_by(token))
@@ -26,16 +24,14 @@ pub fn find(note: Str, list: SpeciesList, labels: SiteLabels) -> Findings {
     == list.find(words.split(tokens.without_powers(words.normalize(note))))
       .map(found => found.species)
 
-  // The denials are found among the same tokens as the clues.
-  claim result.denials
-    == denials.by_mention(result.tokens, tokens.without_powers(words.normalize(note)))
+  // The text that's kept is the one that was read.
+  claim result.text == tokens.without_powers(words.normalize(note))
 
   text = tokens.without_powers(words.normalize(note))
   all_tokens = tokens.of(text, list, labels)
   found = among(all_tokens, text)
   proof one_clue_for_each_name(all_tokens)
-  denied = denials.by_mention(all_tokens, text)
-  Findings { tokens: all_tokens, clues: found, denials: denied }
+  Findings { text, tokens: all_tokens, clues: found }
 }
 
 fn among(all_tokens: [Token], text: Str) -> List<Clue> {

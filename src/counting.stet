@@ -12,15 +12,15 @@ pub data Quantity { text: Text, count: Count?, is_far: Bool = false, number_end:
 pub type Count = Int where it >= 0
 
 // One mention of a species. `at` and `quantity_at` are positions in the clues. `group` is none
-// if it's in the main table. `may_hide_animals` is for the review, and says that its group is in
-// doubt.
+// if it's in the main table. The last two fields are marks for the review, and change no count.
 pub data Sighting {
   species: Int,
   count: Count,
   at: Size,
   quantity_at: Size?,
   group: Size? = none,
-  may_hide_animals: Bool = false,
+  no_or_none: Text? = none,        // the word in its sentence that may mean there were none
+  may_hide_animals: Bool = false,  // its group may have taken animals out of the main table
 }
 
 pub fn sightings(clues: [Clue]) -> List<Sighting> {
@@ -60,6 +60,11 @@ pub fn sightings(clues: [Clue]) -> List<Sighting> {
     every b in result {
       if a.quantity_at is not none and a.quantity_at == b.quantity_at { a.at == b.at }
     }
+  }
+
+  // Groups and marks are added later.
+  claim every seen in result {
+    seen.group is none and seen.no_or_none is none and not seen.may_hide_animals
   }
 
   var found = List<Sighting>()

@@ -2,13 +2,13 @@
 import ./clues { Findings }
 import ./counting { Clue, Sighting }
 import ./groups { Groups }
+import ./no_or_none
 import ./numbers
 import ./tokens { Token, names_in }
 
 pub fn sightings(findings: Findings, groups: Groups) -> List<Sighting> {
-  // No mention is lost or added, and each keeps the species and the count that it has without
-  // groups.
-  claim result.map(seen => counting.without_group(seen)) == counting.sightings(findings.clues)
+  // No mention is lost or added, and each keeps all that it has without groups.
+  claim result.map(seen => counting.without_group(seen)) == no_or_none.marked_sightings(findings)
 
   // Each is in the main table or in that of one of the groups.
   claim every seen in result {
@@ -28,26 +28,35 @@ pub fn sightings(findings: Findings, groups: Groups) -> List<Sighting> {
     if seen.may_hide_animals { seen.group is not none }
   }
 
-  plain = counting.sightings(findings.clues)
-  var grouped = List<Sighting>()
+  var found = no_or_none.marked_sightings(findings), mentions = 0
+  spec plain = found
   for at, token in findings.tokens {
-    invariant grouped.size == names_in(findings.tokens[..at])
-    invariant every i, seen in grouped {
-      i < plain.size and counting.without_group(seen) == plain[i]
+    invariant mentions == names_in(findings.tokens[..at])
+    invariant found.size == plain.size
+    invariant every i, seen in found {
+      counting.without_group(seen) == plain[i] and (i < mentions or seen.group is none)
+    }
+
+    invariant every done in 0..at {
+      if findings.tokens[done].role is :species(_) {
+        names_in(findings.tokens[..done]) < mentions
+          and found.get(names_in(findings.tokens[..done])) is some(seen)
+          and seen.group == groups.find(findings.tokens, done)?.group
+      }
     }
 
     if token.role is :species(_) {
-      grouped.push(with_group(plain[grouped.size], findings, at, groups))
+      put_in_group(edit found[mentions], findings, at, groups)
+      mentions += 1
     }
   }
 
-  prove plain.size == names_in(findings.tokens)
-  grouped
+  found
 }
 
 // `at` is the token of the mention's name.
-fn with_group(seen: Sighting, findings: Findings, at: Size, groups: Groups) -> Sighting {
-  phrase = groups.find(findings.tokens, at) else return seen
+fn put_in_group(edit seen: Sighting, findings: Findings, at: Size, groups: Groups) {
+  phrase = groups.find(findings.tokens, at) else return
 
   // These are the tokens on each side of the name and its phrase.
   (before, after) = match phrase.side {
@@ -55,8 +64,9 @@ fn with_group(seen: Sighting, findings: Findings, at: Size, groups: Groups) -> S
     :after => (findings.tokens[..at], findings.tokens[at + 1 + phrase.size..])
   }
 
-  may_hide_animals = starts_with_place(after) or is_apart_from_number(seen, findings.clues, before)
-  Sighting { ..seen, group: phrase.group, may_hide_animals }
+  seen.group = phrase.group
+  seen.may_hide_animals =
+    starts_with_place(after) or is_apart_from_number(seen, findings.clues, before)
 }
 
 // As the end of "2 mice trap 4", "mouse trap B4" or "rat trap #7" does, which may say where the

@@ -3,9 +3,9 @@ import unicode
 import ./counting { Sighting }
 import ./season { CountedNote, Legend }
 
-// Clue `at` of note `note_at`, with the words to quote. That's a quantity with the sighting that it
-// applied to, or a mention with the "no" or "none" that may be about it.
-data Entry { note_at: Size, at: Size, text: Text, sighting: Sighting? }
+// Clue `at` of note `note_at`, with the words to quote and the position of its sighting. That's a
+// quantity, or a mention with the "no" or "none" that may be about it.
+data Entry { note_at: Size, at: Size, text: Text, sighting_at: Size? }
 
 type Reason = unread | to_check
 
@@ -90,12 +90,10 @@ fn listed(notes: [CountedNote], reason: Reason) -> List<Entry> {
 
   var entries = List<Entry>()
   for note_at, counted in notes {
-    applied = sighting_of_each_clue(counted)
-    var mentions = 0
+    sighting_at = sighting_of_each_clue(counted)
     for at, clue in counted.clues {
       // A new entry comes after all of those so far, which keeps them in order.
       invariant every entry in entries { is_before(entry, note_at, at) }
-      invariant mentions == mentions_before(counted, at)
 
       match clue {
         :quantity(quantity) => {
@@ -105,24 +103,19 @@ fn listed(notes: [CountedNote], reason: Reason) -> List<Entry> {
             // By the rules, "12 traps, mouse in one" is twelve mice, and "mice: 3" is one.
             :to_check => quantity.count is not none
               and not counted.sightings.is_empty()
-              and (quantity.is_far or applied[at] is none)
+              and (quantity.is_far or sighting_at[at] is none)
           }
 
           if is_listed {
-            entries.push(Entry { note_at, at, text: quantity.text, sighting: applied[at] })
+            entries.push(Entry { note_at, at, text: quantity.text, sighting_at: sighting_at[at] })
           }
         }
 
         // "Rats: none" is one rat.
-        :species(_) => {
-          seen = counted.sightings[mentions]
-          if reason is :to_check
-              and seen.quantity_at is none
-              and counted.denials.get(mentions) is some(denial) {
-            entries.push(Entry { note_at, at, text: denial, sighting: seen })
-          }
-
-          mentions += 1
+        :species(_) => if reason is :to_check
+            and sighting_at[at] is some(position)
+            and counted.sightings[position].no_or_none is some(text) {
+          entries.push(Entry { note_at, at, text, sighting_at: position })
         }
         :sentence_end => {}
       }
@@ -132,17 +125,18 @@ fn listed(notes: [CountedNote], reason: Reason) -> List<Entry> {
   entries
 }
 
-// For each of a note's clues, the sighting that it's the quantity of.
-fn sighting_of_each_clue(counted: CountedNote) -> List<Sighting?> {
+// For each of a note's clues, the position of the sighting that it's the name or the quantity of.
+fn sighting_of_each_clue(counted: CountedNote) -> List<Size?> {
   claim result.size == counted.clues.size
-  claim every at, sighting in result { is_sighting_of(sighting, counted, at) }
+  claim every at, position in result { is_sighting_of(position, counted, at) }
 
-  var applied = List<Sighting?>.filled(counted.clues.size, none)
-  for sighting in counted.sightings {
-    if sighting.quantity_at is some(at) { applied[at] = sighting }
+  var positions = List<Size?>.filled(counted.clues.size, none)
+  for position, seen in counted.sightings {
+    positions[seen.at] = position
+    if seen.quantity_at is some(at) { positions[at] = position }
   }
 
-  applied
+  positions
 }
 
 spec fn has_species(counted: CountedNote) -> Bool {
@@ -153,20 +147,10 @@ spec fn is_applied(counted: CountedNote, at: Int) -> Bool {
   any sighting in counted.sightings { sighting.quantity_at == at }
 }
 
-spec fn mentions_before(counted: CountedNote, at: Int) -> Int {
-  if 0 <= at <= counted.clues.size {
-    counted.clues[..at].count(clue => clue is :species(_))
-  } else {
-    0
-  }
-}
-
 spec fn belongs(counted: CountedNote, at: Int, reason: Reason) -> Bool {
   if counted.clues.get(at) is some(:species(_)) {
     return reason == :to_check
-      and counted.sightings.get(mentions_before(counted, at)) is some(seen)
-      and seen.quantity_at is none
-      and counted.denials.has(mentions_before(counted, at))
+      and any seen in counted.sightings { seen.at == at and seen.no_or_none is not none }
   }
 
   some(:quantity(quantity)) = counted.clues.get(at) else return false
@@ -174,18 +158,18 @@ spec fn belongs(counted: CountedNote, at: Int, reason: Reason) -> Bool {
   reason == :to_check and has_species(counted) and (quantity.is_far or not is_applied(counted, at))
 }
 
-spec fn is_sighting_of(sighting: Sighting?, counted: CountedNote, at: Int) -> Bool {
-  seen = sighting else return not is_applied(counted, at)
-  counted.sightings.has(seen) and seen.quantity_at == at
+spec fn is_sighting_of(position: Size?, counted: CountedNote, at: Int) -> Bool {
+  if position is some(found) {
+    counted.sightings.get(found) is some(seen) and (seen.at == at or seen.quantity_at == at)
+  } else {
+    every seen in counted.sightings { seen.at != at and seen.quantity_at != at }
+  }
 }
 
 spec fn is_true_of(entry: Entry, counted: CountedNote) -> Bool {
-  if counted.clues.get(entry.at) is some(:quantity(quantity)) {
-    entry.text == quantity.text and is_sighting_of(entry.sighting, counted, entry.at)
-  } else {
-    counted.denials.get(mentions_before(counted, entry.at)) == entry.text
-      and counted.sightings.get(mentions_before(counted, entry.at)) == entry.sighting
-  }
+  if not is_sighting_of(entry.sighting_at, counted, entry.at) { return false }
+  if counted.clues.get(entry.at) is some(:quantity(quantity)) { return entry.text == quantity.text }
+  entry.sighting_at is some(position) and counted.sightings.get(position)?.no_or_none == entry.text
 }
 
 spec fn has_entry(entries: [Entry], note_at: Int, at: Int) -> Bool {
@@ -197,11 +181,13 @@ spec fn is_before(entry: Entry, note_at: Int, at: Int) -> Bool {
 }
 
 fn Entry.row(self, notes: [CountedNote], legend: Legend) -> List<Text> {
-  row(notes[@note_at], "{quote(@text)}: {effect(@sighting, legend)}")
+  counted = notes[@note_at]
+  row(counted, "{quote(@text)}: {@effect(counted, legend)}")
 }
 
-fn effect(sighting: Sighting?, legend: Legend) -> Text {
-  seen = sighting else return "applied to no species"
+fn Entry.effect(self, counted: CountedNote, legend: Legend) -> Text {
+  position = @sighting_at else return "applied to no species"
+  seen = counted.sightings[position]
   "{describe(seen, legend)} counted as {seen.count}"
 }
 

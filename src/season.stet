@@ -11,11 +11,16 @@ pub type CountedNote {
   pub readonly note: Note,
   pub readonly clues: List<Clue>,
   pub readonly sightings: List<Sighting>,
-  // the "no" or "none" in a sighting's sentence, by its position
-  pub readonly denials: Map<Int, Text>,
 }
   // A note has no sightings exactly when it mentions no species.
   claim @sightings.is_empty() == every clue in @clues { clue is not :species(_) }
+
+  // Each sighting has a species' clue to itself, and takes its quantity from a quantity's clue.
+  claim every i, seen in @sightings {
+    @clues.get(seen.at) is some(:species(_))
+      and (if seen.quantity_at is some(from) { @clues.get(from) is some(:quantity(_)) })
+      and every earlier in @sightings[..i] { earlier.at < seen.at }
+  }
 
 // What the species and the groups are called, each by its position.
 pub data Legend { species: [Text], groups: [Text] }
@@ -31,7 +36,6 @@ pub fn count(
   claim every at, counted in result {
     counted.note == (old all_notes)[at]
       and counted.clues == clues.find(counted.note.text, list, labels).clues
-      and counted.denials == clues.find(counted.note.text, list, labels).denials
       and counted.sightings
         == grouping.sightings(clues.find(counted.note.text, list, labels), groups)
   }
@@ -40,7 +44,7 @@ pub fn count(
   for note in take all_notes {
     findings = clues.find(note.text, list, labels)
     sightings = grouping.sightings(findings, groups)
-    counted.push(CountedNote { note, clues: findings.clues, sightings, denials: findings.denials })
+    counted.push(CountedNote { note, clues: findings.clues, sightings })
   }
 
   counted

@@ -3,7 +3,7 @@ import time { YearMonth }
 import ./counting { Sighting }
 
 // What one note adds. `site` is the key that all of a site's spellings share.
-pub data Visit { site: Text, month: YearMonth, sightings: List<Sighting> }
+pub data Visit { site: Text, month: YearMonth, sightings: [Sighting] }
 
 // One number in a group's table, or in the main table if `group` is none. Any other field that's
 // none stands for all sites, all months or all species.

@@ -1,17 +1,15 @@
 const april = YearMonth { year: 2026, month: 4 }
 const may = YearMonth { year: 2026, month: 5 }
 
-fn visit(site: Str, month: YearMonth, counts: [(Int, Int)]) -> Visit {
-  sightings =
-    counts.map(((species, count)) => Sighting { species, count, at: 0, quantity_at: none })
-  Visit { site, month, sightings }
+fn seen(counts: [(Int, Int)]) -> List<Sighting> {
+  counts.map(((species, count)) => Sighting { species, count, at: 0, quantity_at: none })
 }
 
 test "counts add up by site, month and species" {
   tally = of([
-    visit("cafe", april, [(0, 1), (1, 2), (0, 4)]),
-    visit("mill", april, [(0, 8)]),
-    visit("cafe", may, [(0, 16)]),
+    Visit { site: "cafe", month: april, sightings: seen([(0, 1), (1, 2), (0, 4)]) },
+    Visit { site: "mill", month: april, sightings: seen([(0, 8)]) },
+    Visit { site: "cafe", month: may, sightings: seen([(0, 16)]) },
   ])
   expect tally.total(Cell { site: "cafe", month: april, species: 0 }) == 5
   expect tally.total(Cell { site: "cafe", month: none, species: none }) == 23
@@ -21,6 +19,7 @@ test "counts add up by site, month and species" {
 }
 
 test "the largest counts add up exactly" {
-  tally = of([visit("cafe", april, [(0, Int.max_value()), (0, Int.max_value())])])
+  sightings = seen([(0, Int.max_value()), (0, Int.max_value())])
+  tally = of([Visit { site: "cafe", month: april, sightings }])
   expect "{tally.total(Cell { site: none, month: none, species: 0 })}" == "18446744073709551614"
 }
