@@ -348,8 +348,8 @@ fn end_of_unit(rest: [Token], from: Int) -> Int? {
 fn starts_with_name(rest: [Token]) -> Bool {
   [first, next, ..] = rest else return false
   match first.role {
-    :place | :number_sign | :measure_or_place => not next.word.gap.ends_clause()
-      and (next.is_in_digits() or next.role is :term(:small(_) | :tens(_) | :scale(_)))
+    :place | :number_sign | :measure_or_place =>
+      not next.word.gap.ends_clause() and next.is_number()
     :denial if first.word.text == "no" => next.is_in_digits() and not next.word.gap.ends_clause()
     :plain | :measure | :denial | :term(:article | :and_word) =>
       next.is_in_digits() and next.word.gap is :attached and first.word.text is not "x" | "%" | "°"

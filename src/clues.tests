@@ -87,6 +87,12 @@ test "a fraction in words isn't a count" {
   expect counted("3 in staff quarters were mice") == "3 mouse"
 }
 
+test "a word that multiplies makes no fraction, and leaves a number vague" {
+  expect counted("a dozen quarters had mice") == "12 mouse"
+  expect counted("a number ten, mice") == "1 mouse"
+  expect counted("a number hundred, mice") == "1 mouse, ?a number hundred"
+}
+
 test "no number is exact when a fraction's word, or of and a larger number, comes next" {
   number = each("3", "three", "twenty one", "couple")
   parts = "halves thirds quarter quarters fourths fifths sixths sevenths eighths ninths tenths"

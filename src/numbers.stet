@@ -54,9 +54,19 @@ pub fn is_in_digits(word: Str) -> Bool {
   word.trim_prefix(".").trim_prefix("^").chars.first() is some(c) and words.is_numeral(c)
 }
 
-// Whether a place's number may start with this word.
-pub fn starts_number(word: Str) -> Bool {
-  is_in_digits(word) or term_of(word) is some(:small(_) | :tens(_) | :scale(_))
+// As "four", "pair" and "dozen" are, but not "a", "half" or "several".
+pub fn Term.is_number_word(self) -> Bool { self is :small(_) | :tens(_) | :scale(_) }
+
+// Digits are a number even if they can't be read, as those of "room 2.14" can't.
+pub fn is_number(word: Str) -> Bool {
+  is_in_digits(word) or term_of(word)?.is_number_word() == true
+}
+
+// Leaves out "dozen", "hundred" and the like, which multiply. "Three quarters" is a fraction, but
+// "a dozen quarters" is twelve. "A number ten" says which one, but "a number hundred" is as vague
+// as "several hundred".
+pub fn is_simple_number(word: Str) -> Bool {
+  is_number(word) and term_of(word) is not some(:scale(_))
 }
 
 // Reads "1200" or "1,200". Anything else with punctuation in it may be a range, a date or a

@@ -47,12 +47,12 @@ pub fn SiteLabels.is_label(self, run: [Word], at: Int) -> Bool {
   @labels.has(run[at].text)
     and run.get(at + 1) is some(next)
     and next.gap is :attached | :space
-    and numbers.starts_number(next.text)
+    and numbers.is_number(next.text)
 }
 
 spec fn names_a_place(site: SiteLabels, run: [Word], at: Int) -> Bool {
   0 <= at < run.size - 1
     and site.labels.has(run[at].text)
     and run[at + 1].gap is :attached | :space
-    and numbers.starts_number(run[at + 1].text)
+    and numbers.is_number(run[at + 1].text)
 }

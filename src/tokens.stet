@@ -101,18 +101,20 @@ fn is_power_of_unit(before: [Token], rest: [Word]) -> Bool {
     and ends_with_number(before[..before.size - 1])
 }
 
+// Whether a unit that came next would be straight after a number, or after "a couple of".
 fn ends_with_number(tokens: [Token]) -> Bool {
   match tokens {
     [.., couple, last] if last.word.text == "of" =>
       couple.word.text == "couple" and couple.is_quantity() and not last.word.gap.ends_clause()
 
-    // The digits of "B12" belong to that code, but "x12" is a number.
+    // The digits of "B12" belong to that code, but "x12" is a number. Unlike other tests for a
+    // code, this one allows no hyphen, since the 10 of "5 m-10 m2" is a number too.
     [.., letters, last]
       if letters.role is not :species(_)
         and letters.word.end == last.word.start
         and letters.word.is_in_letters()
         and not letters.is_plain("x") => false
-    [.., last] => last.is_in_digits() or last.role is :term(:small(_) | :tens(_) | :scale(_))
+    [.., last] => last.is_number()
     [] => false
   }
 }
@@ -124,12 +126,12 @@ fn role_of(run: [Word], at: Int, previous: Str, labels: SiteLabels) -> Role {
   if measures.has(word) { return :measure }
   match word {
     "number" | "numbers" if word_after(run, at, labels) == "of" => :term(:vague)
-    "number" if is_number(word_after(run, at, labels)) => :number_sign
+    "number" if numbers.is_simple_number(word_after(run, at, labels)) => :number_sign
     "lot" | "load" | "ton" | "number" if previous == "a" => :term(:vague)
     "number" | "#" => :number_sign
     "no" | "none" | "neither" | "nor" => :denial
     _ if places.has(word) => :place
-    _ if denominators.has(word) and is_number(previous) => :term(:vague)
+    _ if denominators.has(word) and numbers.is_simple_number(previous) => :term(:vague)
     else => :plain
   }
 }
@@ -138,10 +140,6 @@ fn role_of(run: [Word], at: Int, previous: Str, labels: SiteLabels) -> Role {
 fn word_after(run: [Word], at: Int, labels: SiteLabels) -> Str {
   next = run.get(at + 1) else return ""
   if next.gap.ends_clause() or labels.is_label(run, at + 1) { "" } else { next.text }
-}
-
-fn is_number(word: Str) -> Bool {
-  numbers.is_in_digits(word) or numbers.term_of(word) is some(:small(_) | :tens(_))
 }
 
 // "Twenty first" is read as if it had its hyphen.
@@ -216,6 +214,9 @@ pub fn Token.takes_number(self) -> Bool { @is_place() or @role is :number_sign }
 pub fn Token.is_unit(self) -> Bool { @role is :measure | :measure_or_place }
 
 pub fn Token.is_in_digits(self) -> Bool { @role is :term(_) and numbers.is_in_digits(@word.text) }
+
+// As `numbers.is_number`, but never true of a name or a label.
+pub fn Token.is_number(self) -> Bool { @is_in_digits() or @term()?.is_number_word() == true }
 
 // Whether this word is a quantity even by itself, as "a" and "and" aren't.
 pub fn Token.is_quantity(self) -> Bool {
