@@ -1,10 +1,10 @@
 // Picks out of a note what the counting rules need: species, quantities and the ends of sentences.
 import unicode
 import ./counting { Clue, Count, Quantity }
-import ./numbers
+import ./number_phrases
 import ./site_labels { SiteLabels }
 import ./species { SpeciesList }
-import ./tokens { Token }
+import ./tokens { Token, follows_sentence, in_clause, is_one_step, is_suffix }
 import ./words
 
 // A note's clues, and the tokens that they were read from. The tokens' offsets are in `text`.
@@ -119,7 +119,7 @@ fn Finder.read(edit self, rest: [Token]) -> Int {
       if @hint.take() is some(hint) { @clues.push(:quantity(hint)) }
       @clues.push(:species(species))
     }
-    :term(:article) if not has_quantity_after_article(rest) => {
+    :term(:article) if not number_phrases.has_quantity_after_article(rest) => {
       may_be_denied = @sentence_has_denial and @hint is not none
 
       // The "a" of "a trap 3" makes no difference, just as "the" doesn't.
@@ -156,8 +156,8 @@ fn Finder.read_name(edit self, rest: [Token]) -> Int {
   while is_suffix(rest, size) and not starts_with_place_number(rest[size..]) { size += 1 }
 
   // "Station 3 to 7" may be a range of stations or of animals, but it's never seven of them.
-  if size_of_link(rest, size) is not none and rest[size].word.text is "or" | "to" {
-    return @read_quantity(rest, size - 1 + phrase_size(rest[size - 1..]))
+  if number_phrases.size_of_link(rest, size) is not none and rest[size].word.text is "or" | "to" {
+    return @read_quantity(rest, size - 1 + number_phrases.size_of(rest[size - 1..]))
   }
 
   if @clues.last() is not some(:quantity(_)) { @hint = @quantity(rest[..size], none) }
@@ -171,9 +171,9 @@ fn size_of_number_in_name(rest: [Token]) -> Int {
   claim result == 1 or every at in 0..result { rest[at].role is not :term(:vague) }
 
   if rest[0].is_in_digits() { return 1 }
-  phrase = rest[..phrase_size(rest)]
+  phrase = rest[..number_phrases.size_of(rest)]
   size = 1 + (phrase[1..].find_where(token => token.word.text is "or" | "to") else phrase.size - 1)
-  if value_of(rest[..size]) is none { 1 } else { size }
+  if number_phrases.value_of(rest[..size]) is none { 1 } else { size }
 }
 
 // "No" is zero only if it's plainly about the species, so that "no bait left as mice ate it" can't
@@ -209,11 +209,11 @@ fn Finder.read_phrase(edit self, rest: [Token]) -> Int {
   claim if has_vague_quantity(rest, result) { ends_by_quoting(@clues, @text, rest, result) }
   claim counts_no_measure(old @clues, @clues, rest, result)
 
-  size = phrase_size(rest)
+  size = number_phrases.size_of(rest)
 
   // "2 three inch" and "twenty two-inch" may hold a count too, so they're kept to be listed.
-  is_one_number =
-    size == 1 or (value_of(rest[..size]) is not none and not has_hyphenated_end(rest, size))
+  is_one_number = size == 1
+    or (number_phrases.value_of(rest[..size]) is not none and not has_hyphenated_end(rest, size))
   is_longer = is_fraction_of_number(rest, size) or is_of_after_couple(rest, size)
   unit_at = if is_longer { size + 1 } else { size }
   if is_one_number and end_of_unit(rest, unit_at) is some(end) {
@@ -224,20 +224,18 @@ fn Finder.read_phrase(edit self, rest: [Token]) -> Int {
   @read_quantity(rest, size)
 }
 
-// Makes a quantity of the first `size_before_suffix` tokens. A suffix, as in "100s", "100's" or
-// "one-way", goes with them and leaves them without a value. "3x" is just 3.
+// Makes a quantity of the first `size_before_suffix` tokens, and of any suffix.
 fn Finder.read_quantity(edit self, rest: [Token], size_before_suffix: Int) -> Int {
   claim if is_one_step(rest, size_before_suffix) { is_one_step(rest, result) }
   claim only_adds_quantities(old @clues, @clues)
   claim if has_vague_quantity(rest, result) { ends_by_quoting(@clues, @text, rest, result) }
   claim counts_no_measure(old @clues, @clues, rest, result)
 
-  var size = size_before_suffix
-  while @spoils_number(rest, size) { size += 1 }
+  size = number_phrases.size_with_suffix(rest, size_before_suffix, @text)
   @hint = none
 
   // The suffix of "two-hundred-50 g" brings it up to a unit, so that has no count.
-  count = if end_of_unit(rest, size) is none { value_of(rest[..size]) } else { none }
+  count = if end_of_unit(rest, size) is none { number_phrases.value_of(rest[..size]) } else { none }
 
   // "5 ST-3 mice" is five mice, but it can't be told from "5 lb-3 mice".
   is_far = in_clause(rest, size)?.is_unit() == true or not is_species_near(rest[size..])
@@ -247,19 +245,6 @@ fn Finder.read_quantity(edit self, rest: [Token], size_before_suffix: Int) -> In
   @clues.push(:quantity(Quantity { ..@quantity(rest[..size], count), is_far, number_end }))
   @next_is_counted_place = is_counted_place_at(rest, size)
   size
-}
-
-// Whether the token at `at` is a suffix that leaves the number before it without a value.
-fn Finder.spoils_number(self, rest: [Token], at: Int) -> Bool {
-  if not is_suffix(rest, at) { return @is_apostrophe_s(rest, at) }
-  not rest[at].is_plain("x") or @is_apostrophe_s(rest, at + 1)
-}
-
-fn Finder.is_apostrophe_s(self, rest: [Token], at: Int) -> Bool {
-  token = in_clause(rest, at) else return false
-  token.role is not :species(_)
-    and token.word.text == "s"
-    and @text[rest[at - 1].word.end..token.word.start] is "'" | "’" | "‘"
 }
 
 // The 3 of "one trap 3 mice" is a quantity. That's only safe where the "one" is a quantity too,
@@ -278,12 +263,6 @@ fn Finder.quantity(self, phrase: [Token], count: Count?) -> Quantity {
   Quantity { text: @text[phrase[0].word.start..phrase[phrase.size - 1].word.end], count }
 }
 
-// The token at `at`, unless punctuation or the end of the note comes first.
-fn in_clause(rest: [Token], at: Int) -> read Token? {
-  token = try rest.get(at)
-  if token.word.gap.ends_clause() { none } else { token }
-}
-
 // Whether a species comes after at most two words and no punctuation, as in "3 large dead rats".
 fn is_species_near(rest: [Token]) -> Bool {
   for at in 0..=2 {
@@ -293,10 +272,6 @@ fn is_species_near(rest: [Token]) -> Bool {
   }
 
   false
-}
-
-fn is_suffix(rest: [Token], at: Int) -> Bool {
-  rest.get(at) is some(token) and token.word.gap is :attached and token.role is not :species(_)
 }
 
 // Whether hyphens join the last number of a phrase to the next word, but not to the phrase's start.
@@ -364,62 +339,6 @@ fn starts_with_place_number(rest: [Token]) -> Bool {
     and not (rest[1].is_in_digits() and rest[1].word.gap is :attached)
 }
 
-// As in "a dozen" and "a few".
-fn has_quantity_after_article(rest: [Token]) -> Bool {
-  next = in_clause(rest, 1) else return false
-  next.role is :term(:scale(_) | :vague | :half) and not next.is_in_digits()
-}
-
-// Quantity words that stand together are read together, so that the end of "two or three" or of
-// "several hundred" isn't taken for an exact count.
-fn phrase_size(rest: [Token]) -> Int {
-  claim if rest.size > 0 { is_one_step(rest, result) }
-
-  var size = 1
-  while in_clause(rest, size) is some(next) {
-    is_half_a = next.role is :term(:article)
-      and (rest[size - 1].role is :term(:half) or is_half_a_dozen_in_digits(rest[size - 1..]))
-    if is_half_a or (next.is_quantity() and not next.is_in_digits()) {
-      size += 1
-    } else if size_of_link(rest, size) is some(link_size) {
-      size += link_size
-    } else {
-      break
-    }
-  }
-
-  size
-}
-
-// "1/2 a dozen" is one phrase, but "4/12 a dozen" is a date and then twelve.
-fn is_half_a_dozen_in_digits(rest: [Token]) -> Bool {
-  unicode.nfkc(rest[0].word.text) is "1/2" | "1\u{2044}2"
-    and in_clause(rest, 2)?.role == :term(:scale(12))
-}
-
-// The size of a link at `at`, such as "to 3", "or a dozen" or "of hundred", with its first quantity
-// word.
-fn size_of_link(rest: [Token], at: Int) -> Int? {
-  link = try in_clause(rest, at)
-  has_article = in_clause(rest, at + 1)?.role == :term(:article)
-  size = if has_article { 3 } else { 2 }
-  last = try in_clause(rest, at + size - 1)
-  is_link = link.role is :plain | :term(:and_word) and match link.word.text {
-    "and" | "or" | "to" => last.is_quantity() and not (has_article and last.is_in_digits())
-    "of" => last.role is :term(:scale(_))
-    else => false
-  }
-
-  if is_link { size } else { none }
-}
-
-fn value_of(phrase: [Token]) -> Count? {
-  claim if any token in phrase { token.role is :term(:vague) } { result is none }
-
-  terms = phrase.filter_map(token => token.term())
-  if terms.size < phrase.size { none } else { numbers.value_of(terms) }
-}
-
 spec fn species_among(clues: [Clue]) -> [Clue] { clues.filter(clue => clue is :species(_)) }
 
 spec fn without_quantities(clues: [Clue]) -> [Clue] {
@@ -436,23 +355,11 @@ spec fn species_named_by(token: Token) -> [Clue] {
   if token.role is :species(species) { [:species(species)] } else { [] }
 }
 
-spec fn follows_sentence(token: Token) -> Bool {
-  token.word.gap is :full_stop | :line_break | :blank_line
-}
-
 spec fn outline_of(token: Token) -> [Clue] {
   if follows_sentence(token) {
     [Clue.sentence_end] + species_named_by(token)
   } else {
     species_named_by(token)
-  }
-}
-
-// Whether the first `size` tokens can be read together without passing a species or a sentence's
-// end.
-spec fn is_one_step(rest: [Token], size: Int) -> Bool {
-  1 <= size <= rest.size and every at in 1..size {
-    rest[at].role is not :species(_) and not follows_sentence(rest[at])
   }
 }
 

@@ -223,6 +223,29 @@ pub fn Token.is_quantity(self) -> Bool {
   @term() is some(term) and term is not :article | :and_word
 }
 
+// The token at `at`, unless punctuation or the end of the note comes first.
+pub fn in_clause(rest: [Token], at: Int) -> read Token? {
+  token = try rest.get(at)
+  if token.word.gap.ends_clause() { none } else { token }
+}
+
+// Whether the token at `at` is joined on to the one before it, and isn't a name.
+pub fn is_suffix(rest: [Token], at: Int) -> Bool {
+  rest.get(at) is some(token) and token.word.gap is :attached and token.role is not :species(_)
+}
+
+pub spec fn follows_sentence(token: Token) -> Bool {
+  token.word.gap is :full_stop | :line_break | :blank_line
+}
+
+// Whether the first `size` tokens can be read together without passing a species or a sentence's
+// end.
+pub spec fn is_one_step(rest: [Token], size: Int) -> Bool {
+  1 <= size <= rest.size and every at in 1..size {
+    rest[at].role is not :species(_) and not follows_sentence(rest[at])
+  }
+}
+
 pub spec fn names_in(note: [Token]) -> Int { note.count(token => token.role is :species(_)) }
 
 pub spec fn species_in(tokens: [Token]) -> [Int] { tokens.flat_map(token => species_of(token)) }
