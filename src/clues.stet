@@ -1,6 +1,7 @@
 // Picks out of a note what the counting rules need: species, quantities and the ends of sentences.
 import unicode
 import ./counting { Clue, Count, Quantity }
+import ./identifiers
 import ./number_phrases
 import ./site_labels { SiteLabels }
 import ./species { SpeciesList }
@@ -113,7 +114,7 @@ fn Finder.read(edit self, rest: [Token]) -> Int {
   claim rest[0].role is :species(_) or counts_no_measure(old @clues, @clues, rest, result)
 
   is_counted_place = replace(edit @next_is_counted_place, false)
-  if starts_with_name(rest) and not is_counted_place { return @read_name(rest) }
+  if identifiers.starts_with_one(rest) and not is_counted_place { return @read_identifier(rest) }
   match rest[0].role {
     :species(species) => {
       if @hint.take() is some(hint) { @clues.push(:quantity(hint)) }
@@ -125,7 +126,7 @@ fn Finder.read(edit self, rest: [Token]) -> Int {
       // The "a" of "a trap 3" makes no difference, just as "the" doesn't.
       is_for_place = rest[0].word.text == "a"
         and in_clause(rest, 1)?.is_place() == true
-        and starts_with_name(rest[1..])
+        and identifiers.starts_with_one(rest[1..])
       if not may_be_denied and not is_for_place { @hint = @quantity(rest[..1], 1) }
     }
     :denial => return @read_denial(rest)
@@ -141,39 +142,22 @@ fn Finder.read(edit self, rest: [Token]) -> Int {
   1
 }
 
-// A number that names a thing isn't a quantity. But "trap 4 mice" could mean either, so where it
+// An identifier isn't a quantity. But "trap 4 mice" could mean either, so where it
 // might be the species' only quantity, it's one that couldn't be read.
-fn Finder.read_name(edit self, rest: [Token]) -> Int {
-  proved require starts_with_name(rest)
+fn Finder.read_identifier(edit self, rest: [Token]) -> Int {
+  proved require identifiers.starts_with_one(rest)
 
   claim is_one_step(rest, result) and only_adds_quantities(old @clues, @clues)
   claim if has_vague_quantity(rest, result) { ends_by_quoting(@clues, @text, rest, result) }
   claim counts_no_measure(old @clues, @clues, rest, result)
 
-  var size = 1 + size_of_number_in_name(rest[1..])
-
-  // The "Unit" of "B4-Unit 214" is no suffix, or its number would be left to be counted.
-  while is_suffix(rest, size) and not starts_with_place_number(rest[size..]) { size += 1 }
+  size = identifiers.size_of(rest)
 
   // "Station 3 to 7" may be a range of stations or of animals, but it's never seven of them.
-  if number_phrases.size_of_link(rest, size) is not none and rest[size].word.text is "or" | "to" {
-    return @read_quantity(rest, size - 1 + number_phrases.size_of(rest[size - 1..]))
-  }
-
+  if identifiers.size_of_range(rest, size) is some(whole) { return @read_quantity(rest, whole) }
   if @clues.last() is not some(:quantity(_)) { @hint = @quantity(rest[..size], none) }
 
   size
-}
-
-// In words, it may be several tokens, as in "trap twenty five". But "trap four two" is trap four.
-fn size_of_number_in_name(rest: [Token]) -> Int {
-  claim is_one_step(rest, result)
-  claim result == 1 or every at in 0..result { rest[at].role is not :term(:vague) }
-
-  if rest[0].is_in_digits() { return 1 }
-  phrase = rest[..number_phrases.size_of(rest)]
-  size = 1 + (phrase[1..].find_where(token => token.word.text is "or" | "to") else phrase.size - 1)
-  if number_phrases.value_of(rest[..size]) is none { 1 } else { size }
 }
 
 // "No" is zero only if it's plainly about the species, so that "no bait left as mice ate it" can't
@@ -256,7 +240,7 @@ fn is_counted_place_at(rest: [Token], at: Int) -> Bool {
     and rest.get(at - 2)?.role is not some(:term(:tens(_)))
     and place.word.gap is :space
     and place.is_place()
-    and starts_with_place_number(rest[at..])
+    and identifiers.starts_with_place_number(rest[at..])
 }
 
 fn Finder.quantity(self, phrase: [Token], count: Count?) -> Quantity {
@@ -296,8 +280,8 @@ fn is_of_after_couple(rest: [Token], at: Int) -> Bool {
     and rest[at - 1].word.text == "couple"
 }
 
-// Where the unit at `from` ends, if there's one there. The "ST" of "3 ST4 mice" starts a name
-// instead. But the "kg-10" of "5 kg-10 kg" is no name, and the whole range is taken.
+// Where the unit at `from` ends, if there's one there. The "ST" of "3 ST4 mice" starts a code
+// instead. But the "kg-10" of "5 kg-10 kg" is no code, and the whole range is taken.
 fn end_of_unit(rest: [Token], from: Int) -> Int? {
   claim if result is some(end) { is_measure(rest, from, end) }
   claim if result is none and is_unit_at(rest, from) { has_joined_digits(rest, from) }
@@ -307,36 +291,13 @@ fn end_of_unit(rest: [Token], from: Int) -> Int? {
     // What has been passed so far is the start of a range.
     invariant at == from or is_measure(rest, from, at)
 
-    is_code = starts_with_name(rest[at..])
-      and rest[at + 1].is_in_digits()
-      and rest[at + 1].word.gap is :attached
-    if not is_code { return at + 1 }
+    if not identifiers.starts_with_code(rest[at..]) { return at + 1 }
     has_hyphen = rest[at].word.end < rest[at + 1].word.start
     if not has_hyphen { break }
     at += 2
   }
 
   none
-}
-
-// As in "trap 4", "trap four", "no. 4", "B12" and "ST4", but not "x3" or "80%-3".
-fn starts_with_name(rest: [Token]) -> Bool {
-  [first, next, ..] = rest else return false
-  match first.role {
-    :place | :number_sign | :measure_or_place =>
-      not next.word.gap.ends_clause() and next.is_number()
-    :denial if first.word.text == "no" => next.is_in_digits() and not next.word.gap.ends_clause()
-    :plain | :measure | :denial | :term(:article | :and_word) =>
-      next.is_in_digits() and next.word.gap is :attached and first.word.text is not "x" | "%" | "°"
-    :species(_) | :term(_) => false
-  }
-}
-
-// As in "trap 4" and "trap-four", but not "trap4", which is a code whatever its letters are.
-fn starts_with_place_number(rest: [Token]) -> Bool {
-  starts_with_name(rest)
-    and rest[0].takes_number()
-    and not (rest[1].is_in_digits() and rest[1].word.gap is :attached)
 }
 
 spec fn species_among(clues: [Clue]) -> [Clue] { clues.filter(clue => clue is :species(_)) }
@@ -401,9 +362,9 @@ spec fn has_joined_digits(rest: [Token], at: Int) -> Bool {
   rest.get(at + 1) is some(next) and next.is_in_digits() and next.word.gap is :attached
 }
 
-// Whether the token at `at` has no exact value, and stands apart from all that could make it a name
-// or a measure, as in "trap 2-3", "B2.5" and "2-3 kg". No vague word is in `words_after_denial`,
-// but only tests know that.
+// Whether the token at `at` has no exact value, and stands apart from all that could make it an
+// identifier or a measure, as in "trap 2-3", "B2.5" and "2-3 kg". No vague word is in
+// `words_after_denial`, but only tests know that.
 spec fn is_vague_quantity(all_tokens: [Token], at: Int) -> Bool {
   token = all_tokens.get(at) else return false
   token.role is :term(:vague)

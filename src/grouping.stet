@@ -2,6 +2,7 @@
 import ./clues { Findings }
 import ./counting { Clue, Sighting }
 import ./groups { Groups }
+import ./identifiers
 import ./no_or_none
 import ./numbers
 import ./tokens { Token, names_in }
@@ -66,19 +67,16 @@ fn put_in_group(edit seen: Sighting, findings: Findings, at: Size, groups: Group
 
   seen.group = phrase.group
   seen.may_hide_animals =
-    starts_with_place(after) or is_apart_from_number(seen, findings.clues, before)
+    may_start_with_identifier(after) or is_apart_from_number(seen, findings.clues, before)
 }
 
 // As the end of "2 mice trap 4", "mouse trap B4" or "rat trap #7" does, which may say where the
-// animals were.
-fn starts_with_place(after: [Token]) -> Bool {
-  [next, ..] = after else return false
-  is_code = next.word.is_in_letters()
-    and after.get(1) is some(digits)
-    and digits.word.gap is :attached
-    and numbers.is_in_digits(digits.word.text)
-  not next.word.gap.ends_clause()
-    and (numbers.is_in_digits(next.word.text) or is_code or next.word.text == "#")
+// animals were. This only gets a note listed, so anything that looks like one will do, even "x3".
+fn may_start_with_identifier(after: [Token]) -> Bool {
+  next = tokens.in_clause(after, 0) else return false
+  numbers.is_in_digits(next.word.text)
+    or next.word.text == "#"
+    or identifiers.looks_like_code(after)
 }
 
 // As in "caught 2 in mouse trap", where the 2 may not be a number of traps.

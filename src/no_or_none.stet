@@ -1,6 +1,7 @@
 // Marks a mention with the "no" or "none" that may be about it, as in "Rats: none".
 import ./clues { Findings }
 import ./counting { Sighting }
+import ./identifiers
 import ./tokens { Token, names_in }
 
 // Returns the note's sightings. One that has no quantity is marked with the first such word in its
@@ -84,9 +85,7 @@ fn is_no_or_none(note: [Token], at: Int) -> Bool {
   if token.word.text == "none" { return true }
   token.role is :denial
     and token.word.text == "no"
-    and not (note.get(at + 1) is some(next)
-      and next.is_in_digits()
-      and not next.word.gap.ends_clause())
+    and not identifiers.starts_with_no_and_digits(note[at..])
 }
 
 spec fn is_marked_rightly(seen: Sighting, note: [Token], at: Int) -> Bool {
