@@ -1,7 +1,7 @@
 // Picks out of a note what the counting rules need: species, quantities and the ends of sentences.
-import unicode
 import ./counting { Clue, Count, Quantity }
 import ./identifiers
+import ./measures { has_joined_digits, is_unit_at, is_unit_in_clause }
 import ./number_phrases
 import ./site_labels { SiteLabels }
 import ./species { SpeciesList }
@@ -194,18 +194,7 @@ fn Finder.read_phrase(edit self, rest: [Token]) -> Int {
   claim counts_no_measure(old @clues, @clues, rest, result)
 
   size = number_phrases.size_of(rest)
-
-  // "2 three inch" and "twenty two-inch" may hold a count too, so they're kept to be listed.
-  is_one_number = size == 1
-    or (number_phrases.value_of(rest[..size]) is not none and not has_hyphenated_end(rest, size))
-  is_longer = is_fraction_of_number(rest, size) or is_of_after_couple(rest, size)
-  unit_at = if is_longer { size + 1 } else { size }
-  if is_one_number and end_of_unit(rest, unit_at) is some(end) {
-    // A label may still take the number after it, as in "5 yard 3 mice".
-    return if rest[end - 1].role is :measure_or_place { end - 1 } else { end }
-  }
-
-  @read_quantity(rest, size)
+  measures.size_of(rest, size) else @read_quantity(rest, size)
 }
 
 // Makes a quantity of the first `size_before_suffix` tokens, and of any suffix.
@@ -219,7 +208,11 @@ fn Finder.read_quantity(edit self, rest: [Token], size_before_suffix: Int) -> In
   @hint = none
 
   // The suffix of "two-hundred-50 g" brings it up to a unit, so that has no count.
-  count = if end_of_unit(rest, size) is none { number_phrases.value_of(rest[..size]) } else { none }
+  count = if measures.end_of_unit(rest, size) is none {
+    number_phrases.value_of(rest[..size])
+  } else {
+    none
+  }
 
   // "5 ST-3 mice" is five mice, but it can't be told from "5 lb-3 mice".
   is_far = in_clause(rest, size)?.is_unit() == true or not is_species_near(rest[size..])
@@ -258,48 +251,6 @@ fn is_species_near(rest: [Token]) -> Bool {
   false
 }
 
-// Whether hyphens join the last number of a phrase to the next word, but not to the phrase's start.
-fn has_hyphenated_end(rest: [Token], size: Int) -> Bool {
-  last_space = rest[1..size].find_last_where(token => token.word.gap is :space) else return false
-  is_suffix(rest, size) and rest[1 + last_space].role is :term(:small(_) | :tens(_))
-}
-
-// As the "1/2" of "2 1/2" is. NFKC spells "½" with a fraction slash.
-fn is_fraction_of_number(rest: [Token], at: Int) -> Bool {
-  token = in_clause(rest, at) else return false
-  rest[at - 1].role is :term(:digits(_))
-    and token.is_in_digits()
-    and unicode.nfkc(token.word.text).chars.any(c => c is '/' | '\u{2044}')
-}
-
-// As in "a couple of lbs".
-fn is_of_after_couple(rest: [Token], at: Int) -> Bool {
-  token = in_clause(rest, at) else return false
-  token.is_plain("of")
-    and rest[at - 1].role is :term(:small(_))
-    and rest[at - 1].word.text == "couple"
-}
-
-// Where the unit at `from` ends, if there's one there. The "ST" of "3 ST4 mice" starts a code
-// instead. But the "kg-10" of "5 kg-10 kg" is no code, and the whole range is taken.
-fn end_of_unit(rest: [Token], from: Int) -> Int? {
-  claim if result is some(end) { is_measure(rest, from, end) }
-  claim if result is none and is_unit_at(rest, from) { has_joined_digits(rest, from) }
-
-  var at = from
-  while in_clause(rest, at)?.is_unit() == true {
-    // What has been passed so far is the start of a range.
-    invariant at == from or is_measure(rest, from, at)
-
-    if not identifiers.starts_with_code(rest[at..]) { return at + 1 }
-    has_hyphen = rest[at].word.end < rest[at + 1].word.start
-    if not has_hyphen { break }
-    at += 2
-  }
-
-  none
-}
-
 spec fn species_among(clues: [Clue]) -> [Clue] { clues.filter(clue => clue is :species(_)) }
 
 spec fn without_quantities(clues: [Clue]) -> [Clue] {
@@ -324,22 +275,6 @@ spec fn outline_of(token: Token) -> [Clue] {
   }
 }
 
-spec fn is_unit_in_clause(token: Token) -> Bool {
-  token.role is :measure | :measure_or_place
-    and token.word.gap is :attached | :space | :abbreviation
-}
-
-// Whether these tokens are a unit, or the rest of a range, as "kg-10 kg" is.
-spec fn is_measure(rest: [Token], from: Int, end: Int) -> Bool {
-  0 <= from < end <= rest.size
-    and is_unit_in_clause(rest[from])
-    and every token in rest[from..end] {
-      not follows_sentence(token)
-        and (token.role is :measure | :measure_or_place
-          or (token.role is :term(_) and token.word.gap is :attached))
-    }
-}
-
 // Whether at most one clue was added, and that may stand straight before the token at `at`.
 spec fn counts_no_measure(before: [Clue], after: [Clue], rest: [Token], at: Int) -> Bool {
   after.size == before.size
@@ -351,15 +286,6 @@ spec fn is_safe_before(clue: Clue, rest: [Token], at: Int) -> Bool {
   quantity.count is none
     or not is_unit_at(rest, at)
     or (has_joined_digits(rest, at) and quantity.is_far)
-}
-
-spec fn is_unit_at(rest: [Token], at: Int) -> Bool {
-  rest.get(at) is some(token) and is_unit_in_clause(token)
-}
-
-// Whether the token at `at` is the start of a code, such as "ST4" or "lb-3".
-spec fn has_joined_digits(rest: [Token], at: Int) -> Bool {
-  rest.get(at + 1) is some(next) and next.is_in_digits() and next.word.gap is :attached
 }
 
 // Whether the token at `at` has no exact value, and stands apart from all that could make it an
