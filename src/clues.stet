@@ -1,5 +1,6 @@
 // Picks out of a note what the counting rules need: species, quantities and the ends of sentences.
 import ./counting { Clue, Count, Quantity }
+import ./denials
 import ./identifiers
 import ./measures { has_joined_digits, is_unit_at, is_unit_in_clause }
 import ./number_phrases
@@ -160,33 +161,17 @@ fn Finder.read_identifier(edit self, rest: [Token]) -> Int {
   size
 }
 
-// "No" is zero only if it's plainly about the species, so that "no bait left as mice ate it" can't
-// hide a pest. Otherwise it's a quantity that couldn't be read.
+// One that isn't plainly zero is a quantity that couldn't be read.
 fn Finder.read_denial(edit self, rest: [Token]) -> Int {
   proved require rest.first()?.role == :denial
 
   claim is_one_step(rest, result) and not has_vague_quantity(rest, result)
 
   @sentence_has_denial = true
-  var size = 1
-  while in_clause(rest, size) is some(next) {
-    if next.role is :species(_) {
-      @hint = @quantity(rest[..1], 0)
-      return size
-    }
-
-    if next.is_place() or not words_after_denial.has(next.word.text) { break }
-    size += 1
-  }
-
-  @hint = @quantity(rest[..1], none)
-  1
+  size = denials.size_before_species(rest)
+  @hint = @quantity(rest[..1], if size is none { none } else { 0 })
+  size else 1
 }
-
-const words_after_denial: List<Text> = [
-  "sign", "signs", "evidence", "trace", "traces", "activity", "sighting", "sightings", "of", "from",
-  "a", "an", "any", "live", "dead", "or", "new", "fresh", "more", "further", "other", "visible",
-]
 
 fn Finder.read_phrase(edit self, rest: [Token]) -> Int {
   claim if rest.size > 0 { is_one_step(rest, result) }
@@ -298,7 +283,7 @@ spec fn is_vague_quantity(all_tokens: [Token], at: Int) -> Bool {
     and not (token.is_in_digits()
       and all_tokens.get(at - 1)?.role is some(:place | :number_sign | :measure_or_place | :denial))
     and not (all_tokens.get(at + 1) is some(next) and is_unit_in_clause(next))
-    and not words_after_denial.has(token.word.text)
+    and not denials.words_after_denial.has(token.word.text)
 }
 
 // Whether the clue is a quantity that couldn't be read, with all the text from `first` to `last`.
