@@ -1,7 +1,7 @@
 // Picks out of a note what the counting rules need: species, quantities and the ends of sentences.
 import ./counting { Clue, Count, Quantity }
 import ./denials
-import ./identifiers
+import ./identifiers { starts_with_identifier }
 import ./measures { has_joined_digits, is_unit_at, is_unit_in_clause }
 import ./number_phrases
 import ./site_labels { SiteLabels }
@@ -37,7 +37,7 @@ pub fn find(note: Str, list: SpeciesList, labels: SiteLabels) -> Findings {
 }
 
 fn among(all_tokens: [Token], text: Str) -> List<Clue> {
-  // No quantity, unit or trap number swallows a species, and no species is made up.
+  // No quantity, unit or identifier swallows a species, and no species is made up.
   claim species_among(result) == all_tokens.flat_map(token => species_named_by(token))
 
   // Nor is the end of a sentence lost or moved.
@@ -49,7 +49,7 @@ fn among(all_tokens: [Token], text: Str) -> List<Clue> {
     if is_vague_quantity(all_tokens, at) { is_quoted(result, text, all_tokens, at) }
   }
 
-  var finder = Finder { text, clues: [] }, at = 0
+  var finder = Finder { text, clues: [] }, at = 0, last_read = all_tokens[..0]
   while at < all_tokens.size {
     // Each claim holds of the tokens that have been read so far.
     invariant 0 <= at <= all_tokens.size
@@ -66,7 +66,7 @@ fn among(all_tokens: [Token], text: Str) -> List<Clue> {
     gap = all_tokens[at].word.gap
     if gap.ends_clause() { finder.hint = none }
     if gap.ends_sentence() { finder.end_sentence() }
-    size = finder.read(all_tokens[at..])
+    size = finder.read(all_tokens[at..], last_read)
     proof only_the_first_matters(all_tokens, at, size)
 
     // If a vague token was among those just read, the newest clue quotes it.
@@ -82,6 +82,7 @@ fn among(all_tokens: [Token], text: Str) -> List<Clue> {
       }
     }
 
+    last_read = all_tokens[at..at + size]
     at += size
   }
 
@@ -94,7 +95,6 @@ type Finder {
   clues: List<Clue>,
   hint: Quantity? = none,
   sentence_has_denial: Bool = false,
-  next_is_counted_place: Bool = false,
 }
 
 fn Finder.end_sentence(edit self) {
@@ -102,8 +102,9 @@ fn Finder.end_sentence(edit self) {
   @sentence_has_denial = false
 }
 
-// Reads from the start of `rest`, and returns how many tokens that took.
-fn Finder.read(edit self, rest: [Token]) -> Int {
+// Reads from the start of `rest`, and returns how many tokens that took. `last_read` is the tokens
+// that the call before took.
+fn Finder.read(edit self, rest: [Token], last_read: [Token]) -> Int {
   claim is_one_step(rest, result)
   claim species_among(@clues) == species_among(old @clues) + species_named_by(rest[0])
   claim without_quantities(@clues) == without_quantities(old @clues) + species_named_by(rest[0])
@@ -114,22 +115,16 @@ fn Finder.read(edit self, rest: [Token]) -> Int {
   // marked to be checked. All that a species can add is a hint, such as "a" or "no".
   claim rest[0].role is :species(_) or counts_no_measure(old @clues, @clues, rest, result)
 
-  is_counted_place = replace(edit @next_is_counted_place, false)
-  if identifiers.starts_with_one(rest) and not is_counted_place { return @read_identifier(rest) }
+  if starts_with_identifier(rest) and not @is_counted_place(last_read, rest) {
+    return @read_identifier(rest)
+  }
+
   match rest[0].role {
     :species(species) => {
       if @hint.take() is some(hint) { @clues.push(:quantity(hint)) }
       @clues.push(:species(species))
     }
-    :term(:article) if not number_phrases.has_quantity_after_article(rest) => {
-      may_be_denied = @sentence_has_denial and @hint is not none
-
-      // The "a" of "a trap 3" makes no difference, just as "the" doesn't.
-      is_for_place = rest[0].word.text == "a"
-        and in_clause(rest, 1)?.is_place() == true
-        and identifiers.starts_with_one(rest[1..])
-      if not may_be_denied and not is_for_place { @hint = @quantity(rest[..1], 1) }
-    }
+    :term(:article) if not number_phrases.has_quantity_after_article(rest) => @read_article(rest)
     :denial => return @read_denial(rest)
 
     // A quantity applies to one species only, so the rats of "no mice or rats" count as one. This
@@ -143,10 +138,26 @@ fn Finder.read(edit self, rest: [Token]) -> Int {
   1
 }
 
-// An identifier isn't a quantity. But "trap 4 mice" could mean either, so where it
-// might be the species' only quantity, it's one that couldn't be read.
+// The 3 of "one trap 3 mice" is a quantity. That's only safe where the "one" was read as a quantity
+// too, since it then applies to no species, and gets the note listed. That of "room one" wasn't.
+fn Finder.is_counted_place(self, last_read: [Token], rest: [Token]) -> Bool {
+  identifiers.is_place_after_one(last_read, rest)
+    and @clues.last() is some(:quantity(quantity))
+    and quantity.number_end == last_read[last_read.size - 1].word.end
+}
+
+// "A" and "an" mean one, but not in "no marks from a mouse" or "a trap 3".
+fn Finder.read_article(edit self, rest: [Token]) {
+  may_be_denied = @sentence_has_denial and @hint is not none
+  if not may_be_denied and not identifiers.is_article_of_place(rest) {
+    @hint = @quantity(rest[..1], 1)
+  }
+}
+
+// An identifier isn't a quantity. But "trap 4 mice" could mean either, so where it might be the
+// species' only quantity, it's one that couldn't be read.
 fn Finder.read_identifier(edit self, rest: [Token]) -> Int {
-  proved require identifiers.starts_with_one(rest)
+  proved require starts_with_identifier(rest)
 
   claim is_one_step(rest, result) and only_adds_quantities(old @clues, @clues)
   claim if has_vague_quantity(rest, result) { ends_by_quoting(@clues, @text, rest, result) }
@@ -161,7 +172,7 @@ fn Finder.read_identifier(edit self, rest: [Token]) -> Int {
   size
 }
 
-// One that isn't plainly zero is a quantity that couldn't be read.
+// A denial that isn't plainly zero is a quantity that couldn't be read.
 fn Finder.read_denial(edit self, rest: [Token]) -> Int {
   proved require rest.first()?.role == :denial
 
@@ -205,20 +216,7 @@ fn Finder.read_quantity(edit self, rest: [Token], size_before_suffix: Int) -> In
   // The only suffix that can be left is the "x" of "3x", which belongs to the number.
   number_end = rest[if is_suffix(rest, size) { size } else { size - 1 }].word.end
   @clues.push(:quantity(Quantity { ..@quantity(rest[..size], count), is_far, number_end }))
-  @next_is_counted_place = is_counted_place_at(rest, size)
   size
-}
-
-// The 3 of "one trap 3 mice" is a quantity. That's only safe where the "one" is a quantity too,
-// since it then applies to no species, and gets the note listed.
-fn is_counted_place_at(rest: [Token], at: Int) -> Bool {
-  place = rest.get(at) else return false
-  rest[at - 1].word.text == "one"
-    and rest[at - 1].word.gap is not :attached
-    and rest.get(at - 2)?.role is not some(:term(:tens(_)))
-    and place.word.gap is :space
-    and place.is_place()
-    and identifiers.starts_with_place_number(rest[at..])
 }
 
 fn Finder.quantity(self, phrase: [Token], count: Count?) -> Quantity {

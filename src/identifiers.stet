@@ -4,7 +4,7 @@ import ./number_phrases
 import ./numbers
 import ./tokens { Token, in_clause, is_one_step, is_suffix }
 
-pub fn starts_with_one(rest: [Token]) -> Bool {
+pub fn starts_with_identifier(rest: [Token]) -> Bool {
   starts_with_code(rest) or starts_with_place_number(rest) or starts_with_no_and_digits(rest)
 }
 
@@ -40,7 +40,7 @@ pub fn starts_with_no_and_digits(rest: [Token]) -> Bool {
 
 // How many tokens the identifier at the start of `rest` has.
 pub fn size_of(rest: [Token]) -> Int {
-  proved require starts_with_one(rest)
+  proved require starts_with_identifier(rest)
 
   claim is_one_step(rest, result)
 
@@ -71,4 +71,23 @@ pub fn size_of_range(rest: [Token], size: Int) -> Int? {
   }
 
   size - 1 + number_phrases.size_of(rest[size - 1..])
+}
+
+// Whether `rest` starts with the "a" of "a trap 3", which makes no difference, just as "the"
+// doesn't.
+pub fn is_article_of_place(rest: [Token]) -> Bool {
+  rest[0].word.text == "a"
+    and in_clause(rest, 1)?.is_place() == true
+    and starts_with_identifier(rest[1..])
+}
+
+// As in "one | trap 3", but not "twenty one | trap 3" or "one | number 3".
+pub fn is_place_after_one(before: [Token], rest: [Token]) -> Bool {
+  [.., last] = before else return false
+  last.word.text == "one"
+    and last.word.gap is not :attached
+    and before.get(before.size - 2)?.role is not some(:term(:tens(_)))
+    and rest[0].word.gap is :space
+    and rest[0].is_place()
+    and starts_with_place_number(rest)
 }

@@ -112,6 +112,8 @@ test "after the quantity one, a place's word takes no number" {
   expect counted("one {word} 3 mice, {word} 4 rats") == "3 mouse, 1 rat, ?{word} 4"
   expect counted("one {each("{word}3", "number 3", "# 3")} mice") == "1 mouse"
   expect counted("twenty{each(" ", "-")}one {word} 3 mice") == "21 mouse"
+  expect counted("{each("twenty,", "B4-twenty")} one {word} 3 mice") == "3 mouse"
+  expect counted("station 3 to one {word} 4 mice") == "4 mouse, ?station 3 to one"
 }
 
 // If a count depends on which number it is, that number was counted.
