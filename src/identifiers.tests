@@ -187,6 +187,11 @@ test "a code that could be the end of a quantity is listed, and its digits aren'
   expect counted("3 {code} mice") == "1 mouse, ?3 {code}"
 }
 
+test "a code may run on into # and more digits, but not into a place and its number" {
+  expect counted("B4-#4 mice") == "1 mouse, ?B4-#4"
+  expect counted("B4-trap 4 mice") == "1 mouse, ?trap 4"
+}
+
 test "a sign doesn't make a code" {
   expect counted("80{each("%", "°")}{each("", "-")}3 mice") == "3 mouse"
 }

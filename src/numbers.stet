@@ -18,8 +18,8 @@ pub fn term_of(word: Str) -> Term? {
     return if read_digits(word) is some(n) { :digits(n) } else { :vague }
   }
 
-  if small_numbers.find_where(name => name == word) is some(n) { return :small(n) }
-  if tens.find_where(name => name == word) is some(n) { return :tens(20 + 10 * n) }
+  if small_numbers.find_where(known => known == word) is some(n) { return :small(n) }
+  if tens.find_where(known => known == word) is some(n) { return :tens(20 + 10 * n) }
   if vague_words.has(word) { return :vague }
   match word {
     "single" => :small(1)

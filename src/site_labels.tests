@@ -177,7 +177,7 @@ test "a label that's a unit is read as trap would be, except after a number that
   }
 }
 
-test "the number between two such labels is the first one's name" {
+test "the number between two such labels belongs to the first" {
   expect_read_as_trap("yard 2 yard 3 mice", "yard")
   expect counted("the yard 2 yard 3 mice", parse("yard")) == "1 mouse, ?yard 3"
 }
