@@ -108,7 +108,7 @@ Quantities
   or "unit" for "trap". The "one" of "twenty one", or of a name such as "room one", doesn't count.
   No other word does this, so "in the trap 3 mice" is one mouse, with "trap 3" listed.
 - The "a" of "a trap 3" is no quantity, so "2 in a trap 3 were rats" is two rats.
-- A number before one of README.md's units ("5 cm", "30g", "two weeks", "10 am", "2nd") is ignored.
+- A number before one of LIMITS.md's units ("5 cm", "30g", "two weeks", "10 am", "2nd") is ignored.
   That includes "2 1/2 lb", "a couple of lbs", "20 m²" and "20 m^2". A phrase that isn't one number,
   as in "two or three lb", "twenty two-inch" or "two-hundred-50 g", is listed as unread.
 - That's so even if the unit may be a word about the animals. "3 F mice", "3 Am cockroaches" and

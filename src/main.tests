@@ -1019,51 +1019,6 @@ test "a note is listed once if a group may hide its animals" with scenarios {
   })
 }
 
-const sample_species: [u8] = embed "../sample/species.txt"
-const sample_groups: [u8] = embed "../sample/groups.txt"
-const sample_notes: [u8] = embed "../sample/service_notes.csv"
-
-test "the sample's groups print what README.md shows" with scenarios {
-  expected = """
-    Site       Species           2026-06  Total
-    Old Mill   german cockroach        3      3
-    Old Mill   mouse                   2      2
-    Old Mill   All species             5      5
-
-    All sites  german cockroach        3      3
-    All sites  mouse                   2      2
-    All sites  All species             5      5
-
-    Signs
-    Site       Species      2026-06  Total
-    Old Mill   mouse             20     20
-    Old Mill   All species       20     20
-
-    All sites  mouse             20     20
-    All sites  All species       20     20
-
-    Equipment
-    Site       Species      2026-06  Total
-    Old Mill   mouse              8      8
-    Old Mill   rat                1      1
-    Old Mill   All species        9      9
-
-    All sites  mouse              8      8
-    All sites  rat                1      1
-    All sites  All species        9      9
-
-    Notes to check, where a group may hide animals (1)
-    line 5  Old Mill  2026-06-22  "Caught 2 in mouse trap"
-
-    """
-  with_tool(() => {
-    write_file("species", sample_species)
-    write_file("groups", sample_groups)
-    write_file("notes", sample_notes)
-    expect run_command("--species species --groups groups notes") == success(expected)
-  })
-}
-
 const rows_with_places = """
   Harbor Flats,2026-04-10,Glue board 7 had roaches
   Old Mill,2026-04-11,"Apt 12, roaches in kitchen"
@@ -1349,30 +1304,6 @@ test "a bad label, or none, stops the run before any file is read" with scenario
       expect tally(rows_with_places, "--labels {value}")
         == refusal(2, "--labels: there's no label. {advice}")
     }
-  })
-}
-
-const sample_place_notes: [u8] = embed "../sample/place_notes.csv"
-
-test "the sample's labels print what README.md shows" with scenarios {
-  expected = """
-    Site          Species      2026-07  Total
-    Harbor Flats  cockroach          2      2
-    Harbor Flats  mouse              3      3
-    Harbor Flats  All species        5      5
-
-    All sites     cockroach          2      2
-    All sites     mouse              3      3
-    All sites     All species        5      5
-
-    Quantities that couldn't be read (1)
-    line 2  Harbor Flats  2026-07-06  "board 7": cockroach counted as 1
-
-    """
-  with_tool(() => {
-    write_file("species", sample_species)
-    write_file("notes", sample_place_notes)
-    expect run_command("--species species --labels board,apt,bay notes") == success(expected)
   })
 }
 
@@ -1774,5 +1705,35 @@ test "a name with a slash isn't found where the note has none" with scenarios {
   with_tool(() => {
     write_file("species", list)
     expect tally(rows, "--each-note") == success(expected)
+  })
+}
+
+const readme: [u8] = embed "../README.md"
+const sample_files = embed "../sample/"
+
+// Whether README.md has this command, and just this output below it.
+fn is_in_readme(command: Str, output: Str) -> Bool {
+  lines = output.lines().map(line => if line.is_empty() { "\n" } else { "    {line}\n" })
+  (_, some(after)) = readme.cut_bytes("    $ {command}\n{lines.join("")}\n") else return false
+  after.starts_with("    $ ") or not after.starts_with(" ")
+}
+
+test "each example in README.md shows its input, and prints what it shows" with scenarios {
+  arguments = each(
+    "--species sample/species.txt sample/notes.csv",
+    "--species sample/species.txt --labels board,apt,bay sample/place_notes.csv",
+    "--species sample/species.txt --groups sample/groups.txt sample/service_notes.csv",
+  )
+  with_tool(() => {
+    for (name, bytes) in sample_files {
+      write_file("sample/{name}", bytes)
+
+      // The groups file is too long to show.
+      expect name == "groups.txt" or is_in_readme("cat sample/{name}", bytes.utf8_lossy())
+    }
+
+    printed = run_command(arguments)
+    expect printed == success(printed.stdout)
+    expect is_in_readme("tmp/pest-tally {arguments}", printed.stdout)
   })
 }

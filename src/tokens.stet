@@ -159,7 +159,7 @@ const denominators: List<Text> = [
   "ninths", "tenths",
 ]
 
-// README.md gives this list to users.
+// LIMITS.md gives this list to users.
 const measures: Set<Text> = Set.of([
   // Weight
   "mg", "g", "gram", "grams", "kg", "kgs", "kilo", "kilos", "kilogram", "kilograms", "oz", "ounce",
@@ -179,7 +179,7 @@ const measures: Set<Text> = Set.of([
   "st", "nd", "rd", "th",
 ])
 
-// These are units only straight after a number. README.md gives this list too.
+// These are units only straight after a number. LIMITS.md gives this list too.
 const areas: List<Text> = ["mm2", "cm2", "cm3", "m2", "m3", "ft2", "ft3", "yd2", "yd3"]
 
 // Puts a space for the power of a unit, as in "m²" or "m^2", which would otherwise be a code.
