@@ -1,5 +1,5 @@
-// A slow reader of notes, written from SPEC.md and NOTES.md, for tests to compare the real one
-// with. It shares no code with it, and knows only the words that a Piece can have.
+// A slow reader of notes, written from SPEC.md, README.md and NOTES.md, for tests to compare the
+// real one with. It shares no code with it, and knows only the words that a Piece can have.
 
 pub const pests = """
   cockroach, roaches
