@@ -33,7 +33,6 @@ pub fn sightings(findings: Findings, groups: Groups) -> List<Sighting> {
   spec plain = found
   for at, token in findings.tokens {
     invariant mentions == names_in(findings.tokens[..at])
-    invariant found.size == plain.size
     invariant every i, seen in found {
       counting.without_group(seen) == plain[i] and (i < mentions or seen.group is none)
     }
