@@ -86,6 +86,11 @@ fn among(all_tokens: [Token], text: Str) -> List<Clue> {
       }
     }
 
+    // That clue stands in the token's own place. Saying so here saves the prover a long search.
+    prove every done in at..at + size {
+      if is_vague_quantity(all_tokens, done) { is_quoted(finder.clues, text, all_tokens, done) }
+    }
+
     last_read = all_tokens[at..at + size]
     at += size
   }
